@@ -1,0 +1,81 @@
+// The rules of the game: which word may come next, and a chain of words that keeps to them.
+import ./word { Stress, Word }
+
+// Why a word can't come next.
+pub type Refusal = wrong_letter(needed: u8) | too_long(steps_left: Size) | clash(syllable: Size)
+
+// The stresses that are heard when these words are said one after another.
+pub spec fn spoken(words: [Word]) -> [Stress] { words.flat_map(word => word.stresses) }
+
+// Whether each word starts with the last letter of the word before it.
+pub spec fn is_linked(words: [Word]) -> Bool {
+  every i in 1..words.size {
+    words[i].spelling.bytes.first() == words[i - 1].spelling.bytes.last()
+  }
+}
+
+// The two rules together: the words are linked, and their syllables match the first steps, one
+// each.
+pub spec fn is_chain(words: [Word], steps: [Stress]) -> Bool {
+  is_linked(words)
+    and spoken(words).size <= steps.size
+    and spoken(words) == steps[..spoken(words).size]
+}
+
+// The words that have been laid on a routine's steps, of which they cover the first `covered`.
+pub type Chain {
+  pub readonly steps: List<Stress>,
+  pub readonly words: List<Word>,
+  pub readonly covered: Size,
+}
+  claim is_chain(@words, @steps)
+  claim @covered == spoken(@words).size
+
+pub fn Chain.new(steps: [Stress]) -> Chain {
+  claim result.steps == steps and result.words.is_empty()
+
+  Chain { steps, words: [], covered: 0 }
+}
+
+pub fn Chain.steps_left(self) -> Size { @steps.size - @covered }
+
+pub fn Chain.is_complete(self) -> Bool { @covered == @steps.size }
+
+// The letter that the next word has to start with. The first word may start with any.
+pub fn Chain.next_letter(self) -> u8? { @words.last()?.last_letter() }
+
+pub fn Chain.refusal(self, word: Word) -> Refusal? {
+  claim (result is none) == is_chain(@words + [word], @steps)
+
+  if @next_letter() is some(needed) and word.first_letter() != needed {
+    return Refusal.wrong_letter(needed)
+  }
+
+  if word.length() > @steps_left() { return Refusal.too_long(@steps_left()) }
+  for syllable, stress in word.stresses {
+    if stress != @steps[@covered + syllable] { return Refusal.clash(syllable) }
+  }
+
+  none
+}
+
+pub fn Chain.accepts(self, word: Word) -> Bool { @refusal(word) is none }
+
+pub fn Chain.add(edit self, word: Word) {
+  claim succeeds == is_chain(old @words + [word], @steps)
+  claim if fails { identical(self, old self) } else { @words == old @words + [word] }
+  claim @steps == old @steps
+
+  if @refusal(word) is some(refusal) { fail refusal }
+  @words.push(word)
+  @covered += word.length()
+}
+
+// Takes back the last word, if there is one.
+pub fn Chain.take_back(edit self) {
+  claim @words == (old @words)[..max(old @words.size - 1, 0)]
+  claim @steps == old @steps
+
+  last = @words.pop() else return
+  @covered -= last.length()
+}
