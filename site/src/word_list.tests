@@ -1,0 +1,36 @@
+import ./word { word }
+
+test "the list is in alphabetical order, and has words for every letter" {
+  list = load()
+  expect list.size > 2000
+  for i in 1..list.size { expect list[i - 1].spelling <= list[i].spelling }
+  for letter in "abcdefghijklmnopqrstuvwxyz".bytes {
+    expect list.any(listed => listed.first_letter() == letter)
+  }
+}
+
+test "a word has one pronunciation, or two whose stresses differ" {
+  list = load()
+  for i in 2..list.size { expect list[i - 2].spelling != list[i].spelling }
+  for i in 1..list.size {
+    if list[i - 1].spelling == list[i].spelling { expect list[i - 1].stresses != list[i].stresses }
+  }
+}
+
+test "the two halves of an entry are spelled alike" {
+  for entry in source.words() {
+    (first, some(second)) = entry.cut('/') else continue
+    expect word(first).spelling == word(second).spelling
+  }
+}
+
+test "only a word of one syllable can go without a stress" {
+  for listed in load() { expect listed.length() == 1 or listed.stresses.has(:heavy) }
+}
+
+test "each of a word's pronunciations leads to the other" {
+  list = load()
+  expect other_way(list, word("REC-ord")) == word("re-CORD")
+  expect other_way(list, word("FAM-i-ly")) == word("FAM-ily")
+  expect other_way(list, word("ba-NAN-a")) is none
+}
