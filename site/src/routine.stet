@@ -1,0 +1,79 @@
+// A dancer's routine: bars of heavy and light steps.
+//
+// Time is counted in pulses, which are eighth notes. A step lands on a pulse, and may be held
+// through the next ones. However long it's held, it takes one syllable.
+import ./word { Stress }
+
+pub table Meter | label: Str | pulses: Size | pulses_a_second: F64 {
+  jig           | "Jig"      | 6            | 4.6
+  reel          | "Reel"     | 8            | 5.4
+}
+
+// What happens on one pulse, and how a routine's notation writes that.
+pub table Beat | sign: Str {
+  heavy        | "X"
+  light        | "x"
+  hold         | "-"
+}
+
+pub const most_bars = 8
+
+pub data Step { stress: Stress, bar: Size, start: Size, length: Size }
+
+pub type Routine {
+  pub readonly meter: Meter,
+  pub readonly bars: Size,
+  pub readonly steps: List<Step>,
+}
+
+// Makes a routine from whole bars, each of which has to begin with a step.
+pub fn Routine.of(meter: Meter, beats: [Beat]) -> Routine? {
+  bars = beats.size / meter.pulses
+  if beats.size % meter.pulses != 0 or not (1 <= bars <= most_bars) { return none }
+
+  var steps = List<Step>()
+  for start, beat in beats {
+    if beat == :hold {
+      if start % meter.pulses == 0 { return none }
+      steps[steps.size - 1].length += 1
+    } else {
+      stress = if beat == :heavy { Stress.heavy } else { Stress.light }
+      steps.push(Step { stress, bar: start / meter.pulses, start, length: 1 })
+    }
+  }
+
+  Routine { meter, bars, steps }
+}
+
+// Reads a notation such as "Xxx Xxx|X-x X--". Its spaces and bar lines are only for the reader.
+pub fn Routine.read(meter: Meter, notation: Str) -> Routine? {
+  var beats = List<Beat>()
+  for sign in notation.chars {
+    if sign is ' ' | '|' { continue }
+    beats.push(try Beat.all.first_where(beat => beat.sign == "{sign}"))
+  }
+
+  Routine.of(meter, beats)
+}
+
+pub fn Routine.beats(self) -> List<Beat> {
+  var beats = List.filled(@pulses(), Beat.hold)
+  for step in @steps {
+    beats[step.start] = if step.stress == :heavy { :heavy } else { :light }
+  }
+
+  beats
+}
+
+pub fn Routine.notation(self) -> Text { @beats().map(beat => beat.sign).join("") }
+
+pub fn Routine.pulses(self) -> Size { @bars * @meter.pulses }
+
+pub fn Routine.stresses(self) -> List<Stress> { @steps.map(step => step.stress) }
+
+// Whether every step of this bar has a syllable, when words cover the first `covered` steps.
+pub fn Routine.is_bar_complete(self, bar: Int, covered: Size) -> Bool {
+  claim result == (every i, step in @steps { step.bar != bar or i < covered })
+
+  (@steps.find_last_where(step => step.bar == bar) else return true) < covered
+}
