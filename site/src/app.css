@@ -1,0 +1,42 @@
+.hall {
+  display: flex;
+  flex-direction: column;
+  gap: 14px;
+  box-sizing: border-box;
+  max-width: 1440px;
+  height: 100dvh;
+  min-height: 680px;
+  margin: 0 auto;
+  padding: 14px 24px 22px;
+  background: none;
+  color: var(--paper);
+}
+
+header { display: flex; align-items: center; gap: 4px 18px }
+
+h1 { margin: 0; font-size: 30px; font-weight: 400; white-space: nowrap }
+h1 em { color: var(--gold); font-weight: 700 }
+
+main {
+  display: grid;
+  flex: 1;
+  grid-template-columns: minmax(0, 1fr);
+  grid-template-rows: minmax(0, 1fr);
+  gap: 20px;
+  min-height: 0;
+}
+
+.paper {
+  display: flex;
+  flex-direction: column;
+  gap: 12px;
+  padding: 16px 20px;
+  border-radius: 16px;
+  background: var(--paper);
+  color: var(--ink);
+  box-shadow: 0 12px 40px #0007;
+}
+
+.heading { display: flex; flex-wrap: wrap; align-items: baseline; gap: 0 12px }
+.heading h2 { margin: 0; font-size: 26px }
+.facts { margin: 0; color: var(--faint-ink) }
