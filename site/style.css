@@ -4,6 +4,7 @@
 
 :root {
   --font-heading: "Iowan Old Style", "Palatino Linotype", Palatino, Georgia, "Liberation Serif", serif;
+  --font-size: 15px;
   --radius: 10px;
   --hall: #0b211d;
   --paper: #fbf4e2;
@@ -19,6 +20,8 @@
 body {
   background: radial-gradient(120% 90% at 20% 0, #164238, var(--hall) 70%) fixed var(--hall);
 }
+
+h1, h2, h3 { font-family: var(--font-heading) }
 
 /* A step or a syllable is drawn the same way everywhere: a big disc if heavy, a small ring if light. */
 .mark {

@@ -1,5 +1,7 @@
 // Words for Hard Shoes: the page's frame.
 import ./game
+import ./picker { Picker }
+import ./prompt { Prompt }
 import ./sheet { Sheet }
 
 view Page() {
@@ -11,6 +13,8 @@ view Page() {
       <section class="paper light" aria-labelledby="dance-title">
         <Heading/>
         <Sheet/>
+        <Prompt/>
+        if not game.chain.is_complete() { <Picker/> }
       </section>
     </main>
   </div>

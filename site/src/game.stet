@@ -1,7 +1,56 @@
 // The game that's being played.
+import ./advice
 import ./chain { Chain }
 import ./dances { Dance }
+import ./word { Word }
+import ./word_list
 
+// Something that's said about the last move, until the next.
+pub data Remark { text: Text, is_refusal: Bool = false }
+
+pub live list = word_list.load()
 pub var dance = Dance.kesh
 pub live routine = @dance.routine()
 pub var chain = Chain(Dance.kesh.routine().stresses())
+pub var remark: Remark? = none
+
+// The word that the player is considering, which the sheet holds up against the next steps.
+pub var trial: Word? = none
+
+pub fn try_on(word: Word?) { @trial = word }
+
+// Lays a word on the next steps, in its other pronunciation if only that one fits. Returns false if
+// it's refused.
+pub fn lay(picked: Word) -> Bool {
+  other = word_list.other_way(@list, picked)
+  word = if not @chain.accepts(picked) and other is some(way) and @chain.accepts(way) {
+    way
+  } else {
+    picked
+  }
+
+  @chain.add(word) catch refusal {
+    refuse(advice.why_not(word, refusal))
+    return false
+  }
+
+  @remark = if word == picked {
+    none
+  } else {
+    Remark { text: advice.said_the_other_way(picked, word) }
+  }
+
+  true
+}
+
+pub fn refuse(text: Str) { @remark = Remark { text, is_refusal: true } }
+
+pub fn take_back() {
+  @chain.take_back()
+  @remark = none
+}
+
+pub fn start_over() {
+  @chain = Chain(@routine.stresses())
+  @remark = none
+}

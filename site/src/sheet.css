@@ -19,7 +19,7 @@
 .bar:nth-child(even) { border-right: 2px solid var(--ink) }
 .bar:last-child { border-right: 6px double var(--ink) }
 
-.step { grid-column: span var(--length) }
+.step { grid-column: span var(--length); container-type: inline-size }
 
 /* The mark stands over the pulse that the step lands on, and a line runs on for as long as it's held. */
 .beat {
@@ -46,6 +46,22 @@
   margin: 0 2px;
   border-radius: 7px;
   background: var(--paper-shade);
-  font-size: 15px;
+  color: var(--faint-ink);
+  /* A long syllable shrinks to fit its step. */
+  font-size: min(16px, 128cqw / var(--letters, 2));
   white-space: nowrap;
 }
+
+.next .syllable { box-shadow: inset 0 0 0 2px var(--ink); color: var(--ink); font-weight: 700 }
+
+/* A word's syllables run together into one tile. */
+.step .laid, .step .matching, .step .clashing { margin: 0; border-radius: 0; box-shadow: none; font-weight: 600 }
+.step .first { margin-left: 2px; border-top-left-radius: 14px; border-bottom-left-radius: 14px }
+.step .last { margin-right: 2px; border-top-right-radius: 14px; border-bottom-right-radius: 14px }
+
+.step .laid { background: #17594a; color: #fff; animation: land 0.25s ease-out }
+.step .laid.odd { background: #2c4a73 }
+.step .matching { background: #cfe6d2; color: #124636 }
+.step .clashing { background: #f6cbbd; color: #86260b; text-decoration: line-through }
+
+@keyframes land { from { transform: translateY(-6px) } }

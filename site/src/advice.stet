@@ -1,0 +1,36 @@
+// What the game says to the player.
+import ./chain { Chain, Refusal }
+import ./marks { capital }
+import ./word { Word }
+
+pub fn next_move(chain: Chain) -> Text {
+  if chain.is_complete() { return "Every step has its syllable." }
+  letter = chain.next_letter()
+    else return "Pick any word whose stresses match the first steps. It helps to say it aloud."
+  steps = chain.steps_left().with_noun("step", "steps")
+  "Now a word that starts with {capital(letter)}, with {steps} to go."
+}
+
+pub fn why_not(word: Word, refusal: Refusal) -> Text {
+  match refusal {
+    :wrong_letter(needed) => "{word.marked()} doesn’t start with {capital(needed)}."
+    :too_long(left) => {
+      steps = if left == 1 { "1 step is" } else { "{left} steps are" }
+      "{word.marked()} has {word.length()} syllables, and only {steps} left."
+    }
+    :clash(index) => {
+      fault = match word.stresses[index] {
+        :heavy => "is stressed, but its step is light"
+        :light => "is unstressed, but its step is heavy"
+      }
+
+      "{word.marked()} doesn’t fit: “{word.marked_syllable(index)}” {fault}."
+    }
+  }
+}
+
+pub fn said_the_other_way(picked: Word, used: Word) -> Text {
+  "{picked.marked()} doesn’t fit, but it can also be said {used.marked()}, which does."
+}
+
+pub fn not_listed(typed: Str) -> Text { "“{typed}” isn’t in the word list." }

@@ -1,0 +1,56 @@
+.picker { display: flex; flex: 1; flex-direction: column; gap: 10px; min-height: 0 }
+
+.tools { display: flex; flex-wrap: wrap; align-items: center; gap: 8px 18px }
+#word { flex: 1 1 150px; width: 0; font-size: 17px }
+.lengths, .fitting { display: flex; align-items: center; gap: 8px; font-size: 14px; font-weight: 400 }
+
+.alphabet { display: flex; gap: 1px }
+
+.alphabet button {
+  flex: 1;
+  padding: 4px 0;
+  border-radius: 6px;
+  color: var(--faint-ink);
+  font-weight: 600;
+  text-align: center;
+}
+
+.alphabet button:hover { background: var(--paper-shade) }
+.alphabet button[aria-pressed=true] { background: var(--ink); color: var(--paper) }
+
+.shelf {
+  flex: 1;
+  min-height: 110px;
+  padding: 10px;
+  overflow-y: auto;
+  border-radius: 12px;
+  background: var(--paper-shade);
+}
+
+.shelf :global([role=listbox]) {
+  display: flex;
+  flex-flow: row wrap;
+  gap: 6px;
+  max-height: none;
+  margin: 0;
+  padding: 0;
+  overflow: visible;
+}
+
+.shelf :global([role=option]) {
+  width: auto;
+  padding: 0;
+  border-radius: 9px;
+  background: #fffdf6;
+  color: var(--ink);
+  box-shadow: 0 1px 0 var(--rule);
+  cursor: pointer;
+}
+
+.shelf :global([role=option]:hover),
+.choosing .shelf :global([aria-selected=true]) { background: #fff; box-shadow: 0 0 0 2px var(--ink) }
+
+.word { display: flex; gap: 7px; padding: 7px 10px 3px }
+.part { position: relative; display: grid; justify-items: center; gap: 1px; font-size: 15px }
+.part + .part::before { content: "·"; position: absolute; bottom: 0; left: -7px; width: 7px; color: var(--faint-ink); text-align: center }
+.part :global(.mark) { font-size: 11px }

@@ -1,0 +1,135 @@
+// The word list, and the field and filters that search it.
+import widgets/combobox
+import ./advice
+import ./game
+import ./marks { Mark, capital }
+import ./search { Length, Search }
+import ./word { Word }
+
+var search = Search {}
+live results = @search.results(game.list, game.chain)
+
+fn pick(word: Word) {
+  if game.lay(word) { @search.typed = "" }
+}
+
+pub view Picker() {
+  // The list's first word is always active, but that only counts once the player has used the keys.
+  var has_used_arrows = false
+  var pointed_at: Word? = none
+  live list = combobox.choices(@results, mode: :always_open, on.pick: pick(value))
+  live is_choosing = @has_used_arrows or not @search.spelling().is_empty()
+  live keyed = if @is_choosing and @list.active is some(index) { @results.get(index) } else { none }
+  live trial = if @pointed_at is not none { @pointed_at } else { @keyed }
+
+  task show_trial {
+    restart on @trial
+
+    game.try_on(@trial)
+  }
+
+  task start_afresh {
+    restart on @results, game.chain
+
+    @has_used_arrows = false
+    @pointed_at = none
+    @list.start_over()
+    Window.scroll("shelf", 0, 0)
+  }
+
+  fn press(key: KeyEvent) {
+    @pointed_at = none
+    if key.key is "ArrowDown" | "ArrowUp" { @has_used_arrows = true }
+    if key.key == "Enter" and not @is_choosing { return }
+    if key.key == "Enter" and @results.is_empty() {
+      game.refuse(advice.not_listed(@search.typed.trim()))
+    }
+
+    _ = @list.press(key)
+  }
+
+  <div class="picker" class.choosing={@is_choosing}>
+    <div class="tools">
+      <input
+        id="word"
+        role="combobox"
+        aria-label="Next word"
+        aria-expanded="true"
+        aria-autocomplete="list"
+        aria-controls={@list.id}
+        aria-activedescendant={if @is_choosing { @list.active_id } else { none }}
+        placeholder="Type a word, or pick one"
+        autocomplete="off"
+        autocapitalize="none"
+        spellcheck="false"
+        maxlength="30"
+        value={edit @search.typed}
+        on.keydown={press(event)}
+      />
+      <Filters/>
+    </div>
+    if game.chain.words.is_empty() { <Alphabet/> }
+    <div id="shelf" class="shelf">
+      <combobox.Listbox list={@list} popup_label="Word list" no_options={nothing_found()}>
+        view row(word) {
+          <Chip
+            word={word}
+            on.pointermove={@pointed_at = word}
+            on.pointerleave={@pointed_at = none}
+          />
+        }
+      </combobox.Listbox>
+    </div>
+  </div>
+}
+
+fn nothing_found() -> Text {
+  if @search.spelling().is_empty() { return "No listed words get through these filters." }
+  "No listed word starts with “{@search.typed.trim()}”."
+}
+
+view Filters() {
+  <div class="lengths" role="group" aria-label="Syllables">
+    <span class="wide-only">"Syllables"</span>
+    <div class="segmented">
+      for length in Length.all {
+        <button
+          class="small"
+          aria-pressed={@search.length == length}
+          on.click={@search.length = length}
+        >
+          {length.label}
+        </button>
+      }
+    </div>
+  </div>
+  <label class="fitting">
+    <input type="checkbox" role="switch" checked={edit @search.only_fitting}/>
+    "Only words that fit"
+  </label>
+}
+
+view Alphabet() {
+  <div class="alphabet" role="group" aria-label="First letter">
+    for letter in "abcdefghijklmnopqrstuvwxyz".bytes {
+      <button
+        class="plain"
+        aria-pressed={@search.opening_letter == letter}
+        on.click={
+          @search.opening_letter = letter
+          @search.typed = ""
+        }
+      >
+        {capital(letter)}
+      </button>
+    }
+  </div>
+}
+
+view Chip(word: Word, ...span) {
+  <span class="word" role="img" aria-label={word.marked()} ...>
+    for index, stress in word.stresses key index {
+      <span class="part"><Mark stress={stress}/>{word.marked_syllable(index)}</span>
+    }
+  </span>
+}

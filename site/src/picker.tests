@@ -1,0 +1,105 @@
+import test_tabs { css, open_tab }
+import ./helpers { chip, enter, laid, prompt }
+
+with test_tabs
+
+test "words are typed or clicked, and laid a syllable to a step" {
+  tab = open_tab("/")
+  enter(tab, "Butterfly")
+  expect prompt(tab) == "Now a word that starts with Y, with 7 steps to go."
+  expect tab.texts(css(".next .syllable")) == ["Y…"] and tab.value("Next word") == ""
+  expect tab.count(css(".bar.complete")) == 0
+  tab.click(chip("YO-del"))
+  tab.click(chip("la-GOON"))
+  expect laid(tab) == "BUT ter fly YO del la GOON"
+  expect tab.texts(css(".bar.complete")) == ["BUT ter fly YO del la"]
+}
+
+test "a word that's refused is explained, and changes nothing" {
+  (word, why) = each(
+    ("lemon", "LEM-on doesn’t start with Y."),
+    ("yahoo", "ya-HOO doesn’t fit: “ya” is unstressed, but its step is heavy."),
+    ("yellowhammer", "YEL-low-HAM-mer doesn’t fit: “HAM” is stressed, but its step is light."),
+    ("yurt", "“yurt” isn’t in the word list."),
+  )
+
+  tab = open_tab("/")
+  enter(tab, "butterfly {word}")
+  expect prompt(tab) == why
+  expect laid(tab) == "BUT ter fly" and tab.value("Next word") == word
+}
+
+test "a word can't overhang the end" {
+  tab = open_tab("/")
+  enter(tab, "butterfly yesterday yodeler rabbit")
+  expect prompt(tab) == "RAB-bit has 2 syllables, and only 1 step is left."
+}
+
+test "a typed word is said in whichever way fits" {
+  tab = open_tab("/")
+  enter(tab, "calendar record")
+  expect laid(tab) == "CAL en dar REC ord"
+  tab.click("Start over")
+  enter(tab, "otter record")
+  expect laid(tab) == "OT ter re CORD"
+}
+
+test "clicking the pronunciation that doesn't fit lays the one that does" {
+  tab = open_tab("/")
+  enter(tab, "otter")
+  tab.click(chip("REC-ord"))
+  expect laid(tab) == "OT ter re CORD"
+  expect prompt(tab) == "REC-ord doesn’t fit, but it can also be said re-CORD, which does."
+}
+
+test "where both pronunciations fit, the player chooses" {
+  (marked, syllables) = each(("EV-ery", "EV ery"), ("EV-er-y", "EV er y"))
+  tab = open_tab("/")
+  tab.click("E")
+  tab.click(chip(marked))
+  expect laid(tab) == syllables
+}
+
+test "a word is held up against the steps while it's pointed at or typed" {
+  tab = open_tab("/")
+  expect tab.count(css(".matching, .clashing")) == 0
+  tab.hover(chip("AL-li-GA-tor"))
+  expect tab.texts(css(".matching")) == ["AL", "li"]
+    and tab.texts(css(".clashing")) == ["GA", "tor"]
+  tab.hover(css("h1"))
+  expect tab.count(css(".matching, .clashing")) == 0
+  tab.type("Next word", "dinos")
+  expect tab.texts(css(".matching")) == ["DI", "no", "saur"] and laid(tab) == ""
+}
+
+test "Enter in an empty field lays nothing, until an arrow has chosen a word" {
+  tab = open_tab("/")
+  tab.click("Z")
+  tab.press_in("Next word", "enter")
+  expect laid(tab) == ""
+  tab.press("down")
+  tab.press("enter")
+  expect laid(tab) == "ZEAL"
+}
+
+test "the filters narrow the list" {
+  tab = open_tab("/")
+  tab.click("X")
+  expect tab.count(css("[role=option]")) == 3
+  tab.click("3")
+  expect tab.count(css("[role=option]")) == 1 and tab.is_visible(chip("XY-lo-phone"))
+  tab.click("Z")
+  expect tab.is_visible(chip("zuc-CHI-ni"))
+  tab.click("Only words that fit")
+  expect not tab.is_visible(chip("zuc-CHI-ni")) and tab.is_visible(chip("ZO-di-ac"))
+}
+
+test "words are taken back one at a time, or all at once" {
+  tab = open_tab("/")
+  expect tab.is_disabled("Take back") and tab.is_disabled("Start over")
+  enter(tab, "butterfly yesterday yodeler")
+  tab.click("Take back")
+  expect laid(tab) == "BUT ter fly YES ter day"
+  tab.click("Start over")
+  expect laid(tab) == ""
+}

@@ -1,0 +1,50 @@
+// Which of the listed words the player is looking at.
+import ./chain { Chain }
+import ./word { Word }
+
+pub table Length | label: Str {
+  any_length     | "Any"
+  one            | "1"
+  two            | "2"
+  three          | "3"
+  longer         | "4+"
+}
+
+table has_length(length: Length, syllables: Size) -> Bool {
+  :any_length | _   => true
+  :one        | 1   => true
+  :two        | 2   => true
+  :three      | 3   => true
+  :longer     | 4.. => true
+  _           | _   => false
+}
+
+pub data Search {
+  typed: Text = "",
+  // The letter to browse for the first word, which may start with any.
+  opening_letter: u8 = 'a',
+  length: Length = :any_length,
+  only_fitting: Bool = false,
+}
+
+// What has been typed, without any capitals, or spaces or hyphens between its syllables.
+pub fn Search.spelling(self) -> Text { @typed.lower_ascii().replace(" ", "").replace("-", "") }
+
+pub fn Search.letter(self, chain: Chain) -> u8 { chain.next_letter() else @opening_letter }
+
+// Typing looks through the whole list, so that a filter never makes a listed word seem missing.
+pub fn Search.results(self, list: [Word], chain: Chain) -> List<Word> {
+  spelling = @spelling()
+  if spelling.is_empty() { return list.filter(word => @shows(word, chain)) }
+
+  // Enter takes the first result, so that's the word as typed, said in a way that fits if any does.
+  list
+    .filter(word => word.spelling.starts_with(spelling))
+    .sorted_by(word => (word.spelling[..], not chain.accepts(word)))
+}
+
+fn Search.shows(self, word: Word, chain: Chain) -> Bool {
+  word.first_letter() == @letter(chain)
+    and has_length(@length, word.length())
+    and (chain.accepts(word) or not @only_fitting)
+}
