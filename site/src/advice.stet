@@ -34,3 +34,11 @@ pub fn said_the_other_way(picked: Word, used: Word) -> Text {
 }
 
 pub fn not_listed(typed: Str) -> Text { "“{typed}” isn’t in the word list." }
+
+pub fn hint(word: Word) -> Text { "Try {word.marked()}. The dance can be finished from there." }
+
+pub fn dead_end(chain: Chain) -> Text {
+  steps = if chain.steps_left() == 1 { "last step" } else { "remaining {chain.steps_left()} steps" }
+  letter = chain.next_letter() else return "No chain of listed words can fill these steps."
+  "No chain of listed words can fill the {steps}, starting from {capital(letter)}."
+}

@@ -2,6 +2,7 @@
 import ./advice
 import ./chain { Chain }
 import ./dances { Dance }
+import ./solver { Solver }
 import ./word { Word }
 import ./word_list
 
@@ -13,6 +14,12 @@ pub var dance = Dance.kesh
 pub live routine = @dance.routine()
 pub var chain = Chain(Dance.kesh.routine().stresses())
 pub var remark: Remark? = none
+
+live solver = Solver(@list, @routine.stresses())
+
+// The fewest words that would finish the chain. It's none at a dead end.
+pub live ending = @solver.finish(@chain)
+pub live words_astray = @solver.words_astray(@chain)
 
 // The word that the player is considering, which the sheet holds up against the next steps.
 pub var trial: Word? = none
@@ -45,8 +52,15 @@ pub fn lay(picked: Word) -> Bool {
 
 pub fn refuse(text: Str) { @remark = Remark { text, is_refusal: true } }
 
-pub fn take_back() {
-  @chain.take_back()
+// Suggests the first word of a shortest ending.
+pub fn hint() -> Word? {
+  word = try (try @ending).first()
+  @remark = Remark { text: advice.hint(word) }
+  word
+}
+
+pub fn take_back(count: Size = 1) {
+  for _ in 0..count { @chain.take_back() }
   @remark = none
 }
 

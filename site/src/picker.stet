@@ -13,6 +13,10 @@ fn pick(word: Word) {
   if game.lay(word) { @search.typed = "" }
 }
 
+pub fn show_hint() {
+  if game.hint() is some(word) { @search.typed = word.spelling }
+}
+
 pub view Picker() {
   // The list's first word is always active, but that only counts once the player has used the keys.
   var has_used_arrows = false

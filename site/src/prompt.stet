@@ -1,13 +1,25 @@
-// The line under the sheet, which says what to do next or what went wrong.
+// The lines under the sheet, which say what to do next or what went wrong.
 import icons { Icon }
 import ./advice
 import ./game
+import ./picker
+
+// At a dead end there's no next move to suggest, and the warning speaks instead.
+live message = game.remark?.text
+  else if game.ending is none { "" } else { advice.next_move(game.chain) }
 
 pub view Prompt() {
+  if game.ending is none { <DeadEnd/> }
   <div class="prompt">
-    <p role="status" class.refusal={game.remark?.is_refusal else false}>
-      {game.remark?.text else advice.next_move(game.chain)}
-    </p>
+    <p role="status" class.refusal={game.remark?.is_refusal else false}>{@message}</p>
+    <button
+      class="ghost small"
+      disabled={game.ending is none or game.chain.is_complete()}
+      on.click={picker.show_hint()}
+    >
+      <Icon name={icons.lightbulb}/>
+      "Hint"
+    </button>
     <button class="ghost small" disabled={game.chain.words.is_empty()} on.click={game.take_back()}>
       <Icon name={icons.undo_2}/>
       "Take back"
@@ -16,5 +28,17 @@ pub view Prompt() {
       <Icon name={icons.rotate_ccw}/>
       "Start over"
     </button>
+  </div>
+}
+
+view DeadEnd() {
+  <div class="dead-end" role="alert">
+    <Icon name={icons.triangle_alert}/>
+    <p><strong>"Dead end. "</strong>{advice.dead_end(game.chain)}</p>
+    if game.words_astray is some(count) {
+      <button class="small" on.click={game.take_back(count: count)}>
+        "Go back {count.with_noun("word", "words")}"
+      </button>
+    }
   </div>
 }

@@ -54,6 +54,8 @@
 
 .next .syllable { box-shadow: inset 0 0 0 2px var(--ink); color: var(--ink); font-weight: 700 }
 
+.stuck .next .syllable { box-shadow: inset 0 0 0 2px var(--heel); color: var(--heel) }
+
 /* A word's syllables run together into one tile. */
 .step .laid, .step .matching, .step .clashing { margin: 0; border-radius: 0; box-shadow: none; font-weight: 600 }
 .step .first { margin-left: 2px; border-top-left-radius: 14px; border-bottom-left-radius: 14px }

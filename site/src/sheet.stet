@@ -7,7 +7,12 @@ import ./slots { Syllable }
 live syllables = slots.syllables(game.chain, game.trial)
 
 pub view Sheet() {
-  <ol class="sheet" aria-label="The routine" style.--pulses={game.routine.meter.pulses}>
+  <ol
+    class="sheet"
+    class.stuck={game.ending is none}
+    aria-label="The routine"
+    style.--pulses={game.routine.meter.pulses}
+  >
     for bar in 0..game.routine.bars { <Bar bar={bar}/> }
   </ol>
 }

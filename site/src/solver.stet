@@ -100,6 +100,20 @@ pub fn Solver.finish(self, chain: Chain) -> List<Word>? {
   @follow(chain.covered, @list[shortest.first].first_letter())
 }
 
+// How many words have to be taken back before the chain can be finished. It's none if the routine
+// can't be filled at all.
+pub fn Solver.words_astray(self, chain: Chain) -> Size? {
+  require chain.steps == @steps
+
+  var shorter = copy chain
+  while @finish(shorter) is none {
+    if shorter.words.is_empty() { return none }
+    shorter.take_back()
+  }
+
+  chain.words.size - shorter.words.size
+}
+
 // The words of the ending that the table has for this step and letter.
 fn Solver.follow(self, at: Size, letter: u8) -> List<Word> {
   proved require at < @steps.size and @rows[at].has(letter)

@@ -66,3 +66,13 @@ test "it agrees with a search of every chain" (
     chain.add(list.first_where(next => chain.accepts(next)) else break)
   }
 }
+
+test "it counts the words back to the last one that left a way to finish" {
+  list = "AP-ple EA-gle EM-ber RAB-bit".words().list().map(word)
+  steps = "XxXxXxXx"
+  solver = Solver(list, chain_of(steps).steps)
+  expect solver.words_astray(chain_of(steps, "AP-ple")) == 0
+  expect solver.words_astray(chain_of(steps, "AP-ple EM-ber")) == 1
+  expect solver.words_astray(chain_of(steps, "AP-ple EM-ber RAB-bit")) == 2
+  expect Solver(list, chain_of("Xxx").steps).words_astray(chain_of("Xxx", "AP-ple")) is none
+}

@@ -1,0 +1,32 @@
+import test_tabs { css, open_tab, role }
+import ./helpers { enter, laid, prompt }
+
+with test_tabs
+
+test "a dead end is announced at once, and Go back leaves it" {
+  tab = open_tab("/")
+  enter(tab, "butterfly")
+  expect tab.count(role(:alert)) == 0
+
+  // Two light steps come next, and no listed word that starts with E can begin on them.
+  enter(tab, "yoke")
+  expect tab.texts(css("[role=alert] p"))
+    == ["Dead end. No chain of listed words can fill the remaining 6 steps, starting from E."]
+  expect tab.is_disabled("Hint")
+  tab.click("Go back 1 word")
+  expect tab.count(role(:alert)) == 0 and laid(tab) == "BUT ter fly"
+}
+
+test "hints alone finish the dance" {
+  tab = open_tab("/")
+  tab.click("Hint")
+  expect prompt(tab) == "Try AB-ra-ca-DAB-ra. The dance can be finished from there."
+  expect laid(tab) == "" and tab.texts(css(".matching")) == ["AB", "ra", "ca", "DAB", "ra"]
+  tab.press_in("Next word", "enter")
+  for _ in 0..2 {
+    tab.click("Hint")
+    tab.press_in("Next word", "enter")
+  }
+
+  expect tab.count(css(".bar.complete")) == 2 and tab.is_disabled("Hint")
+}
