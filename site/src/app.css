@@ -20,11 +20,13 @@ h1 em { color: var(--gold); font-weight: 700 }
 main {
   display: grid;
   flex: 1;
-  grid-template-columns: minmax(0, 1fr);
+  grid-template-columns: clamp(290px, 29%, 430px) minmax(0, 1fr);
   grid-template-rows: minmax(0, 1fr);
   gap: 20px;
   min-height: 0;
 }
+
+.wings { display: flex; flex-direction: column; gap: 12px }
 
 .paper {
   display: flex;

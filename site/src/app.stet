@@ -1,8 +1,12 @@
 // Words for Hard Shoes: the page's frame.
+import ./controls { Controls }
+import ./speaker { Speaker, WebAudio }
 import ./game
 import ./picker { Picker }
 import ./prompt { Prompt }
 import ./sheet { Sheet }
+
+with Speaker = WebAudio {}
 
 view Page() {
   <div class="hall dark">
@@ -10,6 +14,7 @@ view Page() {
       <h1>"Words for " <em>"Hard Shoes"</em></h1>
     </header>
     <main>
+      <section class="wings" aria-label="The stage"><Controls/></section>
       <section class="paper light" aria-labelledby="dance-title">
         <Heading/>
         <Sheet/>

@@ -2,6 +2,9 @@
 import ./advice
 import ./chain { Chain }
 import ./dances { Dance }
+import ./player
+import ./score
+import ./tunebook { tune_of }
 import ./solver { Solver }
 import ./word { Word }
 import ./word_list
@@ -15,6 +18,7 @@ pub live routine = @dance.routine()
 pub var chain = Chain(Dance.kesh.routine().stresses())
 pub var remark: Remark? = none
 
+live tune = tune_of(@dance).notes(@routine)
 live solver = Solver(@list, @routine.stresses())
 
 // The fewest words that would finish the chain. It's none at a dead end.
@@ -36,6 +40,7 @@ pub fn lay(picked: Word) -> Bool {
     picked
   }
 
+  first_step = @chain.covered
   @chain.add(word) catch refusal {
     refuse(advice.why_not(word, refusal))
     return false
@@ -47,8 +52,22 @@ pub fn lay(picked: Word) -> Bool {
     Remark { text: advice.said_the_other_way(picked, word) }
   }
 
+  if @chain.is_complete() { dance_words() } else { dance_from_bar(@routine.steps[first_step].bar) }
   true
 }
+
+fn dance_from_bar(bar: Size) {
+  passage = score.of_words(@routine, @tune, @chain).starting_at(bar * @routine.meter.pulses)
+  player.perform(passage, @routine.meter, 1)
+}
+
+// A short routine that's finished is danced twice, as it would be on the right foot and the left.
+pub fn dance_words() {
+  rounds = if @chain.is_complete() and @routine.bars <= 4 { 2 } else { 1 }
+  player.perform(score.of_words(@routine, @tune, @chain), @routine.meter, rounds)
+}
+
+pub fn show_steps() { player.perform(score.of_steps(@routine), @routine.meter, 1) }
 
 pub fn refuse(text: Str) { @remark = Remark { text, is_refusal: true } }
 
@@ -60,11 +79,13 @@ pub fn hint() -> Word? {
 }
 
 pub fn take_back(count: Size = 1) {
+  player.stop()
   for _ in 0..count { @chain.take_back() }
   @remark = none
 }
 
 pub fn start_over() {
+  player.stop()
   @chain = Chain(@routine.stresses())
   @remark = none
 }

@@ -1,4 +1,6 @@
 import test_tabs { BrowserTab, css }
+import ./cues { Cue }
+import ./speaker { Speaker }
 
 // Types each of these words, and presses Enter after it.
 pub fn enter(tab: BrowserTab, words: Str) {
@@ -15,3 +17,11 @@ pub fn prompt(tab: BrowserTab) -> Text { tab.texts(css(".prompt [role=status]"))
 
 // A word in the list, by how it's marked.
 pub fn chip(marked: Str) -> Text { css("[role=option] [aria-label='{marked}']") }
+
+pub data SilentSpeaker {}
+
+pub SilentSpeaker is Speaker {
+  fn play(self, _cues: [Cue]) -> F64 { 0.0 }
+
+  fn hush(self) {}
+}

@@ -1,7 +1,8 @@
 import test_tabs { css, open_tab }
-import ./helpers { chip, enter, laid, prompt }
+import ./speaker { Speaker }
+import ./helpers { SilentSpeaker, chip, enter, laid, prompt }
 
-with test_tabs
+with test_tabs, Speaker = SilentSpeaker {}
 
 test "words are typed or clicked, and laid a syllable to a step" {
   tab = open_tab("/")

@@ -1,7 +1,8 @@
 import test_tabs { css, open_tab, role }
-import ./helpers { enter, laid, prompt }
+import ./speaker { Speaker }
+import ./helpers { SilentSpeaker, enter, laid, prompt }
 
-with test_tabs
+with test_tabs, Speaker = SilentSpeaker {}
 
 test "a dead end is announced at once, and Go back leaves it" {
   tab = open_tab("/")

@@ -66,4 +66,12 @@
 .step .matching { background: #cfe6d2; color: #124636 }
 .step .clashing { background: #f6cbbd; color: #86260b; text-decoration: line-through }
 
+.beat :global(.mark) { transition: scale 0.2s, box-shadow 0.2s }
+.sounding .beat :global(.mark) { scale: 1.3; box-shadow: 0 0 0 5px var(--gold); transition: none }
+.step.sounding .laid { background: var(--gold); color: var(--ink) }
+
+/* A note on the bar line shows that the band has joined in. */
+.complete { background: linear-gradient(#e9b44c38, #e9b44c00) }
+.complete::after { content: "♫"; position: absolute; top: 0; right: 3px; color: #8a5d00; font-size: 13px }
+
 @keyframes land { from { transform: translateY(-6px) } }

@@ -1,6 +1,7 @@
 // The routine, written out in bars, with a place under each step for its syllable.
 import ./game
 import ./marks { Mark, capital }
+import ./player
 import ./routine { Step }
 import ./slots { Syllable }
 
@@ -30,7 +31,13 @@ view Bar(bar: Size) {
 view Place(step: Step, index: Size) {
   live is_next = index == game.chain.covered
 
-  <div class="step" class.held={step.length > 1} class.next={@is_next} style.--length={step.length}>
+  <div
+    class="step"
+    class.held={step.length > 1}
+    class.next={@is_next}
+    class.sounding={player.step == index}
+    style.--length={step.length}
+  >
     <span class="beat" role="img" aria-label={step.stress.name}><Mark stress={step.stress}/></span>
     if @syllables.get(index) is some(syllable) {
       <Tile syllable={syllable}/>
