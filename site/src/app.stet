@@ -1,6 +1,7 @@
 // Words for Hard Shoes: the page's frame.
 import ./controls { Controls }
 import ./speaker { Speaker, WebAudio }
+import ./stage { Stage }
 import ./game
 import ./picker { Picker }
 import ./prompt { Prompt }
@@ -14,7 +15,7 @@ view Page() {
       <h1>"Words for " <em>"Hard Shoes"</em></h1>
     </header>
     <main>
-      <section class="wings" aria-label="The stage"><Controls/></section>
+      <section class="wings" aria-label="The stage"><Stage/><Controls/></section>
       <section class="paper light" aria-labelledby="dance-title">
         <Heading/>
         <Sheet/>

@@ -1,4 +1,4 @@
-.controls { display: grid; grid-template-columns: 1fr 1fr auto auto; gap: 8px }
+.controls { display: grid; grid-template-columns: minmax(0, 4fr) minmax(0, 2fr) auto auto; gap: 8px }
 .controls > button { padding-inline: 8px; border-color: #fff3; background: #ffffff14; color: var(--paper); white-space: nowrap }
 .controls > button:hover:enabled { background: #ffffff29 }
 
@@ -10,3 +10,4 @@
 
 .segmented { grid-column: span 2; width: auto; background: #0005 }
 .segmented button { flex: 1 }
+.segmented button[aria-pressed=true] { background: #ffffff29 }

@@ -47,9 +47,24 @@ pub fn Performance.cues(self) -> List<Cue> {
   cues
 }
 
+// The place in the routine that has been reached at this time, unless that's before or after it.
+fn Performance.pulse_at(self, time: F64) -> F64? {
+  if not (0.0 <= time < @seconds()) { return none }
+  F64(@score.from) + (time % @round_seconds()) / @pulse_seconds
+}
+
 // The step that the dancer is on at this time, if she's on one.
 pub fn Performance.step_at(self, time: F64) -> Size? {
-  if not (0.0 <= time < @seconds()) { return none }
-  into_round = time % @round_seconds()
-  @score.taps.last_where(tap => @time_of(0, tap.start) <= into_round)?.step
+  pulse = try @pulse_at(time)
+  @score.taps.last_where(tap => F64(tap.start) <= pulse)?.step
+}
+
+// Where the fiddler's bow is, from -1 to 1, or none while he has nothing to play. It changes
+// direction with each note.
+pub fn Performance.bow_at(self, time: F64) -> F64? {
+  pulse = try @pulse_at(time)
+  melody = @score.notes.filter(note => note.voice == :fiddle)
+  index = try melody.find_where(note => F64(note.start) <= pulse < F64(note.start + note.length))
+  progress = (pulse - F64(melody[index].start)) / F64(melody[index].length)
+  if index % 2 == 0 { 1.0 - 2.0 * progress } else { 2.0 * progress - 1.0 }
 }

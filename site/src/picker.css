@@ -27,8 +27,9 @@
   background: var(--paper-shade);
 }
 
+/* The widget makes its list a grid by an inline style, but these words wrap like text. */
 .shelf :global([role=listbox]) {
-  display: flex;
+  display: flex !important;
   flex-flow: row wrap;
   gap: 6px;
   max-height: none;
