@@ -41,4 +41,6 @@ main {
 
 .heading { display: flex; flex-wrap: wrap; align-items: baseline; gap: 0 12px }
 .heading h2 { margin: 0; font-size: 26px }
+.tally { margin: 0 0 0 auto; font-weight: 600 }
+.tally.over { color: var(--heel) }
 .facts { margin: 0; color: var(--faint-ink) }

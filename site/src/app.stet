@@ -2,6 +2,7 @@
 import ./controls { Controls }
 import ./speaker { Speaker, WebAudio }
 import ./stage { Stage }
+import ./finale { Finale }
 import ./game
 import ./picker { Picker }
 import ./prompt { Prompt }
@@ -20,7 +21,7 @@ view Page() {
         <Heading/>
         <Sheet/>
         <Prompt/>
-        if not game.chain.is_complete() { <Picker/> }
+        if game.verdict is some(verdict) { <Finale verdict={verdict}/> } else { <Picker/> }
       </section>
     </main>
   </div>
@@ -30,5 +31,10 @@ view Heading() {
   <div class="heading">
     <h2 id="dance-title">{game.dance.title}</h2>
     <p class="facts">"{game.routine.meter.label} · {game.routine.bars.with_noun("bar", "bars")}"</p>
+    if game.par is some(par) {
+      <p class="tally" class.over={game.chain.words.size > par}>
+        "{game.chain.words.size.with_noun("word", "words")} · par {par}"
+      </p>
+    }
   </div>
 }

@@ -2,6 +2,7 @@
 import ./advice
 import ./chain { Chain }
 import ./dances { Dance }
+import ./judge
 import ./player
 import ./score
 import ./tunebook { tune_of }
@@ -16,6 +17,7 @@ pub live list = word_list.load()
 pub var dance = Dance.kesh
 pub live routine = @dance.routine()
 pub var chain = Chain(Dance.kesh.routine().stresses())
+var is_hinted = false
 pub var remark: Remark? = none
 
 live tune = tune_of(@dance).notes(@routine)
@@ -24,6 +26,10 @@ live solver = Solver(@list, @routine.stresses())
 // The fewest words that would finish the chain. It's none at a dead end.
 pub live ending = @solver.finish(@chain)
 pub live words_astray = @solver.words_astray(@chain)
+
+// A routine that can't be filled has no par.
+pub live par = @solver.finish(Chain(@routine.stresses())).map(words => judge.par_for(words.size, @routine.bars))
+pub live verdict = if @chain.is_complete() { @par.map(most => judge.verdict(@chain.words, most, @is_hinted)) } else { none }
 
 // The word that the player is considering, which the sheet holds up against the next steps.
 pub var trial: Word? = none
@@ -74,6 +80,7 @@ pub fn refuse(text: Str) { @remark = Remark { text, is_refusal: true } }
 // Suggests the first word of a shortest ending.
 pub fn hint() -> Word? {
   word = try (try @ending).first()
+  @is_hinted = true
   @remark = Remark { text: advice.hint(word) }
   word
 }
@@ -87,5 +94,6 @@ pub fn take_back(count: Size = 1) {
 pub fn start_over() {
   player.stop()
   @chain = Chain(@routine.stresses())
+  @is_hinted = false
   @remark = none
 }

@@ -1,0 +1,29 @@
+// What takes the word list's place once every step is covered.
+import icons { Icon }
+import ./game
+import ./judge { Verdict }
+import ./rosette { Rosette }
+
+pub view Finale(verdict: Verdict) {
+  <div class="finale">
+    <Rosette medal={verdict.medal()}/>
+    <div class="words">
+      <h3 tabindex="-1" autofocus>"{verdict.medal().label} medal"</h3>
+      <p class="verse">{game.chain.words.map(word => word.spelling).join(", ")}"!"</p>
+      <ul>
+        <Criterion is_met={verdict.is_within_par}>"No more words than par"</Criterion>
+        <Criterion is_met={verdict.has_no_repeats}>"No word used twice"</Criterion>
+        <Criterion is_met={verdict.is_unaided}>"No hints"</Criterion>
+      </ul>
+    </div>
+  </div>
+}
+
+view Criterion(is_met: Bool, children: view()) {
+  <li class.missed={not is_met}>
+    <span role="img" aria-label={if is_met { "Met:" } else { "Missed:" }}>
+      <Icon name={if is_met { icons.check } else { icons.x }}/>
+    </span>
+    <span>children()</span>
+  </li>
+}
