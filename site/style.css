@@ -23,6 +23,10 @@ body {
 
 h1, h2, h3 { font-family: var(--font-heading) }
 
+dialog { width: min(720px, 100% - 24px); max-width: none; background: var(--paper); color: var(--ink) }
+dialog > header { display: flex; align-items: center; justify-content: space-between }
+dialog h2 { margin: 0; font-size: 26px }
+
 /* A step or a syllable is drawn the same way everywhere: a big disc if heavy, a small ring if light. */
 .mark {
   display: inline-block;

@@ -12,9 +12,12 @@
   color: var(--paper);
 }
 
-header { display: flex; align-items: center; gap: 4px 18px }
+header { display: flex; align-items: center; gap: 8px }
 
-h1 { margin: 0; font-size: 30px; font-weight: 400; white-space: nowrap }
+header button { border-color: #fff3; background: #ffffff14; color: var(--paper) }
+header button:hover { background: #ffffff29 }
+
+h1 { margin: 0 auto 0 0; font-size: 30px; font-weight: 400; white-space: nowrap }
 h1 em { color: var(--gold); font-weight: 700 }
 
 main {

@@ -15,6 +15,13 @@ pub view Finale(verdict: Verdict) {
         <Criterion is_met={verdict.has_no_repeats}>"No word used twice"</Criterion>
         <Criterion is_met={verdict.is_unaided}>"No hints"</Criterion>
       </ul>
+      <div class="row">
+        if game.dance.next() is some(next) {
+          <button class="primary" on.click={game.open(next)}>
+            "Next: {next.title}"<Icon name={icons.arrow_right}/>
+          </button>
+        }
+      </div>
     </div>
   </div>
 }

@@ -1,12 +1,14 @@
 // The game that's being played.
+import storage
 import ./advice
 import ./chain { Chain }
 import ./dances { Dance }
-import ./judge
+import ./judge { Medal }
 import ./player
+import ./progress { Attempt, Progress }
 import ./score
-import ./tunebook { tune_of }
 import ./solver { Solver }
+import ./tunebook { tune_of }
 import ./word { Word }
 import ./word_list
 
@@ -17,9 +19,10 @@ pub live list = word_list.load()
 pub var dance = Dance.kesh
 pub live routine = @dance.routine()
 pub var chain = Chain(Dance.kesh.routine().stresses())
-var is_hinted = false
+pub var is_hinted = false
 pub var remark: Remark? = none
 
+live saved = storage.slot("progress", Progress {})
 live tune = tune_of(@dance).notes(@routine)
 live solver = Solver(@list, @routine.stresses())
 
@@ -28,17 +31,48 @@ pub live ending = @solver.finish(@chain)
 pub live words_astray = @solver.words_astray(@chain)
 
 // A routine that can't be filled has no par.
-pub live par = @solver.finish(Chain(@routine.stresses())).map(words => judge.par_for(words.size, @routine.bars))
-pub live verdict = if @chain.is_complete() { @par.map(most => judge.verdict(@chain.words, most, @is_hinted)) } else { none }
+pub live par =
+  @solver.finish(Chain(@routine.stresses())).map(words => judge.par_for(words.size, @routine.bars))
+
+pub live verdict = if @chain.is_complete() {
+  @par.map(most => judge.verdict(@chain.words, most, @is_hinted))
+} else {
+  none
+}
 
 // The word that the player is considering, which the sheet holds up against the next steps.
 pub var trial: Word? = none
 
+task resume { open(Dance.from_name(@saved.value.current) else Dance.kesh) }
+
+// Goes to a dance, with whatever words were last left on it.
+pub fn open(dance: Dance) {
+  player.stop()
+  attempt = copy @saved.value.attempt(dance.name)
+  @dance = dance
+  @chain = progress.replay(attempt.words, dance.routine().stresses(), @list)
+  @is_hinted = attempt.is_hinted
+  @remark = none
+  if @saved.value.current != dance.name { @saved.change(it => it.current = dance.name) }
+}
+
+fn save() {
+  name = @dance.name
+  attempt = Attempt {
+    words: @chain.words.map(word => word.marked()),
+    is_hinted: @is_hinted,
+    best: @verdict?.medal(),
+  }
+
+  @saved.change(it => it.record(name, attempt))
+}
+
+pub fn best_medal(dance: Dance) -> Medal? { @saved.value.attempt(dance.name).best }
+
 pub fn try_on(word: Word?) { @trial = word }
 
-// Lays a word on the next steps, in its other pronunciation if only that one fits. Returns false if
-// it's refused.
-pub fn lay(picked: Word) -> Bool {
+// Lays a word on the next steps, in its other pronunciation if only that one fits.
+pub fn lay(picked: Word) {
   other = word_list.other_way(@list, picked)
   word = if not @chain.accepts(picked) and other is some(way) and @chain.accepts(way) {
     way
@@ -49,7 +83,7 @@ pub fn lay(picked: Word) -> Bool {
   first_step = @chain.covered
   @chain.add(word) catch refusal {
     refuse(advice.why_not(word, refusal))
-    return false
+    return
   }
 
   @remark = if word == picked {
@@ -58,8 +92,8 @@ pub fn lay(picked: Word) -> Bool {
     Remark { text: advice.said_the_other_way(picked, word) }
   }
 
+  save()
   if @chain.is_complete() { dance_words() } else { dance_from_bar(@routine.steps[first_step].bar) }
-  true
 }
 
 fn dance_from_bar(bar: Size) {
@@ -82,6 +116,7 @@ pub fn hint() -> Word? {
   word = try (try @ending).first()
   @is_hinted = true
   @remark = Remark { text: advice.hint(word) }
+  save()
   word
 }
 
@@ -89,6 +124,7 @@ pub fn take_back(count: Size = 1) {
   player.stop()
   for _ in 0..count { @chain.take_back() }
   @remark = none
+  save()
 }
 
 pub fn start_over() {
@@ -96,4 +132,5 @@ pub fn start_over() {
   @chain = Chain(@routine.stresses())
   @is_hinted = false
   @remark = none
+  save()
 }

@@ -10,6 +10,11 @@ pub fn enter(tab: BrowserTab, words: Str) {
   }
 }
 
+pub fn choose(tab: BrowserTab, title: Str) {
+  tab.click("Dances")
+  tab.click(css("dialog li button", showing: title))
+}
+
 // The syllables that are laid on the sheet.
 pub fn laid(tab: BrowserTab) -> Text { tab.texts(css(".sheet .laid")).join(" ") }
 

@@ -9,8 +9,11 @@ import ./word { Word }
 var search = Search {}
 live results = @search.results(game.list, game.chain)
 
-fn pick(word: Word) {
-  if game.lay(word) { @search.typed = "" }
+// What was typed was meant for steps that are no longer next.
+task clear_typing {
+  restart on game.chain
+
+  @search.typed = ""
 }
 
 pub fn show_hint() {
@@ -21,7 +24,7 @@ pub view Picker() {
   // The list's first word is always active, but that only counts once the player has used the keys.
   var has_used_arrows = false
   var pointed_at: Word? = none
-  live list = combobox.choices(@results, mode: :always_open, on.pick: pick(value))
+  live list = combobox.choices(@results, mode: :always_open, on.pick: game.lay(value))
   live is_choosing = @has_used_arrows or not @search.spelling().is_empty()
   live keyed = if @is_choosing and @list.active is some(index) { @results.get(index) } else { none }
   live trial = if @pointed_at is not none { @pointed_at } else { @keyed }

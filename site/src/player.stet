@@ -33,6 +33,7 @@ pub action perform(score: Score, meter: Meter, rounds: Size) {
 }
 
 pub fn stop() {
+  if @performance is none { return }
   perform.stop()
   Speaker.hush()
   @performance = none

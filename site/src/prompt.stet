@@ -24,7 +24,11 @@ pub view Prompt() {
       <Icon name={icons.undo_2}/>
       "Take back"
     </button>
-    <button class="ghost small" disabled={game.chain.words.is_empty()} on.click={game.start_over()}>
+    <button
+      class="ghost small"
+      disabled={game.chain.words.is_empty() and not game.is_hinted}
+      on.click={game.start_over()}
+    >
       <Icon name={icons.rotate_ccw}/>
       "Start over"
     </button>

@@ -1,6 +1,6 @@
 import test_tabs { css, open_tab, role }
 import ./speaker { Speaker }
-import ./helpers { SilentSpeaker, enter, laid, prompt }
+import ./helpers { SilentSpeaker, choose, enter, laid, prompt }
 
 with test_tabs, Speaker = SilentSpeaker {}
 
@@ -16,6 +16,21 @@ test "a dead end is announced at once, and Go back leaves it" {
   expect tab.is_disabled("Hint")
   tab.click("Go back 1 word")
   expect tab.count(role(:alert)) == 0 and laid(tab) == "BUT ter fly"
+}
+
+test "the warning comes while words still fit, and counts the way back" {
+  tab = open_tab("/")
+  choose(tab, "The Silver Spear")
+  enter(tab, "kangaroo overcoat tablecloth")
+  expect tab.count(role(:alert)) == 0
+
+  // Three light steps come next. "nor" takes one, and no word that starts with R begins on two.
+  enter(tab, "hen")
+  expect tab.has_text(role(:alert), "the remaining 48 steps, starting from N.")
+  enter(tab, "nor")
+  expect tab.has_text(role(:alert), "the remaining 47 steps, starting from R.")
+  tab.click("Go back 2 words")
+  expect tab.count(role(:alert)) == 0 and laid(tab) == "KAN ga ROO O ver coat TA ble cloth"
 }
 
 test "hints alone finish the dance" {

@@ -67,6 +67,8 @@ pub fn Routine.beats(self) -> List<Beat> {
 
 pub fn Routine.notation(self) -> Text { @beats().map(beat => beat.sign).join("") }
 
+pub fn Routine.summary(self) -> Text { "{@meter.label} · {@bars.with_noun("bar", "bars")}" }
+
 pub fn Routine.pulses(self) -> Size { @bars * @meter.pulses }
 
 pub fn Routine.stresses(self) -> List<Stress> { @steps.map(step => step.stress) }

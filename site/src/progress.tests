@@ -1,0 +1,17 @@
+import ./chain { chain_of }
+import ./word { word }
+
+test "a medal is only ever replaced by a better one" {
+  var progress = Progress {}
+  progress.record("kesh", Attempt { best: :silver })
+  progress.record("kesh", Attempt { words: ["DRUM"], best: each(none, some(Medal.bronze)) })
+  expect progress.attempt("kesh") == Attempt { words: ["DRUM"], best: :silver }
+  progress.record("kesh", Attempt { best: :gold })
+  expect progress.attempt("kesh").best == Medal.gold and progress.attempt("spear").best is none
+}
+
+test "a replay stops at a word that's badly marked, isn't listed or breaks a rule" {
+  list = ["DRUM", "MOON", "NET", "MAG-ic"].map(word)
+  saved: List<Text> = ["DRUM", each("Moon", "MAT", "NET", "MAG-ic"), "MOON"]
+  expect replay(saved, chain_of("XXX").steps, list) == chain_of("XXX", "DRUM")
+}
