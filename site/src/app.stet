@@ -1,5 +1,6 @@
 // Words for Hard Shoes: the page's frame.
 import icons { Icon }
+import ./composer { Composer }
 import ./controls { Controls }
 import ./dance_list { DanceList }
 import ./finale { Finale }
@@ -12,13 +13,16 @@ import ./stage { Stage }
 
 with Speaker = WebAudio {}
 
+type Dialog = dances | composer
+
 view Page() {
-  var shows_dances = false
+  var dialog: Dialog? = none
 
   <div class="hall dark">
     <header>
       <h1>"Words for " <em>"Hard Shoes"</em></h1>
-      <button on.click={@shows_dances = true}><Icon name={icons.list_music}/>"Dances"</button>
+      <button on.click={@dialog = :dances}><Icon name={icons.list_music}/>"Dances"</button>
+      <button on.click={@dialog = :composer}><Icon name={icons.pencil}/>"Make your own"</button>
     </header>
     <main>
       <section class="wings" aria-label="The stage"><Stage/><Controls/></section>
@@ -29,13 +33,17 @@ view Page() {
         if game.verdict is some(verdict) { <Finale verdict={verdict}/> } else { <Picker/> }
       </section>
     </main>
-    if @shows_dances { <DanceList on.close={@shows_dances = false}/> }
+    match @dialog {
+      some(:dances) => <DanceList on.close={@dialog = none}/>
+      some(:composer) => <Composer on.close={@dialog = none}/>
+      none => {}
+    }
   </div>
 }
 
 view Heading() {
   <div class="heading">
-    <h2 id="dance-title">{game.dance.title}</h2>
+    <h2 id="dance-title">{game.piece.title()}</h2>
     <p class="facts">{game.routine.summary()}</p>
     if game.par is some(par) {
       <p class="tally" class.over={game.chain.words.size > par}>

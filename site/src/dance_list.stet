@@ -1,41 +1,37 @@
 // The dialog in which a dance is chosen.
-import icons { Icon }
-import widgets/dialog
 import ./dances { Dance }
 import ./game
 import ./marks { Mark }
+import ./modal { Modal }
+import ./piece { Piece }
 import ./rosette { Rosette }
 
 pub view DanceList(on.close) {
-  <dialog.Dialog class="light" aria-label="Dances" on.close={on.close()}>
-    <header>
-      <h2>"Dances"</h2>
-      <button class="ghost icon" aria-label="Close" on.click={on.close()}>
-        <Icon name={icons.x}/>
-      </button>
-    </header>
+  live pieces = Dance.all.map(dance => Piece.listed(dance)) + game.homemade_pieces()
+
+  <Modal title="Dances" on.close={on.close()}>
     <ul>
-      for dance in Dance.all {
+      for piece in @pieces key piece.key() {
         <Entry
-          dance={dance}
+          piece={piece}
           on.choose={
-            game.open(dance)
+            game.open(piece)
             on.close()
           }
         />
       }
     </ul>
-  </dialog.Dialog>
+  </Modal>
 }
 
-view Entry(dance: Dance, on.choose) {
-  live routine = dance.routine()
-  live is_current = game.dance == dance
+view Entry(piece: Piece, on.choose) {
+  live routine = piece.routine()
+  live is_current = game.piece == piece
 
   <li>
     <button class="plain" aria-current={@is_current} autofocus={@is_current} on.click={on.choose()}>
       <span class="about">
-        <strong>{dance.title}</strong>
+        <strong>{piece.title()}</strong>
         <small>{@routine.summary()}</small>
         <span class="opening">
           for index, step in @routine.steps key index {
@@ -43,7 +39,7 @@ view Entry(dance: Dance, on.choose) {
           }
         </span>
       </span>
-      <Rosette medal={game.best_medal(dance)}/>
+      <Rosette medal={game.best_medal(piece)}/>
     </button>
   </li>
 }

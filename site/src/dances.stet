@@ -24,8 +24,6 @@ const morrison_steps = "X-- X--|Xxx XxX|xXx X-x|xXx xXx|X-X X-x|Xxx xXx|X-x xXx|
 const spear_steps =
   "XxX- XxxX|xxXx xxXx|XxX- xXxx|xXxX X-Xx|" + "XxxX xxXx|xxXx XxxX|X-xX X-xx|Xxxx X-xx"
 
-pub fn Dance.next(self) -> Dance? { Dance.all.get(Int(self) + 1) }
-
 pub fn Dance.routine(self) -> Routine {
   Routine.read(@meter, @notation) else panic("the steps of {@title} are badly written")
 }

@@ -16,9 +16,9 @@ pub view Finale(verdict: Verdict) {
         <Criterion is_met={verdict.is_unaided}>"No hints"</Criterion>
       </ul>
       <div class="row">
-        if game.dance.next() is some(next) {
+        if game.piece.next() is some(next) {
           <button class="primary" on.click={game.open(next)}>
-            "Next: {next.title}"<Icon name={icons.arrow_right}/>
+            "Next: {next.title()}"<Icon name={icons.arrow_right}/>
           </button>
         }
       </div>

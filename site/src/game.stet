@@ -2,28 +2,29 @@
 import storage
 import ./advice
 import ./chain { Chain }
-import ./dances { Dance }
 import ./judge { Medal }
+import ./piece { Piece }
 import ./player
 import ./progress { Attempt, Progress }
 import ./score
 import ./solver { Solver }
-import ./tunebook { tune_of }
 import ./word { Word }
 import ./word_list
 
 // Something that's said about the last move, until the next.
 pub data Remark { text: Text, is_refusal: Bool = false }
 
+const first_piece = Piece.listed(:kesh)
+
 pub live list = word_list.load()
-pub var dance = Dance.kesh
-pub live routine = @dance.routine()
-pub var chain = Chain(Dance.kesh.routine().stresses())
+pub var piece = first_piece
+pub live routine = @piece.routine()
+pub var chain = Chain(first_piece.routine().stresses())
 pub var is_hinted = false
 pub var remark: Remark? = none
 
 live saved = storage.slot("progress", Progress {})
-live tune = tune_of(@dance).notes(@routine)
+live tune = @piece.notes()
 live solver = Solver(@list, @routine.stresses())
 
 // The fewest words that would finish the chain. It's none at a dead end.
@@ -43,31 +44,36 @@ pub live verdict = if @chain.is_complete() {
 // The word that the player is considering, which the sheet holds up against the next steps.
 pub var trial: Word? = none
 
-task resume { open(Dance.from_name(@saved.value.current) else Dance.kesh) }
+task resume { open(Piece.from_key(@saved.value.current) else first_piece) }
 
-// Goes to a dance, with whatever words were last left on it.
-pub fn open(dance: Dance) {
+// Goes to a piece, with whatever words were last left on it.
+pub fn open(piece: Piece) {
   player.stop()
-  attempt = copy @saved.value.attempt(dance.name)
-  @dance = dance
-  @chain = progress.replay(attempt.words, dance.routine().stresses(), @list)
+  key = piece.key()
+  attempt = copy @saved.value.attempt(key)
+  @piece = piece
+  @chain = progress.replay(attempt.words, piece.routine().stresses(), @list)
   @is_hinted = attempt.is_hinted
   @remark = none
-  if @saved.value.current != dance.name { @saved.change(it => it.current = dance.name) }
+  @saved.change(it => it.visit(key))
 }
 
 fn save() {
-  name = @dance.name
+  key = @piece.key()
   attempt = Attempt {
     words: @chain.words.map(word => word.marked()),
     is_hinted: @is_hinted,
     best: @verdict?.medal(),
   }
 
-  @saved.change(it => it.record(name, attempt))
+  @saved.change(it => it.record(key, attempt))
 }
 
-pub fn best_medal(dance: Dance) -> Medal? { @saved.value.attempt(dance.name).best }
+pub fn best_medal(piece: Piece) -> Medal? { @saved.value.attempt(piece.key()).best }
+
+pub fn homemade_pieces() -> List<Piece> {
+  @saved.value.attempts.keys().filter_map(Piece.from_key).filter(piece => piece is :homemade(_))
+}
 
 pub fn try_on(word: Word?) { @trial = word }
 

@@ -7,16 +7,21 @@ import ./word { Stress, Word }
 // The words are kept as they're marked. `best` outlasts starting over.
 pub data Attempt { words: List<Text> = [], is_hinted: Bool = false, best: Medal? = none }
 
-// Dances are kept by their names.
+// Pieces are kept by their keys.
 pub data Progress { current: Text = "", attempts: Map<Text, Attempt> = Map() }
 Progress is Json
 
-pub fn Progress.attempt(self, name: Str) -> Attempt { @attempts.get(name) else Attempt {} }
+pub fn Progress.attempt(self, key: Str) -> Attempt { @attempts.get(key) else Attempt {} }
 
-pub fn Progress.record(edit self, name: Str, attempt: Attempt) {
-  earlier = @attempt(name).best
+pub fn Progress.visit(edit self, key: Str) {
+  @current = key
+  if not @attempts.has(key) { @attempts[key] = Attempt {} }
+}
+
+pub fn Progress.record(edit self, key: Str, attempt: Attempt) {
+  earlier = @attempt(key).best
   best = if rank(attempt.best) > rank(earlier) { attempt.best } else { earlier }
-  @attempts[name] = Attempt { ..attempt, best }
+  @attempts[key] = Attempt { ..attempt, best }
 }
 
 fn rank(medal: Medal?) -> Int { Int(medal else return -1) }

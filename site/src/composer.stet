@@ -1,0 +1,102 @@
+// The dialog in which a player makes up a routine.
+import icons { Icon }
+import ./chain { Chain }
+import ./draft { Bars, Draft }
+import ./game
+import ./marks { Mark }
+import ./modal { Modal }
+import ./player
+import ./routine { Beat, Meter }
+import ./score
+import ./solver { Solver }
+
+const lengths: List<Bars> = [2, 4, 8]
+
+// This outlasts the dialog, so that a stray click outside it loses no work.
+var draft = Draft()
+
+pub view Composer(on.close) {
+  live routine = @draft.routine()
+  live empty = Chain(@routine.stresses())
+  live shortest = Solver(game.list, @empty.steps).finish(@empty)
+
+  // The dancer may be partway through some other steps, which would light the wrong pulses here.
+  task hush {
+    restart on @draft
+
+    player.stop()
+  }
+
+  fn close() {
+    player.stop()
+    on.close()
+  }
+
+  <Modal title="Make your own" on.close={close()}>
+    <p>"Press a beat to change it from heavy to light, or to hold the step before it."</p>
+    <Shape/>
+    <div class="bars" style.--pulses={@draft.meter.pulses}>
+      for pulse, beat in @draft.beats() key pulse {
+        is_sounding = player.step is some(step) and @routine.steps.get(step)?.start == pulse
+        <Pad pulse={pulse} beat={beat} is_sounding={is_sounding}/>
+      }
+    </div>
+    if @shortest is some(words) {
+      <p role="status">
+        "These steps can be filled in as few as {words.size.with_noun("word", "words")}."
+      </p>
+    }
+    <footer>
+      <button on.click={player.perform(score.of_steps(@routine), @routine.meter, 1)}>
+        <Icon name={icons.footprints}/>
+        "Hear it"
+      </button>
+      <button
+        class="primary"
+        on.click={
+          game.open(:homemade(@routine))
+          close()
+        }
+      >
+        "Fill it with words"
+      </button>
+    </footer>
+  </Modal>
+}
+
+view Shape() {
+  <div class="row">
+    <div class="segmented" role="group" aria-label="Meter">
+      for meter in Meter.all {
+        <button aria-pressed={@draft.meter == meter} on.click={@draft.meter = meter}>
+          {meter.label}
+        </button>
+      }
+    </div>
+    <div class="segmented" role="group" aria-label="Length">
+      for bars in lengths {
+        <button aria-pressed={@draft.bars == bars} on.click={@draft.bars = bars}>
+          "{bars} bars"
+        </button>
+      }
+    </div>
+  </div>
+}
+
+view Pad(pulse: Size, beat: Beat, is_sounding: Bool) {
+  live pulses = @draft.meter.pulses
+
+  <button
+    class="plain pad"
+    class.lit={is_sounding}
+    class.opens-bar={pulse % @pulses == 0}
+    aria-label="Bar {pulse / @pulses + 1}, beat {pulse % @pulses + 1}: {beat.name}"
+    on.click={@draft.cycle(pulse)}
+  >
+    match beat {
+      :heavy => <Mark stress={:heavy}/>
+      :light => <Mark stress={:light}/>
+      :hold => "···"
+    }
+  </button>
+}

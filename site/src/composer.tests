@@ -1,0 +1,52 @@
+import test_tabs { BrowserTab, css, open_tab, wait }
+import ./helpers { SilentSpeaker, choose, enter, laid }
+import ./sheet { steps_in }
+import ./speaker { Speaker }
+
+with test_tabs, Speaker = SilentSpeaker {}
+
+fn verdict(tab: BrowserTab) -> Text { tab.texts(css("dialog [role=status]")).join("") }
+
+test "a homemade routine is filled like any other, and stays in the list" {
+  tab = open_tab("/")
+  tab.click("Make your own")
+  tab.click("Reel")
+  tab.click("Bar 1, beat 3: heavy")
+  tab.click("Bar 2, beat 8: light")
+  tab.click("Fill it with words")
+  expect tab.texts(css("#dance-title, .facts")) == ["A Homemade Reel", "Reel · 2 bars"]
+  expect steps_in(tab, 1) == "XxxxXxXx" and steps_in(tab, 2) == "XxXxXxX"
+  enter(tab, "butter")
+  tab.reload()
+  choose(tab, "The Kesh")
+  choose(tab, "A Homemade Reel")
+  expect laid(tab) == "BUT ter" and steps_in(tab, 1) == "XxxxXxXx"
+}
+
+test "it says how few words could fill the steps" {
+  tab = open_tab("/")
+  tab.click("Make your own")
+
+  // No listed word fits more than five of these twelve steps.
+  expect verdict(tab) == "These steps can be filled in as few as 3 words."
+  tab.click("Bar 2, beat 2: light")
+  tab.click("Bar 2, beat 3: light")
+  tab.click("Bar 2, beat 4: heavy")
+  for beat in 4..=6 { tab.click("Bar 2, beat {beat}: light") }
+
+  // "abracadabra again" fills the seven that are left.
+  expect verdict(tab) == "These steps can be filled in as few as 2 words."
+}
+
+test "closing the dialog stops its steps, and keeps the draft" {
+  tab = open_tab("/")
+  tab.click("Make your own")
+  tab.click("Bar 1, beat 2: light")
+  tab.click("Hear it")
+  wait(500ms)
+  expect tab.name_of(css(".pad.lit")) == "Bar 1, beat 3: light"
+  tab.press("escape")
+  expect tab.is_disabled("Stop") and tab.texts(css("#dance-title")) == ["The Kesh"]
+  tab.click("Make your own")
+  expect tab.is_visible("Bar 1, beat 2: hold")
+}

@@ -1,0 +1,14 @@
+import ./routine { jig }
+
+test "a piece is found again by its key" {
+  piece = each(Piece.listed(:spear), :homemade(jig("Xxx X--")))
+  expect Piece.from_key(piece.key()) == piece
+}
+
+expect Piece.homemade(jig("Xxx X--")).key() == "jig.XxxX--"
+expect Piece.from_key(each("", "waltz", "jig.", "jig.Xx", "waltz.XxxXxx", "reel.XxxXxx")) is none
+
+test "each dance leads to the next, until the last" {
+  expect Piece.listed(:kesh).next() == Piece.listed(:soldier)
+  expect Piece.listed(:spear).next() is none and Piece.homemade(jig("XxxXxx")).next() is none
+}
