@@ -1,9 +1,10 @@
 // Words for Hard Shoes: the page's frame.
 import icons { Icon }
+import widgets/toasts
 import ./composer { Composer }
 import ./controls { Controls }
 import ./dance_list { DanceList }
-import ./finale { Finale }
+import ./finale { Finale, Invitation }
 import ./game
 import ./picker { Picker }
 import ./prompt { Prompt }
@@ -29,8 +30,12 @@ view Page() {
       <section class="paper light" aria-labelledby="dance-title">
         <Heading/>
         <Sheet/>
-        <Prompt/>
-        if game.verdict is some(verdict) { <Finale verdict={verdict}/> } else { <Picker/> }
+        if game.is_watching {
+          <Invitation/>
+        } else {
+          <Prompt/>
+          if game.verdict is some(verdict) { <Finale verdict={verdict}/> } else { <Picker/> }
+        }
       </section>
     </main>
     match @dialog {
@@ -38,6 +43,7 @@ view Page() {
       some(:composer) => <Composer on.close={@dialog = none}/>
       none => {}
     }
+    <toasts.ToastList/>
   </div>
 }
 

@@ -8,7 +8,7 @@ pub view Controls() {
   <div class="controls">
     <button class="go" disabled={game.chain.words.is_empty()} on.click={game.dance_words()}>
       <Icon name={icons.play}/>
-      "Dance my words"
+      if game.is_watching { "Dance the words" } else { "Dance my words" }
     </button>
     <button on.click={game.show_steps()}><Icon name={icons.footprints}/>"Hear the steps"</button>
     <div class="segmented" role="group" aria-label="Pace">

@@ -1,5 +1,6 @@
 // What takes the word list's place once every step is covered.
 import icons { Icon }
+import ./sharing
 import ./game
 import ./judge { Verdict }
 import ./rosette { Rosette }
@@ -9,7 +10,7 @@ pub view Finale(verdict: Verdict) {
     <Rosette medal={verdict.medal()}/>
     <div class="words">
       <h3 tabindex="-1" autofocus>"{verdict.medal().label} medal"</h3>
-      <p class="verse">{game.chain.words.map(word => word.spelling).join(", ")}"!"</p>
+      <Verse/>
       <ul>
         <Criterion is_met={verdict.is_within_par}>"No more words than par"</Criterion>
         <Criterion is_met={verdict.has_no_repeats}>"No word used twice"</Criterion>
@@ -21,9 +22,30 @@ pub view Finale(verdict: Verdict) {
             "Next: {next.title()}"<Icon name={icons.arrow_right}/>
           </button>
         }
+        <button on.click={sharing.copy_link()}><Icon name={icons.link}/>"Copy a link"</button>
       </div>
     </div>
   </div>
+}
+
+// What's there instead when the words came from a friend's link.
+pub view Invitation() {
+  <div class="finale">
+    <div class="words">
+      <h3>"Someone has sent you a dance"</h3>
+      <Verse/>
+      <div class="row">
+        <button class="primary" on.click={game.dance_words()}>
+          <Icon name={icons.play}/>"Watch it"
+        </button>
+        <button on.click={game.open(game.piece)}>"Try it with my own words"</button>
+      </div>
+    </div>
+  </div>
+}
+
+view Verse() {
+  <p class="verse">{game.chain.words.map(word => word.spelling).join(", ")}"!"</p>
 }
 
 view Criterion(is_met: Bool, children: view()) {

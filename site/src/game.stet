@@ -23,6 +23,9 @@ pub var chain = Chain(first_piece.routine().stresses())
 pub var is_hinted = false
 pub var remark: Remark? = none
 
+// The words are someone else's, so they can't be changed, saved or given a medal.
+pub var is_watching = false
+
 live saved = storage.slot("progress", Progress {})
 live tune = @piece.notes()
 live solver = Solver(@list, @routine.stresses())
@@ -44,18 +47,32 @@ pub live verdict = if @chain.is_complete() {
 // The word that the player is considering, which the sheet holds up against the next steps.
 pub var trial: Word? = none
 
-task resume { open(Piece.from_key(@saved.value.current) else first_piece) }
+pub fn resume() { open(Piece.from_key(@saved.value.current) else first_piece) }
 
 // Goes to a piece, with whatever words were last left on it.
 pub fn open(piece: Piece) {
-  player.stop()
   key = piece.key()
   attempt = copy @saved.value.attempt(key)
-  @piece = piece
-  @chain = progress.replay(attempt.words, piece.routine().stresses(), @list)
+  show(piece, progress.replay(attempt.words, piece.routine().stresses(), @list))
   @is_hinted = attempt.is_hinted
-  @remark = none
+  @is_watching = false
   @saved.change(it => it.visit(key))
+}
+
+// Shows someone else's words. Returns false if they don't finish the piece by the rules.
+pub fn watch(piece: Piece, marked_words: [Text]) -> Bool {
+  sent = progress.replay(marked_words, piece.routine().stresses(), @list)
+  if not sent.is_complete() { return false }
+  show(piece, sent)
+  @is_watching = true
+  true
+}
+
+fn show(piece: Piece, chain: Chain) {
+  player.stop()
+  @piece = piece
+  @chain = chain
+  @remark = none
 }
 
 fn save() {

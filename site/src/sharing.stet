@@ -1,0 +1,37 @@
+// Links that carry a finished dance to a friend, and the page's first move when it's opened by one.
+import browser
+import router
+import widgets/toasts
+import ./game
+import ./piece { Piece }
+
+pub action copy_link() {
+  skip if running
+
+  words = game.chain.words.map(word => word.marked()).join(".")
+  page = "{window.location.origin}{window.location.pathname}"
+  link = "{page}?dance={game.piece.key()}&words={words}"
+  if await Clipboard.write(link) {
+    toasts.show("Link copied. Whoever opens it can watch your words danced.", kind: :success)
+  } else {
+    toasts.show("This browser wouldn’t copy the link, which is {link}", kind: :error, duration: 0s)
+  }
+}
+
+task start {
+  key = router.query("dance") else return game.resume()
+  words = (router.query("words") else "").split('.').list().map(word => Text(word))
+  if Piece.from_key(key) is some(piece) and game.watch(piece, words) {
+    // Once the visitor has moved on, a reload shouldn't bring the link's dance back.
+    await until not game.is_watching
+  } else {
+    game.resume()
+    toasts.show(
+      "That link doesn’t hold a finished dance. It may have been cut short.",
+      kind: :warning,
+      duration: 10s,
+    )
+  }
+
+  router.replace("/")
+}
