@@ -17,8 +17,10 @@ header { display: flex; align-items: center; gap: 8px }
 header button { border-color: #fff3; background: #ffffff14; color: var(--paper) }
 header button:hover { background: #ffffff29 }
 
-h1 { margin: 0 auto 0 0; font-size: 30px; font-weight: 400; white-space: nowrap }
+h1 { margin: 0; font-size: 30px; font-weight: 400; white-space: nowrap }
 h1 em { color: var(--gold); font-weight: 700 }
+
+.tagline { flex: 1; margin: 6px 0 0 12px; color: #b9cfc4 }
 
 main {
   display: grid;
@@ -44,6 +46,8 @@ main {
 
 .heading { display: flex; flex-wrap: wrap; align-items: baseline; gap: 0 12px }
 .heading h2 { margin: 0; font-size: 26px }
-.tally { margin: 0 0 0 auto; font-weight: 600 }
+.legend { display: flex; gap: 12px; margin: 0 10px 0 auto; color: var(--faint-ink); font-size: 13px }
+.legend :global(.mark) { margin: -2px 4px 0 0 }
+.tally { margin: 0; font-weight: 600 }
 .tally.over { color: var(--heel) }
 .facts { margin: 0; color: var(--faint-ink) }

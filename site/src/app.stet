@@ -6,6 +6,8 @@ import ./controls { Controls }
 import ./dance_list { DanceList }
 import ./finale { Finale, Invitation }
 import ./game
+import ./help { Help }
+import ./marks { Mark }
 import ./picker { Picker }
 import ./prompt { Prompt }
 import ./sheet { Sheet }
@@ -14,7 +16,7 @@ import ./stage { Stage }
 
 with Speaker = WebAudio {}
 
-type Dialog = dances | composer
+type Dialog = dances | composer | help
 
 view Page() {
   var dialog: Dialog? = none
@@ -22,8 +24,10 @@ view Page() {
   <div class="hall dark">
     <header>
       <h1>"Words for " <em>"Hard Shoes"</em></h1>
+      <p class="tagline">"Fill the steps with words, and hear them danced."</p>
       <button on.click={@dialog = :dances}><Icon name={icons.list_music}/>"Dances"</button>
       <button on.click={@dialog = :composer}><Icon name={icons.pencil}/>"Make your own"</button>
+      <button on.click={@dialog = :help}><Icon name={icons.circle_help}/>"How to play"</button>
     </header>
     <main>
       <section class="wings" aria-label="The stage"><Stage/><Controls/></section>
@@ -41,6 +45,7 @@ view Page() {
     match @dialog {
       some(:dances) => <DanceList on.close={@dialog = none}/>
       some(:composer) => <Composer on.close={@dialog = none}/>
+      some(:help) => <Help on.close={@dialog = none}/>
       none => {}
     }
     <toasts.ToastList/>
@@ -51,6 +56,10 @@ view Heading() {
   <div class="heading">
     <h2 id="dance-title">{game.piece.title()}</h2>
     <p class="facts">{game.routine.summary()}</p>
+    <p class="legend">
+      <span><Mark stress={:heavy}/>"stressed, heel"</span>
+      <span><Mark stress={:light}/>"unstressed, toe"</span>
+    </p>
     if game.par is some(par) {
       <p class="tally" class.over={game.chain.words.size > par}>
         "{game.chain.words.size.with_noun("word", "words")} · par {par}"

@@ -133,7 +133,7 @@ view Alphabet() {
   </div>
 }
 
-view Chip(word: Word, ...span) {
+pub view Chip(word: Word, ...span) {
   <span class="word" role="img" aria-label={word.marked()} ...>
     for index, stress in word.stresses key index {
       <span class="part"><Mark stress={stress}/>{word.marked_syllable(index)}</span>

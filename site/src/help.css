@@ -1,0 +1,6 @@
+p { margin: 0 }
+ol { display: grid; gap: 12px; margin: 0; padding-left: 22px }
+li { margin: 0 }
+
+.examples { display: flex; flex-wrap: wrap; gap: 6px; margin-top: 6px }
+.examples > :global(span) { border-radius: 9px; background: var(--paper-shade) }

@@ -1,0 +1,45 @@
+// How to play.
+import ./marks { Mark }
+import ./modal { Modal }
+import ./picker { Chip }
+import ./word { Word }
+
+pub view Help(on.close) {
+  <Modal title="How to play" on.close={on.close()}>
+    <p>"Cover the dancer’s steps with words from the list, one syllable to a step."</p>
+    <ol>
+      <li>
+        <strong>"Match every stress. "</strong>
+        "A stressed syllable takes a heavy step "
+        <Mark stress={:heavy}/>
+        " and becomes a heel strike. Any other takes a light step "
+        <Mark stress={:light}/>
+        " and becomes a toe tap. A step that’s held is still one step, and a word may cross a bar line."
+        <Examples words="BUT-ter-fly ba-NAN-a KAN-ga-ROO"/>
+      </li>
+      <li>
+        <strong>"Link the words. "</strong>
+        "Each starts with the last letter of the one before."
+        <Examples words="FID-dle EL-e-phant TEA-pot"/>
+      </li>
+      <li>
+        <strong>"Say it either way. "</strong>
+        "A word with two pronunciations is listed twice, and you may use whichever fits."
+        <Examples words="REC-ord re-CORD"/>
+      </li>
+    </ol>
+    <p>
+      "The fiddler joins in for each bar that you complete, and you’re warned as soon as no words can "
+      "finish the dance. For gold, use no more words than par, none of them twice, and no hints. Two "
+      "of those three win silver."
+    </p>
+  </Modal>
+}
+
+view Examples(words: Str) {
+  <span class="examples">
+    for marked in words.words().list() {
+      if Word.read(marked) is some(word) { <Chip word={word}/> }
+    }
+  </span>
+}
