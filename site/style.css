@@ -40,3 +40,7 @@ dialog h2 { margin: 0; font-size: 26px }
 
 .mark[data-stress=heavy] { background: var(--heel) }
 .mark[data-stress=light] { border: 0.2em solid var(--toe); transform: scale(0.62) }
+
+@media (prefers-reduced-motion: reduce) {
+  * { animation: none !important; transition: none !important }
+}

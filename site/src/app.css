@@ -5,7 +5,7 @@
   box-sizing: border-box;
   max-width: 1440px;
   height: 100dvh;
-  min-height: 680px;
+  min-height: 600px;
   margin: 0 auto;
   padding: 14px 24px 22px;
   background: none;
@@ -51,3 +51,27 @@ main {
 .tally { margin: 0; font-weight: 600 }
 .tally.over { color: var(--heel) }
 .facts { margin: 0; color: var(--faint-ink) }
+
+@media (width < 1100px) {
+  .tagline { display: none }
+  h1 { flex: 1 }
+}
+
+/* On a small screen the stage sits above the paper, beside its buttons. */
+@media (width < 900px) {
+  .hall { gap: 8px; min-height: 800px; padding: 8px }
+  main { grid-template: clamp(168px, 22dvh, 280px) minmax(0, 1fr) / minmax(0, 1fr); gap: 8px }
+  .wings { flex-direction: row; gap: 8px }
+  .paper { gap: 8px; padding: 10px 12px }
+}
+
+@media (width < 700px) {
+  header { gap: 4px }
+  h1 { font-size: clamp(18px, 5.8vw, 26px) }
+  header button { padding-inline: 10px }
+  header button span { position: absolute; width: 1px; overflow: hidden; clip-path: inset(50%) }
+  .heading { justify-content: space-between }
+  .heading h2 { font-size: 19px }
+  .facts, .legend { display: none }
+  .tally { font-size: 13px }
+}

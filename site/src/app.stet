@@ -25,9 +25,15 @@ view Page() {
     <header>
       <h1>"Words for " <em>"Hard Shoes"</em></h1>
       <p class="tagline">"Fill the steps with words, and hear them danced."</p>
-      <button on.click={@dialog = :dances}><Icon name={icons.list_music}/>"Dances"</button>
-      <button on.click={@dialog = :composer}><Icon name={icons.pencil}/>"Make your own"</button>
-      <button on.click={@dialog = :help}><Icon name={icons.circle_help}/>"How to play"</button>
+      <button on.click={@dialog = :dances}>
+        <Icon name={icons.list_music}/><span>"Dances"</span>
+      </button>
+      <button on.click={@dialog = :composer}>
+        <Icon name={icons.pencil}/><span>"Make your own"</span>
+      </button>
+      <button on.click={@dialog = :help}>
+        <Icon name={icons.circle_help}/><span>"How to play"</span>
+      </button>
     </header>
     <main>
       <section class="wings" aria-label="The stage"><Stage/><Controls/></section>

@@ -1,5 +1,3 @@
-p { margin: 0 }
-
 .bars { display: grid; grid-template-columns: repeat(calc(2 * var(--pulses)), minmax(0, 1fr)); gap: 8px 3px }
 
 .pad {

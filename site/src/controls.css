@@ -11,3 +11,10 @@
 .segmented { grid-column: span 2; width: auto; background: #0005 }
 .segmented button { flex: 1 }
 .segmented button[aria-pressed=true] { background: #ffffff29 }
+
+@media (width < 900px) {
+  .controls { flex: 0 0 186px; grid-template-columns: 1fr 1fr; gap: 6px }
+  .controls > :nth-child(-n + 2) { grid-column: span 2; min-height: 0 }
+  .controls > button { width: auto; height: auto }
+  .segmented button { height: 100%; padding-inline: 0 }
+}

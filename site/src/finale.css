@@ -1,7 +1,7 @@
 .finale {
   --size: clamp(64px, 12vw, 150px);
   display: flex;
-  flex: 1;
+  flex: 1 0 250px;
   align-items: safe center;
   justify-content: center;
   gap: clamp(14px, 3vw, 40px);
@@ -18,9 +18,14 @@
 .words { display: grid; gap: 10px; max-width: 560px }
 h3 { margin: 0; outline: none; font-size: 30px; line-height: 1.1 }
 
-.verse { margin: 0; font: italic 19px/1.35 var(--font-heading) }
-.verse::first-letter { text-transform: uppercase }
+.verse { margin: 0; font: italic 19px/1.35 var(--font-heading); text-transform: capitalize }
 
 ul { display: grid; gap: 3px; margin: 0; padding: 0; list-style: none }
 li { display: flex; gap: 8px; margin: 0; color: #14573f }
 li.missed { color: var(--heel) }
+
+@media (width < 700px) {
+  h3 { font-size: 24px }
+  .finale { flex-basis: 290px }
+  .verse { order: 1; font-size: 16px }
+}

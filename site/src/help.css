@@ -1,5 +1,4 @@
-p { margin: 0 }
-ol { display: grid; gap: 12px; margin: 0; padding-left: 22px }
+ol { display: grid; gap: 12px; padding-left: 22px }
 li { margin: 0 }
 
 .examples { display: flex; flex-wrap: wrap; gap: 6px; margin-top: 6px }

@@ -1,4 +1,4 @@
-.picker { display: flex; flex: 1; flex-direction: column; gap: 10px; min-height: 0 }
+.picker { display: flex; flex: 1 0 250px; flex-direction: column; gap: 10px; min-height: 0 }
 
 .tools { display: flex; flex-wrap: wrap; align-items: center; gap: 8px 18px }
 #word { flex: 1 1 150px; width: 0; font-size: 17px }
@@ -20,7 +20,7 @@
 
 .shelf {
   flex: 1;
-  min-height: 110px;
+  min-height: 0;
   padding: 10px;
   overflow-y: auto;
   border-radius: 12px;
@@ -55,3 +55,14 @@
 .part { position: relative; display: grid; justify-items: center; gap: 1px; font-size: 15px }
 .part + .part::before { content: "·"; position: absolute; bottom: 0; left: -7px; width: 7px; color: var(--faint-ink); text-align: center }
 .part :global(.mark) { font-size: 11px }
+
+@media (width < 700px) {
+  .picker { flex-basis: 290px; gap: 6px }
+  .tools { justify-content: space-between; gap: 6px }
+  #word { flex-basis: 100% }
+  .lengths button { padding-inline: 6px }
+  .lengths, .fitting { gap: 4px; font-size: 12.5px }
+  .alphabet { overflow-x: auto }
+  .alphabet button { flex: 0 0 10.2% }
+  .shelf { padding: 6px }
+}

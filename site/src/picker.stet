@@ -97,7 +97,7 @@ fn nothing_found() -> Text {
 
 view Filters() {
   <div class="lengths" role="group" aria-label="Syllables">
-    <span class="wide-only">"Syllables"</span>
+    <span>"Syllables"</span>
     <div class="segmented">
       for length in Length.all {
         <button

@@ -1,26 +1,37 @@
 .prompt {
   display: flex;
+  flex: none;
   flex-wrap: wrap;
   align-items: center;
+  justify-content: end;
   gap: 0 2px;
-  min-height: 44px;
   padding-bottom: 8px;
   border-bottom: 1px solid var(--rule);
 }
 
-.prompt p { flex: 1 1 300px; margin: 0 8px 0 0; line-height: 1.3 }
+/* There's always room for the warning, so that the list doesn't jump when it comes. */
+.messages { display: grid; flex: 1 1 380px; align-content: center; min-height: 46px; margin-right: 6px }
+.messages p { margin: 0; line-height: 1.25 }
 .refusal { color: var(--heel); font-weight: 600 }
 
 .dead-end {
   display: flex;
   align-items: center;
-  gap: 10px;
-  margin-bottom: -8px;
-  padding: 6px 8px 6px 12px;
+  gap: 8px;
+  padding: 5px 6px 5px 10px;
   border-radius: 10px;
   background: #f9d9cb;
   color: #74200a;
+  font-size: 14px;
 }
 
-.dead-end p { flex: 1; margin: 0; line-height: 1.3 }
+.dead-end p { flex: 1 }
 .dead-end :global(svg), .dead-end button { flex: none }
+.dead-end button { background: var(--heel); color: #fff }
+
+@media (width < 700px) {
+  .prompt { justify-content: space-between; padding-bottom: 2px }
+  .messages { margin: 0; font-size: 14px }
+  .dead-end { font-size: 13px }
+  .dead-end :global(svg) { display: none }
+}

@@ -9,9 +9,11 @@ live message = game.remark?.text
   else if game.ending is none { "" } else { advice.next_move(game.chain) }
 
 pub view Prompt() {
-  if game.ending is none { <DeadEnd/> }
   <div class="prompt">
-    <p role="status" class.refusal={game.remark?.is_refusal else false}>{@message}</p>
+    <div class="messages">
+      if game.ending is none { <DeadEnd/> }
+      <p role="status" class.refusal={game.remark?.is_refusal else false}>{@message}</p>
+    </div>
     <button
       class="ghost small"
       disabled={game.ending is none or game.chain.is_complete()}

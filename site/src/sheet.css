@@ -1,9 +1,12 @@
 .sheet {
+  --row: 28px;
   display: grid;
   grid-template-columns: 1fr 1fr;
   gap: 8px 0;
-  margin: 0;
-  padding: 0;
+  min-height: 66px;
+  margin: -4px 0 0;
+  padding: 4px 0 0;
+  overflow: hidden auto;
   list-style: none;
 }
 
@@ -14,6 +17,7 @@
   margin: 0;
   padding: 2px 4px 4px;
   border-left: 2px solid var(--ink);
+  scroll-margin-top: 4px;
 }
 
 .bar:nth-child(even) { border-right: 2px solid var(--ink) }
@@ -27,30 +31,33 @@
   display: grid;
   place-items: center;
   width: calc(100% / var(--length));
-  height: 28px;
-  font-size: 20px;
+  height: var(--row);
+  font-size: calc(var(--row) * 0.7);
 }
 
 .held .beat::after {
   content: "";
   position: absolute;
-  left: calc(50% + 15px);
-  width: calc(100% * (var(--length) - 1) - 6px);
+  left: calc(50% + 0.75em);
+  width: calc(100% * (var(--length) - 1) - 0.5em);
   border-top: 2px dotted var(--rule);
 }
 
 .syllable {
   display: grid;
   place-items: center;
-  height: 28px;
+  height: var(--row);
   margin: 0 2px;
   border-radius: 7px;
   background: var(--paper-shade);
   color: var(--faint-ink);
   /* A long syllable shrinks to fit its step. */
-  font-size: min(16px, 128cqw / var(--letters, 2));
+  font-size: min(var(--row) * 0.56, var(--room, 112cqw) / var(--letters, 2));
   white-space: nowrap;
 }
+
+/* Small letters are narrower than capitals. */
+.step:has(:global([data-stress=light])) { --room: 150cqw }
 
 .next .syllable { box-shadow: inset 0 0 0 2px var(--ink); color: var(--ink); font-weight: 700 }
 
@@ -58,8 +65,8 @@
 
 /* A word's syllables run together into one tile. */
 .step .laid, .step .matching, .step .clashing { margin: 0; border-radius: 0; box-shadow: none; font-weight: 600 }
-.step .first { margin-left: 2px; border-top-left-radius: 14px; border-bottom-left-radius: 14px }
-.step .last { margin-right: 2px; border-top-right-radius: 14px; border-bottom-right-radius: 14px }
+.step .first { margin-left: 2px; border-top-left-radius: 12px; border-bottom-left-radius: 12px }
+.step .last { margin-right: 2px; border-top-right-radius: 12px; border-bottom-right-radius: 12px }
 
 .step .laid { background: #17594a; color: #fff; animation: land 0.25s ease-out }
 .step .laid.odd { background: #2c4a73 }
@@ -75,3 +82,16 @@
 .complete::after { content: "♫"; position: absolute; top: 0; right: 3px; color: #8a5d00; font-size: 13px }
 
 @keyframes land { from { transform: translateY(-6px) } }
+
+/* A short routine has room to be written large. */
+@media (width >= 1100px) and (height >= 720px) {
+  .short { --row: 46px; margin-top: 6px; padding-top: 8px }
+  .middling { --row: 38px }
+}
+
+@media (width < 700px) {
+  .sheet { grid-template-columns: 1fr; gap: 4px; min-height: 124px }
+  .bar { padding: 0 2px 2px; border-right: 2px solid var(--ink) }
+  .beat { font-size: 18px }
+  .complete::after { top: -3px; right: 1px; font-size: 11px }
+}

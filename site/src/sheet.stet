@@ -8,8 +8,22 @@ import ./slots { Syllable }
 live syllables = slots.syllables(game.chain, game.trial)
 
 pub view Sheet() {
+  live step = player.step else min(game.chain.covered, game.routine.steps.size - 1)
+  live bar_in_use = game.routine.steps.get(@step)?.bar
+
+  // A long routine may have to scroll. It follows the dancer, and then waits at the next free step.
+  task follow {
+    restart on @bar_in_use, game.piece
+
+    bar = @bar_in_use else return
+    Window.scroll_into_view("bar-{bar + 1}")
+    Window.scroll_into_view("bar-{bar}")
+  }
+
   <ol
     class="sheet"
+    class.short={game.routine.bars <= 2}
+    class.middling={2 < game.routine.bars <= 4}
     class.stuck={game.ending is none}
     aria-label="The routine"
     style.--pulses={game.routine.meter.pulses}
@@ -21,7 +35,7 @@ pub view Sheet() {
 view Bar(bar: Size) {
   live is_complete = game.routine.is_bar_complete(bar, game.chain.covered)
 
-  <li class="bar" class.complete={@is_complete} aria-label="Bar {bar + 1}">
+  <li id="bar-{bar}" class="bar" class.complete={@is_complete} aria-label="Bar {bar + 1}">
     for index, step in game.routine.steps key index {
       if step.bar == bar { <Place step={step} index={index}/> }
     }
