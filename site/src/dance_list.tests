@@ -43,6 +43,7 @@ test "the list shows a dance's best medal, even after starting over" {
   tab.click("Start over")
   enter(tab, "butterfly yesterday yesterday yak")
   tab.click("Next: Soldier’s Joy")
+  expect tab.is_focused("Next word")
   expect title(tab) == "Soldier’s Joy, Reel · 2 bars" and laid(tab) == ""
   tab.click("Dances")
   expect tab.count(css("dialog [data-medal]")) == 1

@@ -3,7 +3,14 @@ import icons { Icon }
 import ./sharing
 import ./game
 import ./judge { Verdict }
+import ./picker
+import ./piece { Piece }
 import ./rosette { Rosette }
+
+fn move_on(piece: Piece) {
+  game.open(piece)
+  picker.focus_field()
+}
 
 pub view Finale(verdict: Verdict) {
   <div class="finale">
@@ -18,7 +25,7 @@ pub view Finale(verdict: Verdict) {
       </ul>
       <div class="row">
         if game.piece.next() is some(next) {
-          <button class="primary" on.click={game.open(next)}>
+          <button class="primary" on.click={move_on(next)}>
             "Next: {next.title()}"<Icon name={icons.arrow_right}/>
           </button>
         }
@@ -38,7 +45,7 @@ pub view Invitation() {
         <button class="primary" on.click={game.dance_words()}>
           <Icon name={icons.play}/>"Watch it"
         </button>
-        <button on.click={game.open(game.piece)}>"Try it with my own words"</button>
+        <button on.click={move_on(game.piece)}>"Try it with my own words"</button>
       </div>
     </div>
   </div>

@@ -4,9 +4,9 @@ import ./word_list
 test "the help's examples are all listed, as it marks them" with test_tabs {
   tab = open_tab("/")
   tab.click("How to play")
-  listed = word_list.load().map(word => word.marked())
-  expect tab.count(css("dialog .word")) == 8
-  expect listed.count(marked => tab.count(css("dialog .word[aria-label='{marked}']")) == 1) == 8
+  listed = word_list.load().map(word => word.marked().replace("-", " "))
+  examples = tab.texts(css("dialog .word"))
+  expect examples.size == 8 and examples.all(example => listed.has(example))
   tab.click("Close")
   expect tab.count(role(:dialog)) == 0
 }

@@ -18,6 +18,12 @@ task clear_typing {
 
 pub fn show_hint() {
   if game.hint() is some(word) { @search.typed = word.spelling }
+  focus_field()
+}
+
+// On a touch screen this would cover the list with a keyboard, so there it does nothing.
+pub fn focus_field() {
+  if not Window.matches_media("(pointer: coarse)") { Window.focus("word") }
 }
 
 pub view Picker() {
@@ -46,7 +52,12 @@ pub view Picker() {
 
   fn press(key: KeyEvent) {
     @pointed_at = none
-    if key.key is "ArrowDown" | "ArrowUp" { @has_used_arrows = true }
+    if key.key is "ArrowDown" | "ArrowUp" and not @is_choosing {
+      key.prevent_default()
+      @has_used_arrows = true
+      return
+    }
+
     if key.key == "Enter" and not @is_choosing { return }
     if key.key == "Enter" and @results.is_empty() {
       game.refuse(advice.not_listed(@search.typed.trim()))

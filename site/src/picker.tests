@@ -80,7 +80,10 @@ test "Enter in an empty field lays nothing, until an arrow has chosen a word" {
   expect laid(tab) == ""
   tab.press("down")
   tab.press("enter")
-  expect laid(tab) == "ZEAL"
+  expect laid(tab) == "ZA ny"
+  tab.press("down")
+  tab.press("down")
+  expect tab.texts(css(".matching, .clashing")) == ["YACHTS", "man"]
 }
 
 test "the filters narrow the list" {

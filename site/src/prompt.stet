@@ -42,7 +42,13 @@ view DeadEnd() {
     <Icon name={icons.triangle_alert}/>
     <p><strong>"Dead end. "</strong>{advice.dead_end(game.chain)}</p>
     if game.words_astray is some(count) {
-      <button class="small" on.click={game.take_back(count: count)}>
+      <button
+        class="small"
+        on.click={
+          game.take_back(count: count)
+          picker.focus_field()
+        }
+      >
         "Go back {count.with_noun("word", "words")}"
       </button>
     }

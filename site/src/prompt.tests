@@ -16,6 +16,7 @@ test "a dead end is announced at once, and Go back leaves it" {
   expect tab.is_disabled("Hint")
   tab.click("Go back 1 word")
   expect tab.count(role(:alert)) == 0 and laid(tab) == "BUT ter fly"
+  expect tab.is_focused("Next word")
 }
 
 test "the warning comes while words still fit, and counts the way back" {
@@ -38,7 +39,7 @@ test "hints alone finish the dance" {
   tab.click("Hint")
   expect prompt(tab) == "Try AB-ra-ca-DAB-ra. The dance can be finished from there."
   expect laid(tab) == "" and tab.texts(css(".matching")) == ["AB", "ra", "ca", "DAB", "ra"]
-  tab.press_in("Next word", "enter")
+  tab.press("enter")
   for _ in 0..2 {
     tab.click("Hint")
     tab.press_in("Next word", "enter")
