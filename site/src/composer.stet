@@ -17,10 +17,11 @@ var draft = Draft()
 
 pub view Composer(on.close) {
   live routine = @draft.routine()
+  live step = player.step_in(@routine)
   live empty = Chain(@routine.stresses())
   live shortest = Solver(game.list, @empty.steps).finish(@empty)
 
-  // The dancer may be partway through some other steps, which would light the wrong pulses here.
+  // What's being danced is out of date as soon as a beat is changed.
   task hush {
     restart on @draft
 
@@ -37,7 +38,7 @@ pub view Composer(on.close) {
     <Shape/>
     <div class="bars" style.--pulses={@draft.meter.pulses}>
       for pulse, beat in @draft.beats() key pulse {
-        is_sounding = player.step is some(step) and @routine.steps.get(step)?.start == pulse
+        is_sounding = @step is some(step) and @routine.steps.get(step)?.start == pulse
         <Pad pulse={pulse} beat={beat} is_sounding={is_sounding}/>
       }
     </div>
@@ -47,7 +48,7 @@ pub view Composer(on.close) {
       </p>
     }
     <footer>
-      <button on.click={player.perform(score.of_steps(@routine), @routine.meter, 1)}>
+      <button on.click={player.perform(score.of_steps(@routine), @routine, 1)}>
         <Icon name={icons.footprints}/>
         "Hear it"
       </button>

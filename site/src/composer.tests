@@ -45,6 +45,7 @@ test "closing the dialog stops its steps, and keeps the draft" {
   tab.click("Hear it")
   wait(500ms)
   expect tab.name_of(css(".pad.lit")) == "Bar 1, beat 3: light"
+  expect tab.count(css(".sheet .sounding")) == 0
   tab.press("escape")
   expect tab.is_disabled("Stop") and tab.texts(css("#dance-title")) == ["The Kesh"]
   tab.click("Make your own")

@@ -121,16 +121,16 @@ pub fn lay(picked: Word) {
 
 fn dance_from_bar(bar: Size) {
   passage = score.of_words(@routine, @tune, @chain).starting_at(bar * @routine.meter.pulses)
-  player.perform(passage, @routine.meter, 1)
+  player.perform(passage, @routine, 1)
 }
 
 // A short routine that's finished is danced twice, as it would be on the right foot and the left.
 pub fn dance_words() {
   rounds = if @chain.is_complete() and @routine.bars <= 4 { 2 } else { 1 }
-  player.perform(score.of_words(@routine, @tune, @chain), @routine.meter, rounds)
+  player.perform(score.of_words(@routine, @tune, @chain), @routine, rounds)
 }
 
-pub fn show_steps() { player.perform(score.of_steps(@routine), @routine.meter, 1) }
+pub fn show_steps() { player.perform(score.of_steps(@routine), @routine, 1) }
 
 pub fn refuse(text: Str) { @remark = Remark { text, is_refusal: true } }
 

@@ -1,27 +1,41 @@
 // The performance that's under way, and its clock.
+import json { Json }
+import storage
 import ./cues { Pace, Performance }
-import ./routine { Meter }
+import ./routine { Routine }
 import ./score { Score }
 import ./speaker { Speaker }
 
 // The dancer takes this many seconds to come to rest after the last step.
 const settling_seconds = 0.4
 
-pub var pace = Pace.steady
-pub var is_muted = false
+data Settings { pace: Pace = :steady, is_muted: Bool = false }
+Settings is Json
+
+live settings = storage.slot("settings", Settings {})
+pub live pace = @settings.value.pace
+pub live is_muted = @settings.value.is_muted
+
+var routine: Routine? = none
 pub var performance: Performance? = none
 
 // The seconds since the performance's first pulse, which are negative just before it.
 pub var time = 0.0
 
-pub live step = @performance?.step_at(@time)
+live step = @performance?.step_at(@time)
 
-pub action perform(score: Score, meter: Meter, rounds: Size) {
+// The step that the dancer is on, if it's this routine that she's dancing.
+pub fn step_in(routine: Routine) -> Size? {
+  if @routine == routine { @step } else { none }
+}
+
+pub action perform(score: Score, routine: Routine, rounds: Size) {
   restart if running
 
-  planned = Performance.of(score, rounds, meter, @pace)
+  planned = Performance.of(score, rounds, routine.meter, @pace)
   delay = Speaker.play(if @is_muted { [] } else { planned.cues() })
   start = Clock.monotonic()
+  @routine = routine
   @performance = planned
   @time = -delay
   while @time < planned.seconds() + settling_seconds {
@@ -42,10 +56,10 @@ pub fn stop() {
 // A performance is planned as it begins, so one that's under way can't follow these changes.
 pub fn set_pace(pace: Pace) {
   stop()
-  @pace = pace
+  @settings.change(it => it.pace = pace)
 }
 
 pub fn set_muted(is_muted: Bool) {
   stop()
-  @is_muted = is_muted
+  @settings.change(it => it.is_muted = is_muted)
 }

@@ -99,3 +99,13 @@ test "while the page is muted, the dance goes on in silence" {
   tab.click("Dance my words")
   expect taps() == "Xxx"
 }
+
+test "the pace and the muting outlast a reload" {
+  tab = open_tab("/")
+  tab.click("Lively")
+  tab.click("Mute")
+  tab.reload()
+  expect tab.attribute("Lively", "aria-pressed") == "true"
+  tab.click("Hear the steps")
+  expect Speaker.play.calls.size == 1 and last_played() == []
+}

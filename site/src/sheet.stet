@@ -6,9 +6,10 @@ import ./routine { Step }
 import ./slots { Syllable }
 
 live syllables = slots.syllables(game.chain, game.trial)
+live sounding = player.step_in(game.routine)
 
 pub view Sheet() {
-  live step = player.step else min(game.chain.covered, game.routine.steps.size - 1)
+  live step = @sounding else min(game.chain.covered, game.routine.steps.size - 1)
   live bar_in_use = game.routine.steps.get(@step)?.bar
 
   // A long routine may have to scroll. It follows the dancer, and then waits at the next free step.
@@ -49,7 +50,7 @@ view Place(step: Step, index: Size) {
     class="step"
     class.held={step.length > 1}
     class.next={@is_next}
-    class.sounding={player.step == index}
+    class.sounding={@sounding == index}
     style.--length={step.length}
   >
     <span class="beat" role="img" aria-label={step.stress.name}><Mark stress={step.stress}/></span>

@@ -45,7 +45,9 @@ fn schedule(cues: [Cue]) -> F64 {
   }
 
   @playing = volume
-  lead_seconds
+
+  // Wireless headphones can lag by a whole step, and the dancer waits for them.
+  lead_seconds + (if context.supports("outputLatency") { context.output_latency } else { 0.0 })
 }
 
 // A phone suspends a page's sound during a call, or when another app takes it.
