@@ -139,7 +139,6 @@ proof fn misses_nothing(solver: Solver, at: Size, words: [Word]) {
   claim solver.rows[at].get(words[0].first_letter()) is some(best) and best.words <= words.size
   decreases words.size
 
-  prove words.size > 0
   prove spoken(words) == words[0].stresses + spoken(words[1..])
 
   end = at + words[0].length()
