@@ -72,3 +72,13 @@ test "saved words that break the rules are dropped" {
   tab.visit("/")
   expect title(tab) == "The Kesh, Jig · 2 bars" and laid(tab) == "OT ter"
 }
+
+test "each dance is listed with its first two bars" {
+  tab = open_tab("/")
+  tab.click("Dances")
+
+  // The Irish Washerwoman opens with "Xxx Xxx" and "Xxx X-x".
+  expect tab.texts(css("dialog li:nth-child(3)")) == ["The Irish Washerwoman Jig · 4 bars"]
+  expect tab.count(css("dialog li:nth-child(3) [data-stress=heavy]")) == 4
+  expect tab.count(css("dialog li:nth-child(3) [data-stress=light]")) == 7
+}

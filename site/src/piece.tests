@@ -12,3 +12,10 @@ test "each dance leads to the next, until the last" {
   expect Piece.listed(:kesh).next() == Piece.listed(:soldier)
   expect Piece.listed(:spear).next() is none and Piece.homemade(jig("XxxXxx")).next() is none
 }
+
+test "a homemade routine's tune is in its own meter" {
+  meter = each(Meter.all)
+  routine = Routine.read(meter, "X".repeat(meter.pulses)) else panic("it isn't a routine")
+  melody = Piece.homemade(routine).notes().filter(note => note.voice == :fiddle)
+  expect melody.sum(note => note.length) == meter.pulses
+}

@@ -109,3 +109,10 @@ test "the pace and the muting outlast a reload" {
   tab.click("Hear the steps")
   expect Speaker.play.calls.size == 1 and last_played() == []
 }
+
+test "eight bars are danced only once" {
+  steps = "X-----".repeat(8)
+  tab = open_tab("/?dance=jig.{steps}&words=DRUM.MOON.NET.TEA.ARM.MAP.PIG.GOAT")
+  tab.click("Watch it")
+  expect taps() == "XXXXXXXX"
+}
