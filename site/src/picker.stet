@@ -9,6 +9,11 @@ import ./word { Word }
 var search = Search {}
 live results = @search.results(game.list, game.chain)
 
+live placeholder = match game.chain.next_letter() {
+  some(letter) => "Type a word that starts with {capital(letter)}, or pick one"
+  none => "Type a word, or pick one"
+}
+
 // What was typed was meant for steps that are no longer next.
 task clear_typing {
   restart on game.chain
@@ -52,6 +57,7 @@ pub view Picker() {
 
   fn press(key: KeyEvent) {
     @pointed_at = none
+    if key.key == "Escape" { @search.typed = "" }
     if key.key is "ArrowDown" | "ArrowUp" and not @is_choosing {
       key.prevent_default()
       @has_used_arrows = true
@@ -76,7 +82,7 @@ pub view Picker() {
         aria-autocomplete="list"
         aria-controls={@list.id}
         aria-activedescendant={if @is_choosing { @list.active_id } else { none }}
-        placeholder="Type a word, or pick one"
+        placeholder={@placeholder}
         autocomplete="off"
         autocapitalize="none"
         spellcheck="false"

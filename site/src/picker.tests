@@ -107,3 +107,21 @@ test "words are taken back one at a time, or all at once" {
   tab.click("Start over")
   expect laid(tab) == ""
 }
+
+test "a word with the right stresses still clashes if it starts wrongly or overhangs" {
+  tab = open_tab("/")
+  enter(tab, "butterfly")
+  tab.type("Next word", "dinosaur")
+  expect tab.texts(css(".clashing")) == ["DI"]
+  enter(tab, "yesterday yodeler")
+  tab.type("Next word", "rabbit")
+  expect tab.texts(css(".clashing")) == ["RAB"]
+}
+
+test "Escape clears the field, which then names the letter that's needed" {
+  tab = open_tab("/")
+  enter(tab, "butterfly lemon")
+  tab.press("escape")
+  expect tab.value("Next word") == "" and tab.is_visible(chip("YAK"))
+  expect tab.attribute("Next word", "placeholder") == "Type a word that starts with Y, or pick one"
+}

@@ -15,16 +15,9 @@ pub fn syllables(chain: Chain, trial: Word?) -> List<Syllable> {
 
   var found = List<Syllable>()
   for number, word in words {
-    for index, stress in word.stresses {
-      step = chain.steps.get(found.size) else return found
-      standing: Standing = if number < chain.words.size {
-        :laid
-      } else if stress == step {
-        :matching
-      } else {
-        :clashing
-      }
-
+    for index in 0..word.length() {
+      if found.size == chain.steps.size { return found }
+      standing = if number < chain.words.size { Standing.laid } else { tried(chain, word, index) }
       found.push(Syllable {
         text: word.marked_syllable(index),
         standing,
@@ -36,4 +29,12 @@ pub fn syllables(chain: Chain, trial: Word?) -> List<Syllable> {
   }
 
   found
+}
+
+// A wrong letter shows on the word's first syllable, and an overhang on the last that has a step.
+fn tried(chain: Chain, word: Word, index: Size) -> Standing {
+  has_wrong_letter = index == 0 and chain.refusal(word) is some(:wrong_letter(_))
+  overhangs = index == chain.steps_left() - 1 and word.length() > chain.steps_left()
+  has_wrong_stress = word.stresses[index] != chain.steps[chain.covered + index]
+  if has_wrong_letter or overhangs or has_wrong_stress { :clashing } else { :matching }
 }
