@@ -27,7 +27,6 @@ pub var remark: Remark? = none
 pub var is_watching = false
 
 live saved = storage.slot("progress", Progress {})
-live tune = @piece.notes()
 live solver = Solver(@list, @routine.stresses())
 
 // The fewest words that would finish the chain. It's none at a dead end.
@@ -120,14 +119,14 @@ pub fn lay(picked: Word) {
 }
 
 fn dance_from_bar(bar: Size) {
-  passage = score.of_words(@routine, @tune, @chain).starting_at(bar * @routine.meter.pulses)
+  passage = @piece.score(@chain).starting_at(bar * @routine.meter.pulses)
   player.perform(passage, @routine, 1)
 }
 
 // A short routine that's finished is danced twice, as it would be on the right foot and the left.
 pub fn dance_words() {
   rounds = if @chain.is_complete() and @routine.bars <= 4 { 2 } else { 1 }
-  player.perform(score.of_words(@routine, @tune, @chain), @routine, rounds)
+  player.perform(@piece.score(@chain), @routine, rounds)
 }
 
 pub fn show_steps() { player.perform(score.of_steps(@routine), @routine, 1) }

@@ -1,7 +1,9 @@
 // Something to fill with words: one of the game's dances, or a routine that a player made up.
+import ./chain { Chain }
 import ./dances { Dance }
 import ./routine { Meter, Routine }
-import ./tune { Note }
+import ./score { Score }
+import ./tune { Note, accompanies }
 import ./tunebook { tune_of }
 
 pub type Piece = listed(Dance) | homemade(Routine)
@@ -22,6 +24,8 @@ pub fn Piece.title(self) -> Text {
 
 // A homemade routine borrows a tune in its meter.
 pub fn Piece.notes(self) -> List<Note> {
+  claim accompanies(result, @routine())
+
   dance: Dance = match self {
     :listed(dance) => dance
     :homemade(routine) => if routine.meter == :jig { :swallowtail } else { :cooley }
@@ -29,6 +33,8 @@ pub fn Piece.notes(self) -> List<Note> {
 
   tune_of(dance).notes(@routine())
 }
+
+pub fn Piece.score(self, chain: Chain) -> Score { score.of_words(@routine(), @notes(), chain) }
 
 pub fn Piece.next(self) -> Piece? {
   :listed(dance) = self else return none

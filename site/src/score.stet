@@ -1,7 +1,7 @@
 // What the dancer and the band perform, and on which pulses.
 import ./chain { Chain, spoken }
 import ./routine { Routine }
-import ./tune { Note }
+import ./tune { Note, accompanies, has_melody }
 import ./word { Stress }
 
 pub type Strike = heel | toe
@@ -15,6 +15,7 @@ pub data Score { taps: List<Tap>, notes: List<Note>, from: Size, to: Size }
 // The dancer beats out the words so far, and the band plays the bars that they've completed.
 pub fn of_words(routine: Routine, tune: [Note], chain: Chain) -> Score {
   require chain.steps == routine.stresses()
+  proved require accompanies(tune, routine)
 
   // Each syllable is one tap, on its own step. It's a heel if it's stressed, and otherwise a toe.
   claim result.taps.size == spoken(chain.words).size
@@ -31,6 +32,16 @@ pub fn of_words(routine: Routine, tune: [Note], chain: Chain) -> Score {
   }
 
   claim every note in result.notes { tune.has(note) }
+
+  // The same rule as it's heard, by pulses and not by bar numbers. The score runs up to the first
+  // step that has no syllable. The fiddle plays all the way to the last bar line by then, and
+  // nothing in the band sounds after that.
+  spec words_end = routine.steps.get(spoken(chain.words).size)?.start else routine.pulses()
+  spec bar_line = words_end - words_end % routine.meter.pulses
+  claim result.from == 0 and result.to == words_end
+  claim has_melody(result.notes, 0, bar_line)
+  claim every note in result.notes { note.start + note.length <= bar_line }
+  claim every note in tune { result.notes.has(note) == (note.start < bar_line) }
 
   Score {
     taps: first_taps(routine, chain.covered),
@@ -60,6 +71,9 @@ fn strike_for(stress: Stress) -> Strike {
 pub fn Score.starting_at(self, from: Size) -> Score {
   claim every tap in @taps { result.taps.has(tap) == (tap.start >= from) }
   claim every note in @notes { result.notes.has(note) == (note.start >= from) }
+  claim every tap in result.taps { @taps.has(tap) }
+  claim every note in result.notes { @notes.has(note) }
+  claim result.from == from and result.to == @to
 
   Score {
     taps: @taps.filter(tap => tap.start >= from),

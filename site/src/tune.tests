@@ -21,3 +21,15 @@ test "the guitar answers each bass note with an open chord" {
   expect played(:guitar, "XxxXxx|XxxXxx")[..6]
     == [(48, 2, 1), (55, 2, 1), (60, 2, 1), (55, 5, 1), (62, 5, 1), (67, 5, 1)]
 }
+
+test "a tune suits a routine only if it has enough bars, all full and with two bass notes" {
+  expect scale.suits(:jig, 2) and not scale.suits(:jig, 3) and not scale.suits(:reel, 2)
+  slip = each(
+    Tune { ..scale, melody: "C3 DE|f2g b3" },
+    Tune { ..scale, melody: "C3 DEF|f2g b4" },
+    Tune { ..scale, roots: "CG" },
+    Tune { ..scale, roots: "CG DDD" },
+  )
+
+  expect not slip.suits(:jig, 2)
+}
