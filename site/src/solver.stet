@@ -7,9 +7,18 @@ import ./word { Stress, Word }
 
 // Whether these words are all listed, and would make the chain cover every step by the rules.
 pub spec fn finishes(words: [Word], chain: Chain, list: [Word]) -> Bool {
-  spoken(chain.words + words) == chain.steps
-    and is_linked(chain.words + words)
+  finishes_after(words, chain.words, chain.steps, list)
+}
+
+// The same, after any words that have been laid.
+spec fn finishes_after(words: [Word], laid: [Word], steps: [Stress], list: [Word]) -> Bool {
+  spoken(laid + words) == steps
+    and is_linked(laid + words)
     and (every word in words { list.has(word) })
+}
+
+spec fn is_dead_end(laid: [Word], steps: [Stress], list: [Word]) -> Bool {
+  every words: List<Word> { not finishes_after(words, laid, steps, list) }
 }
 
 // The shortest way to the end from one step and letter: its first word's place in the list, and how
@@ -105,8 +114,25 @@ pub fn Solver.finish(self, chain: Chain) -> List<Word>? {
 pub fn Solver.words_astray(self, chain: Chain) -> Size? {
   require chain.steps == @steps
 
+  // Going back that far leaves the dead end.
+  claim if result is some(count) {
+    count <= chain.words.size
+      and not is_dead_end(chain.words[..chain.words.size - count], @steps, @list)
+  }
+
+  // And it never costs the player a word that they could have kept.
+  claim every kept in 0..=chain.words.size {
+    is_dead_end(chain.words[..kept], @steps, @list)
+      or (result is some(count) and count <= chain.words.size - kept)
+  }
+
   var shorter = copy chain
   while @finish(shorter) is none {
+    invariant shorter.steps == @steps and shorter.words.is_prefix_of(chain.words)
+    invariant every kept in shorter.words.size + 1..=chain.words.size {
+      is_dead_end(chain.words[..kept], @steps, @list)
+    }
+
     if shorter.words.is_empty() { return none }
     shorter.take_back()
   }
