@@ -1,5 +1,5 @@
 // The rules of the game: which word may come next, and a chain of words that keeps to them.
-import ./word { Stress, Word }
+import ./word { Stress, Word, are_marked }
 
 // Why a word can't come next.
 pub type Refusal = wrong_letter(needed: u8) | too_long(steps_left: Size) | clash(syllable: Size)
@@ -41,6 +41,18 @@ pub fn Chain.steps_left(self) -> Size { @steps.size - @covered }
 
 pub fn Chain.is_complete(self) -> Bool { @covered == @steps.size }
 
+// Whether all of its words are listed.
+pub spec fn Chain.is_from(self, list: [Word]) -> Bool {
+  every word in @words { list.has(word) }
+}
+
+// Its words as they're saved, or written in a link.
+pub fn Chain.marked_words(self) -> List<Text> {
+  claim are_marked(result, @words)
+
+  @words.map(word => word.marked())
+}
+
 // The letter that the next word has to start with. The first word may start with any.
 pub fn Chain.next_letter(self) -> u8? { @words.last()?.last_letter() }
 
@@ -78,4 +90,12 @@ pub fn Chain.take_back(edit self) {
 
   last = @words.pop() else return
   @covered -= last.length()
+}
+
+// A chain's first words keep the rules by themselves.
+pub proof fn start_is_chain(chain: Chain, count: Int) {
+  require 0 <= count <= chain.words.size
+  claim is_chain(chain.words[..count], chain.steps)
+
+  prove spoken(chain.words) == spoken(chain.words[..count]) + spoken(chain.words[count..])
 }

@@ -76,11 +76,7 @@ fn show(piece: Piece, chain: Chain) {
 
 fn save() {
   key = @piece.key()
-  attempt = Attempt {
-    words: @chain.words.map(word => word.marked()),
-    is_hinted: @is_hinted,
-    best: @verdict?.medal(),
-  }
+  attempt = Attempt { words: @chain.marked_words(), is_hinted: @is_hinted, best: @verdict?.medal() }
 
   @saved.change(it => it.record(key, attempt))
 }

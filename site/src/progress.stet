@@ -1,8 +1,8 @@
 // What's kept from one visit to the next.
 import json { Json }
-import ./chain { Chain }
+import ./chain { Chain, is_chain, start_is_chain }
 import ./judge { Medal }
-import ./word { Stress, Word }
+import ./word { Stress, Word, are_marked }
 
 // The words are kept as they're marked. `best` outlasts starting over.
 pub data Attempt { words: List<Text> = [], is_hinted: Bool = false, best: Medal? = none }
@@ -26,16 +26,51 @@ pub fn Progress.record(edit self, key: Str, attempt: Attempt) {
 
 fn rank(medal: Medal?) -> Int { Int(medal else return -1) }
 
+spec fn begins_with(marked_words: [Text], words: [Word]) -> Bool {
+  words.size <= marked_words.size and are_marked(marked_words[..words.size], words)
+}
+
 // Lays marked words again by the rules, as far as they go. They may have been saved with another
 // word list, or written by hand.
 pub fn replay(marked_words: [Text], steps: [Stress], list: [Word]) -> Chain {
   claim result.steps == steps
-  claim every word in result.words { list.has(word) }
+  claim result.is_from(list)
+  claim begins_with(marked_words, result.words)
+
+  // No word is dropped unless it, or one before it, is badly marked, unlisted or against the rules.
+  claim every good: Chain {
+    if good.steps == steps and good.is_from(list) and begins_with(marked_words, good.words) {
+      good.words.is_prefix_of(result.words)
+    }
+  }
+
+  // So a chain comes back just as it was written down, in the same pronunciations.
+  claim every good: Chain {
+    if good.steps == steps and good.is_from(list) and are_marked(marked_words, good.words) {
+      result == good
+    }
+  }
 
   var chain = Chain(steps)
-  for marked in marked_words {
+  for count, marked in marked_words {
+    invariant chain.words.size == count
+    invariant every good: Chain {
+      if begins_with(marked_words, good.words) {
+        every i in 0..min(count, good.words.size) { chain.words[i] == good.words[i] }
+      }
+    }
+
     word = Word.read(marked) else break
     if not list.has(word) { break }
+    prove every good: Chain {
+      if good.steps == steps and begins_with(marked_words, good.words) and count < good.words.size {
+        is_chain(chain.words + [word], steps)
+      }
+    } by {
+      prove chain.words + [word] == good.words[..count + 1]
+      start_is_chain(good, count + 1)
+    }
+
     chain.add(word) catch _ { break }
   }
 

@@ -15,3 +15,9 @@ test "a replay stops at a word that's badly marked, isn't listed or breaks a rul
   saved: List<Text> = ["DRUM", each("Moon", "MAT", "NET", "MAG-ic"), "MOON"]
   expect replay(saved, chain_of("XXX").steps, list) == chain_of("XXX", "DRUM")
 }
+
+test "a replay keeps the pronunciation that was saved, where the other would fit too" {
+  list = ["EV-er-y", "EV-ery"].map(word)
+  chain = chain_of("Xxx", each("", "EV-er-y", "EV-ery"))
+  expect replay(chain.marked_words(), chain.steps, list) == chain
+}

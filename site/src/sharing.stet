@@ -8,7 +8,7 @@ import ./piece { Piece }
 pub action copy_link() {
   skip if running
 
-  words = game.chain.words.map(word => word.marked()).join(".")
+  words = game.chain.marked_words().join(".")
   page = "{window.location.origin}{window.location.pathname}"
   link = "{page}?dance={game.piece.key()}&words={words}"
   if await Clipboard.write(link) {

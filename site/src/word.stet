@@ -1,4 +1,5 @@
 // A word, as it's spoken. One that can be said in two ways is two Words with the same spelling.
+import ./joining
 
 pub type Stress = heavy | light
 
@@ -9,9 +10,40 @@ pub type Word {
 }
   claim @spelling.size > 0
   claim @stresses.size == @syllables.size > 0
+  claim @spelling.bytes == @syllables.flat_map(syllable => syllable.bytes)
+  claim every syllable in @syllables { is_in_small_letters(syllable) }
+
+spec fn is_in_small_letters(syllable: [u8]) -> Bool {
+  syllable.size > 0 and (every letter in syllable { letter is 'a'..='z' })
+}
+
+// Whether this text is the word's syllables between hyphens, with just the stressed ones in
+// capitals.
+pub spec fn marks(text: [u8], word: Word) -> Bool {
+  text.parts('-').size == word.syllables.size
+    and (every i, part in text.parts('-') {
+      marks_syllable(part, word.syllables[i], word.stresses[i])
+    })
+}
+
+pub spec fn are_marked(texts: [Text], words: [Word]) -> Bool {
+  texts.size == words.size and (every i, word in words { marks(texts[i], word) })
+}
+
+spec fn marks_syllable(part: [u8], syllable: [u8], stress: Stress) -> Bool {
+  part.size == syllable.size
+    and (every i, letter in syllable {
+      part[i] == if stress == :heavy { letter.upper_ascii() } else { letter }
+    })
+}
 
 // Reads a word whose stressed syllables are in capitals, such as "ba-NA-na".
 pub fn Word.read(marked: Str) -> Word? {
+  claim if result is some(word) { marks(marked, word) }
+  claim every word: Word {
+    if marks(marked, word) { result == word }
+  }
+
   var spelling = "", syllables = List<Text>(), stresses = List<Stress>()
   for syllable in marked.split('-') {
     stresses.push(try stress_of(syllable))
@@ -45,5 +77,9 @@ pub fn Word.marked_syllable(self, index: Int) -> Text {
 
 // The text that `Word.read` reads.
 pub fn Word.marked(self) -> Text {
-  List.filled_by(@length(), index => @marked_syllable(index)).join("-")
+  claim marks(result, self)
+
+  parts = List.filled_by(@length(), index => @marked_syllable(index))
+  proof joining.splits_back(parts, "-")
+  parts.join("-")
 }

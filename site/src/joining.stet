@@ -1,0 +1,19 @@
+// Facts about joined texts, for the proofs that words and links are read as they were written.
+
+pub proof fn splits_back(texts: [Text], separator: Str) {
+  require texts.size > 0 and separator.size == 1
+  require every text in texts { not text.bytes.has(separator[0]) }
+
+  spec parts = texts.join(separator).parts(separator[0])
+  claim parts.size == texts.size and (every i, text in texts { parts[i] == text.bytes })
+
+  decreases texts.size
+
+  last = texts.size - 1
+  if last == 0 {
+    parts_one(texts[0], separator[0])
+  } else {
+    splits_back(texts[..last], separator)
+    parts_join(texts[..last].join(separator), separator[0], texts[last])
+  }
+}
