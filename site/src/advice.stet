@@ -26,6 +26,7 @@ pub fn why_not(word: Word, refusal: Refusal) -> Text {
 
       "{word.marked()} doesn’t fit: “{word.marked_syllable(index)}” {fault}."
     }
+    :unlisted => not_listed(word.marked())
   }
 }
 

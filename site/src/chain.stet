@@ -2,7 +2,11 @@
 import ./word { Stress, Word, are_marked }
 
 // Why a word can't come next.
-pub type Refusal = wrong_letter(needed: u8) | too_long(steps_left: Size) | clash(syllable: Size)
+pub type Refusal =
+  | wrong_letter(needed: u8)
+  | too_long(steps_left: Size)
+  | clash(syllable: Size)
+  | unlisted
 
 // The stresses that are heard when these words are said one after another.
 pub spec fn spoken(words: [Word]) -> [Stress] { words.flat_map(word => word.stresses) }

@@ -4,6 +4,7 @@ import ./advice
 import ./chain { Chain }
 import ./judge { Medal }
 import ./piece { Piece }
+import ./play { Play }
 import ./player
 import ./progress { Attempt, Progress }
 import ./score
@@ -16,15 +17,14 @@ pub data Remark { text: Text, is_refusal: Bool = false }
 
 const first_piece = Piece.listed(:kesh)
 
-pub live list = word_list.load()
-pub var piece = first_piece
+pub live list = Frozen.of(word_list.load())
+var play = Play.resumed(@list, first_piece, Attempt {})
+pub live piece = @play.piece
 pub live routine = @piece.routine()
-pub var chain = Chain(first_piece.routine().stresses())
-pub var is_hinted = false
+pub live chain = @play.chain
+pub live is_hinted = @play.is_hinted
+pub live is_watching = @play.is_watching
 pub var remark: Remark? = none
-
-// The words are someone else's, so they can't be changed, saved or given a medal.
-pub var is_watching = false
 
 live saved = storage.slot("progress", Progress {})
 live solver = Solver(@list, @routine.stresses())
@@ -51,26 +51,19 @@ pub fn resume() { open(Piece.from_key(@saved.value.current) else first_piece) }
 // Goes to a piece, with whatever words were last left on it.
 pub fn open(piece: Piece) {
   key = piece.key()
-  attempt = copy @saved.value.attempt(key)
-  show(piece, progress.replay(attempt.words, piece.routine().stresses(), @list))
-  @is_hinted = attempt.is_hinted
-  @is_watching = false
+  show(Play.resumed(@list, piece, @saved.value.attempt(key)))
   @saved.change(it => it.visit(key))
 }
 
 // Shows someone else's words. Returns false if they don't finish the piece by the rules.
 pub fn watch(piece: Piece, marked_words: [Text]) -> Bool {
-  sent = progress.replay(marked_words, piece.routine().stresses(), @list)
-  if not sent.is_complete() { return false }
-  show(piece, sent)
-  @is_watching = true
+  show(Play.watched(@list, piece, marked_words) else return false)
   true
 }
 
-fn show(piece: Piece, chain: Chain) {
+fn show(play: Play) {
   player.stop()
-  @piece = piece
-  @chain = chain
+  @play = play
   @remark = none
 }
 
@@ -91,16 +84,9 @@ pub fn try_on(word: Word?) { @trial = word }
 
 // Lays a word on the next steps, in its other pronunciation if only that one fits.
 pub fn lay(picked: Word) {
-  other = word_list.other_way(@list, picked)
-  word = if not @chain.accepts(picked) and other is some(way) and @chain.accepts(way) {
-    way
-  } else {
-    picked
-  }
-
   first_step = @chain.covered
-  @chain.add(word) catch refusal {
-    refuse(advice.why_not(word, refusal))
+  word = @play.lay(picked) catch refusal {
+    refuse(advice.why_not(picked, refusal))
     return
   }
 
@@ -132,7 +118,7 @@ pub fn refuse(text: Str) { @remark = Remark { text, is_refusal: true } }
 // Suggests the first word of a shortest ending.
 pub fn hint() -> Word? {
   word = try (try @ending).first()
-  @is_hinted = true
+  @play.count_hint()
   @remark = Remark { text: advice.hint(word) }
   save()
   word
@@ -140,15 +126,14 @@ pub fn hint() -> Word? {
 
 pub fn take_back(count: Size = 1) {
   player.stop()
-  for _ in 0..count { @chain.take_back() }
+  @play.take_back(count)
   @remark = none
   save()
 }
 
 pub fn start_over() {
   player.stop()
-  @chain = Chain(@routine.stresses())
-  @is_hinted = false
+  @play.start_over()
   @remark = none
   save()
 }

@@ -17,8 +17,3 @@ pub fn load() -> List<Word> {
 
   list
 }
-
-// The word's other pronunciation, if it has two.
-pub fn other_way(list: [Word], word: Word) -> Word? {
-  list.first_where(other => other.spelling == word.spelling and other != word)
-}

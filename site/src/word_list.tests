@@ -28,9 +28,8 @@ test "only a word of one syllable can go without a stress" {
   for listed in load() { expect listed.length() == 1 or listed.stresses.has(:heavy) }
 }
 
-test "each of a word's pronunciations leads to the other" {
-  list = load()
-  expect other_way(list, word("REC-ord")) == word("re-CORD")
-  expect other_way(list, word("FAM-i-ly")) == word("FAM-ily")
-  expect other_way(list, word("ba-NAN-a")) is none
+test "both of a word's pronunciations are listed" {
+  (spelling, ways) =
+    each(("record", "REC-ord re-CORD"), ("family", "FAM-ily FAM-i-ly"), ("banana", "ba-NAN-a"))
+  expect load().filter(way => way.spelling == spelling).map(way => way.marked()).join(" ") == ways
 }

@@ -1,0 +1,108 @@
+// A piece with the words that are on it, and every move that can change them.
+import ./chain { Chain, Refusal, is_chain }
+import ./piece { Piece }
+import ./progress { Attempt }
+import ./word { Word, are_marked }
+
+pub type Play {
+  pub readonly list: Frozen<List<Word>>,
+  pub readonly piece: Piece,
+  pub readonly chain: Chain,
+  pub readonly is_hinted: Bool,
+  // The words are someone else's, and came by a link.
+  pub readonly is_watching: Bool,
+}
+  claim @chain.is_from(@list)
+  claim @chain.steps == @piece.routine().stresses()
+  claim if @is_watching { @chain.is_complete() }
+  // No move changes a friend's words, or makes them the player's own.
+  claim every method {
+    if old @is_watching { identical(self, old self) }
+  }
+  claim every method {
+    @is_watching == old @is_watching and @piece == old @piece and @list == old @list
+  }
+
+// The player's own words, as they were left.
+pub fn Play.resumed(list: Frozen<List<Word>>, piece: Piece, attempt: Attempt) -> Play {
+  claim result.list == list and result.piece == piece
+  claim result.is_hinted == attempt.is_hinted and not result.is_watching
+  claim every earlier: Play {
+    if earlier.list == list
+        and earlier.piece == piece
+        and are_marked(attempt.words, earlier.chain.words) {
+      result.chain == earlier.chain
+    }
+  }
+
+  chain = progress.replay(attempt.words, piece.routine().stresses(), list)
+  Play { list, piece, chain, is_hinted: attempt.is_hinted, is_watching: false }
+}
+
+// Someone else's words. It's none if they don't finish the piece by the rules.
+pub fn Play.watched(list: Frozen<List<Word>>, piece: Piece, marked_words: [Text]) -> Play? {
+  claim if result is some(play) {
+    play.list == list and play.piece == piece and play.is_watching
+  }
+
+  claim every sent: Play {
+    if sent.list == list
+        and sent.piece == piece
+        and sent.chain.is_complete()
+        and are_marked(marked_words, sent.chain.words) {
+      result?.chain == sent.chain
+    }
+  }
+
+  chain = progress.replay(marked_words, piece.routine().stresses(), list)
+  if not chain.is_complete() { return none }
+  Play { list, piece, chain, is_hinted: false, is_watching: true }
+}
+
+// Whether this pronunciation is listed, and keeps the rules if it comes next.
+spec fn Play.allows(self, way: Word) -> Bool {
+  @list.has(way) and is_chain(@chain.words + [way], @chain.steps)
+}
+
+// Lays a word on the next steps, and returns the pronunciation that was used.
+pub fn Play.lay(edit self, picked: Word) -> Word {
+  // Any listed pronunciation will do, and the one that was picked comes first.
+  claim succeeds
+    == (any way in old @list { way.spelling == picked.spelling and (old self).allows(way) })
+  claim if succeeds {
+    result.spelling == picked.spelling and (old self).allows(result)
+  }
+
+  claim if succeeds and (old self).allows(picked) { result == picked }
+  claim if fails { identical(self, old self) } else { @chain.words == old @chain.words + [result] }
+  claim @is_hinted == old @is_hinted
+
+  fitting = @list.filter(way => way.spelling == picked.spelling and @chain.accepts(way))
+  if fitting.is_empty() { fail @chain.refusal(picked) else Refusal.unlisted }
+  word = if fitting.has(picked) { picked } else { fitting[0] }
+  @chain.add(word)
+  word
+}
+
+pub fn Play.take_back(edit self, count: Size) {
+  claim @is_watching or @chain.words == (old @chain.words)[..max(old @chain.words.size - count, 0)]
+  claim @is_hinted == old @is_hinted
+
+  if @is_watching { return }
+  for _ in 0..count { @chain.take_back() }
+}
+
+pub fn Play.count_hint(edit self) {
+  claim @is_watching or @is_hinted
+  claim @chain == old @chain
+
+  if not @is_watching { @is_hinted = true }
+}
+
+pub fn Play.start_over(edit self) {
+  claim @is_watching or (@chain.words.is_empty() and not @is_hinted)
+
+  if @is_watching { return }
+  @chain = Chain(@chain.steps)
+  @is_hinted = false
+}

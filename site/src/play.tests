@@ -1,0 +1,50 @@
+import ./routine { jig }
+import ./word { word }
+
+fn short_list() -> Frozen<List<Word>> {
+  Frozen.of("DOOR EV-er-y EV-ery OT-ter RAB-bit REC-ord re-CORD".words().list().map(word))
+}
+
+fn texts(words: Str) -> List<Text> { words.words().list().map(marked => Text(marked)) }
+
+pub fn own_play(notation: Str, words: Str = "") -> Play {
+  Play.resumed(short_list(), :homemade(jig(notation)), Attempt { words: texts(words) })
+}
+
+pub fn friends_play(notation: Str, words: Str) -> Play {
+  Play.watched(short_list(), :homemade(jig(notation)), texts(words)) else panic("it isn't finished")
+}
+
+test "a word is laid in the pronunciation that fits, whichever was picked" {
+  var play = own_play("XxxXxx", "OT-ter")
+  expect play.lay(word(each("REC-ord", "re-CORD"))) == word("re-CORD")
+  expect play.chain.marked_words() == ["OT-ter", "re-CORD"]
+}
+
+test "where both pronunciations fit, the one that was picked is laid" {
+  picked = word(each("EV-er-y", "EV-ery"))
+  var play = own_play("XxxXxx")
+  expect play.lay(picked) == picked
+}
+
+test "a word or a pronunciation that isn't listed is refused, though it would fit" {
+  var play = own_play("xXxXxx")
+  expect play.lay(word(each("ka-ZOO", "rab-BIT"))) fails :unlisted
+  expect play == own_play("xXxXxx")
+}
+
+test "taking back more words than there are leaves none, and the hint still counts" {
+  var play = own_play("XxxXxx", "OT-ter re-CORD")
+  play.count_hint()
+  play.take_back(3)
+  expect play.chain.words.is_empty() and play.is_hinted
+}
+
+test "no move changes a friend's dance" {
+  var play = friends_play("XxxX--", "OT-ter re-CORD")
+  play.count_hint()
+  play.take_back(1)
+  play.start_over()
+  expect play.lay(word("DOOR")) fails :too_long(0)
+  expect play == friends_play("XxxX--", "OT-ter re-CORD")
+}
