@@ -9,12 +9,16 @@ import ./game
 import ./help { Help }
 import ./marks { Mark }
 import ./picker { Picker }
+import ./player
 import ./prompt { Prompt }
 import ./sheet { Sheet }
 import ./speaker { Speaker, WebAudio }
 import ./stage { Stage }
 
 with Speaker = WebAudio {}
+
+// Words and medals are saved by just two functions, whose changes have claims in progress.stet.
+claim never uses Storage.set except [game.open, game.save, player.set_pace, player.set_muted]
 
 type Dialog = dances | composer | help
 

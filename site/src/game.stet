@@ -26,7 +26,7 @@ pub live is_hinted = @play.is_hinted
 pub live is_watching = @play.is_watching
 pub var remark: Remark? = none
 
-live saved = storage.slot("progress", Progress {})
+live saved = storage.slot("progress", Progress())
 live solver = Solver(@list, @routine.stresses())
 
 // The fewest words that would finish the chain. It's none at a dead end.
@@ -68,10 +68,8 @@ fn show(play: Play) {
 }
 
 fn save() {
-  key = @piece.key()
-  attempt = Attempt { words: @chain.marked_words(), is_hinted: @is_hinted, best: @verdict?.medal() }
-
-  @saved.change(it => it.record(key, attempt))
+  (played, medal) = (@play, @verdict?.medal())
+  @saved.change(it => it.keep(played, medal))
 }
 
 pub fn best_medal(piece: Piece) -> Medal? { @saved.value.attempt(piece.key()).best }

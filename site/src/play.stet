@@ -28,9 +28,7 @@ pub fn Play.resumed(list: Frozen<List<Word>>, piece: Piece, attempt: Attempt) ->
   claim result.list == list and result.piece == piece
   claim result.is_hinted == attempt.is_hinted and not result.is_watching
   claim every earlier: Play {
-    if earlier.list == list
-        and earlier.piece == piece
-        and are_marked(attempt.words, earlier.chain.words) {
+    if earlier.list == list and earlier.piece == piece and attempt.is_of(earlier) {
       result.chain == earlier.chain
     }
   }

@@ -2,23 +2,65 @@
 import json { Json }
 import ./chain { Chain, is_chain, start_is_chain }
 import ./judge { Medal }
+import ./play { Play }
 import ./word { Stress, Word, are_marked }
 
 // The words are kept as they're marked. `best` outlasts starting over.
 pub data Attempt { words: List<Text> = [], is_hinted: Bool = false, best: Medal? = none }
 
-// Pieces are kept by their keys.
-pub data Progress { current: Text = "", attempts: Map<Text, Attempt> = Map() }
-Progress is Json
+pub spec fn Attempt.is_of(self, play: Play) -> Bool {
+  are_marked(@words, play.chain.words) and @is_hinted == play.is_hinted
+}
+
+// Pieces are kept by their keys. Only the methods here can change what's kept.
+pub type Progress {
+  pub readonly current: Text = "",
+  pub readonly attempts: Map<Text, Attempt> = Map(),
+}
+  // A medal is never lost, or replaced by a lesser one.
+  claim every method {
+    every key, earlier in old @attempts { is_as_good(@attempt(key).best, earlier.best) }
+  }
+
+pub Progress is Json
+
+spec fn is_as_good(medal: Medal?, other: Medal?) -> Bool {
+  match other {
+    none => true
+    some(:bronze) => medal is not none
+    some(:silver) => medal is some(:silver | :gold)
+    some(:gold) => medal is some(:gold)
+  }
+}
+
+pub fn Progress.new() -> Progress { Progress {} }
 
 pub fn Progress.attempt(self, key: Str) -> Attempt { @attempts.get(key) else Attempt {} }
 
 pub fn Progress.visit(edit self, key: Str) {
+  claim @current == key and @attempts.has(key)
+  claim every any_key: Text { @attempt(any_key) == (old self).attempt(any_key) }
+
   @current = key
   if not @attempts.has(key) { @attempts[key] = Attempt {} }
 }
 
-pub fn Progress.record(edit self, key: Str, attempt: Attempt) {
+// Keeps the words of a play, and the medal that they've won if it's the best so far.
+pub fn Progress.keep(edit self, play: Play, medal: Medal?) {
+  // A friend's dance changes none of the player's words or medals.
+  claim if play.is_watching { identical(self, old self) }
+
+  spec key = play.piece.key()
+  claim play.is_watching or (@attempt(key).is_of(play) and is_as_good(@attempt(key).best, medal))
+  claim @attempt(key).best == medal or @attempt(key).best == (old self).attempt(key).best
+  claim every other: Text { other == key or @attempt(other) == (old self).attempt(other) }
+
+  if play.is_watching { return }
+  attempt = Attempt { words: play.chain.marked_words(), is_hinted: play.is_hinted, best: medal }
+  @record(play.piece.key(), attempt)
+}
+
+fn Progress.record(edit self, key: Str, attempt: Attempt) {
   earlier = @attempt(key).best
   best = if rank(attempt.best) > rank(earlier) { attempt.best } else { earlier }
   @attempts[key] = Attempt { ..attempt, best }

@@ -1,4 +1,5 @@
 import ./chain { chain_of }
+import ./play { friends_play, own_play }
 import ./word { word }
 
 test "a medal is only ever replaced by a better one" {
@@ -20,4 +21,11 @@ test "a replay keeps the pronunciation that was saved, where the other would fit
   list = ["EV-er-y", "EV-ery"].map(word)
   chain = chain_of("Xxx", each("", "EV-er-y", "EV-ery"))
   expect replay(chain.marked_words(), chain.steps, list) == chain
+}
+
+test "the player's own words are kept, and a friend's never replace them or win a medal" {
+  var progress = Progress()
+  progress.keep(own_play("XxxX--", "EV-ery"), none)
+  progress.keep(friends_play("XxxX--", "OT-ter re-CORD"), Medal.gold)
+  expect progress.attempts.values() == [Attempt { words: ["EV-ery"] }]
 }

@@ -49,3 +49,16 @@ test "a link that's cut short or breaks a rule is explained" {
   expect tab.has_text(css(".toast"), "That link doesn’t hold a finished dance.")
   expect tab.texts(css("#dance-title")) == ["The Kesh"] and laid(tab) == "" and tab.address() == "/"
 }
+
+test "nothing that can be pressed beside a friend's dance changes the saved progress" {
+  tab = open_tab("/")
+  enter(tab, "otter")
+  tab.click("Hint")
+  saved = tab.stored(:local, "progress") else ""
+  expect saved.contains("OT-ter")
+  tab.visit(each(kesh_link, "/?dance=jig.xXxX--&words=to-MA-to.OAK"))
+  for button in ["Watch it", "Dance the words", "Hear the steps", "Stop", "Lively", "Mute"] {
+    tab.click(button)
+    expect tab.stored(:local, "progress") == saved
+  }
+}
