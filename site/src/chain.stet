@@ -53,6 +53,7 @@ pub spec fn Chain.is_from(self, list: [Word]) -> Bool {
 // Its words as they're saved, or written in a link.
 pub fn Chain.marked_words(self) -> List<Text> {
   claim are_marked(result, @words)
+  claim every marked in result { not marked.bytes.has('.') }
 
   @words.map(word => word.marked())
 }

@@ -3,6 +3,7 @@ import storage
 import ./advice
 import ./chain { Chain }
 import ./judge { Medal }
+import ./link { Link }
 import ./piece { Piece }
 import ./play { Play }
 import ./player
@@ -18,7 +19,7 @@ pub data Remark { text: Text, is_refusal: Bool = false }
 const first_piece = Piece.listed(:kesh)
 
 pub live list = Frozen.of(word_list.load())
-var play = Play.resumed(@list, first_piece, Attempt {})
+pub var play = Play.resumed(@list, first_piece, Attempt {})
 pub live piece = @play.piece
 pub live routine = @piece.routine()
 pub live chain = @play.chain
@@ -55,9 +56,9 @@ pub fn open(piece: Piece) {
   @saved.change(it => it.visit(key))
 }
 
-// Shows someone else's words. Returns false if they don't finish the piece by the rules.
-pub fn watch(piece: Piece, marked_words: [Text]) -> Bool {
-  show(Play.watched(@list, piece, marked_words) else return false)
+// Shows someone else's words. Returns false if the link doesn't hold a finished dance.
+pub fn watch(link: Link) -> Bool {
+  show(link.opened(@list) else return false)
   true
 }
 

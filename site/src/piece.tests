@@ -1,7 +1,22 @@
-import ./routine { jig }
+import ./routine { Beat, jig }
+import ./word { Stress }
 
 test "a piece is found again by its key" {
   piece = each(Piece.listed(:spear), :homemade(jig("Xxx X--")))
+  expect Piece.from_key(piece.key()) == piece
+}
+
+// A bar's first step, and enough beats to follow it in either meter.
+type Bars = List<(Stress, [Beat; 7])> where 1 <= it.size <= 8
+
+test "any homemade routine is found again by its key" (meter: Meter, bars: Bars) {
+  var beats = List<Beat>()
+  for (first, rest) in bars {
+    beats.push(if first == :heavy { :heavy } else { :light })
+    beats.extend(rest[..meter.pulses - 1])
+  }
+
+  piece = Piece.homemade(Routine.of(meter, beats) else panic("it isn't a routine"))
   expect Piece.from_key(piece.key()) == piece
 }
 

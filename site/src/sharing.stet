@@ -3,14 +3,13 @@ import browser
 import router
 import widgets/toasts
 import ./game
-import ./piece { Piece }
+import ./link { Link }
 
 pub action copy_link() {
   skip if running
 
-  words = game.chain.marked_words().join(".")
   page = "{window.location.origin}{window.location.pathname}"
-  link = "{page}?dance={game.piece.key()}&words={words}"
+  link = "{page}{Link.to(game.play).query()}"
   if await Clipboard.write(link) {
     toasts.show("Link copied. Whoever opens it can watch your words danced.", kind: :success)
   } else {
@@ -19,9 +18,8 @@ pub action copy_link() {
 }
 
 task start {
-  key = router.query("dance") else return game.resume()
-  words = (router.query("words") else "").split('.').list().map(word => Text(word))
-  if Piece.from_key(key) is some(piece) and game.watch(piece, words) {
+  dance = router.query("dance") else return game.resume()
+  if game.watch(Link { dance, words: router.query("words") else "" }) {
     // Once the visitor has moved on, a reload shouldn't bring the link's dance back.
     await until not game.is_watching
   } else {

@@ -78,6 +78,7 @@ pub fn Word.marked_syllable(self, index: Int) -> Text {
 // The text that `Word.read` reads.
 pub fn Word.marked(self) -> Text {
   claim marks(result, self)
+  claim not result.bytes.has('.')  // A link puts dots between its words.
 
   parts = List.filled_by(@length(), index => @marked_syllable(index))
   proof joining.splits_back(parts, "-")

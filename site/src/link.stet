@@ -1,0 +1,43 @@
+// What a link to a finished dance says, as in "?dance=kesh&words=BUT-ter-fly.YES-ter-day".
+import ./joining
+import ./piece { Piece }
+import ./play { Play }
+import ./word { Word, marks }
+
+pub data Link { dance: Text, words: Text }
+
+// Whether the link has just these words, in these pronunciations.
+spec fn Link.carries(self, words: [Word]) -> Bool {
+  @words.parts('.').size == words.size
+    and (every i, word in words { marks(@words.parts('.')[i], word) })
+}
+
+pub fn Link.to(play: Play) -> Link {
+  claim result.dance == play.piece.key()
+  claim play.chain.words.is_empty() or result.carries(play.chain.words)
+
+  marked_words = play.chain.marked_words()
+  if not marked_words.is_empty() {
+    proof joining.splits_back(marked_words, ".")
+  }
+
+  Link { dance: play.piece.key(), words: marked_words.join(".") }
+}
+
+pub fn Link.query(self) -> Text { "?dance={@dance}&words={@words}" }
+
+// The dance that was sent. It's none if the link doesn't hold a finished one.
+pub fn Link.opened(self, list: Frozen<List<Word>>) -> Play? {
+  claim if result is some(play) { play.is_watching and play.list == list }
+  claim every sent: Play {
+    if sent.list == list
+        and sent.chain.is_complete()
+        and Piece.from_key(@dance) == sent.piece
+        and @carries(sent.chain.words) {
+      result?.chain == sent.chain
+    }
+  }
+
+  marked_words = @words.split('.').list().map(marked => Text(marked))
+  Play.watched(list, try Piece.from_key(@dance), marked_words)
+}
