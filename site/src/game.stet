@@ -27,7 +27,7 @@ pub live is_hinted = @play.is_hinted
 pub live is_watching = @play.is_watching
 pub var remark: Remark? = none
 
-live saved = storage.slot("progress", Progress())
+live saved = storage.slot("progress", Progress(), on.outside_change: catch_up())
 live solver = Solver(@list, @routine.stresses())
 
 // The fewest words that would finish the chain. It's none at a dead end.
@@ -60,6 +60,13 @@ pub fn open(piece: Piece) {
 pub fn watch(link: Link) -> Bool {
   show(link.opened(@list) else return false)
   true
+}
+
+// Takes up what another tab has done to this piece, which the next move here would save over.
+fn catch_up() {
+  if @is_watching { return }
+  newest = Play.resumed(@list, @piece, @saved.value.attempt(@piece.key()))
+  if newest.chain != @chain or newest.is_hinted != @is_hinted { show(newest) }
 }
 
 fn show(play: Play) {
