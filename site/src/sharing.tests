@@ -4,7 +4,7 @@ import ./speaker { Speaker }
 
 with test_tabs, Speaker = SilentSpeaker {}
 
-const kesh_link = "/?dance=kesh&words=BUT-ter-fly.YES-ter-day.YO-del-er.RAIN"
+pub const kesh_link = "/?dance=kesh&words=BUT-ter-fly.YES-ter-day.YO-del-er.RAIN"
 
 test "a finished dance's link carries its words" {
   tab = open_tab("/")
