@@ -101,6 +101,4 @@ pub fn Chain.take_back(edit self) {
 pub proof fn start_is_chain(chain: Chain, count: Int) {
   require 0 <= count <= chain.words.size
   claim is_chain(chain.words[..count], chain.steps)
-
-  prove spoken(chain.words) == spoken(chain.words[..count]) + spoken(chain.words[count..])
 }

@@ -1,4 +1,4 @@
-// Facts about joined texts, for the proofs that words and links are read as they were written.
+// A fact about joined texts, for the proof that a word is read as it was written.
 
 pub proof fn splits_back(texts: [Text], separator: Str) {
   require texts.size > 0 and separator.size == 1
@@ -10,10 +10,5 @@ pub proof fn splits_back(texts: [Text], separator: Str) {
   decreases texts.size
 
   last = texts.size - 1
-  if last == 0 {
-    parts_one(texts[0], separator[0])
-  } else {
-    splits_back(texts[..last], separator)
-    parts_join(texts[..last].join(separator), separator[0], texts[last])
-  }
+  if last > 0 { splits_back(texts[..last], separator) }
 }

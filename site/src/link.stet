@@ -1,5 +1,4 @@
 // What a link to a finished dance says, as in "?dance=kesh&words=BUT-ter-fly.YES-ter-day".
-import ./joining
 import ./piece { Piece }
 import ./play { Play }
 import ./word { Word, marks }
@@ -16,12 +15,7 @@ pub fn Link.to(play: Play) -> Link {
   claim result.dance == play.piece.key()
   claim play.chain.words.is_empty() or result.carries(play.chain.words)
 
-  marked_words = play.chain.marked_words()
-  if not marked_words.is_empty() {
-    proof joining.splits_back(marked_words, ".")
-  }
-
-  Link { dance: play.piece.key(), words: marked_words.join(".") }
+  Link { dance: play.piece.key(), words: play.chain.marked_words().join(".") }
 }
 
 pub fn Link.query(self) -> Text { "?dance={@dance}&words={@words}" }

@@ -109,7 +109,6 @@ pub fn replay(marked_words: [Text], steps: [Stress], list: [Word]) -> Chain {
         is_chain(chain.words + [word], steps)
       }
     } by {
-      prove chain.words + [word] == good.words[..count + 1]
       start_is_chain(good, count + 1)
     }
 

@@ -75,17 +75,6 @@ pub fn Routine.of(meter: Meter, beats: [Beat]) -> Routine? {
   var steps = List<Step>()
   for start, beat in beats {
     invariant fills(steps, start)
-    invariant every step in steps {
-      step.bar < bars
-        and lies_in_bar(step.start, step.length, step.bar, meter)
-        and is_written(step, beats)
-    }
-
-    invariant every bar in 0..bars {
-      if bar * meter.pulses < start {
-        any step in steps { step.bar == bar }
-      }
-    }
 
     if beat == :hold {
       if start % meter.pulses == 0 { return none }

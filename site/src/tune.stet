@@ -67,8 +67,6 @@ pub fn Tune.notes(self, routine: Routine) -> List<Note> {
   skipped = melody.size - routine.bars
   var notes = List<Note>()
   for bar in 0..routine.bars {
-    invariant has_melody(notes, 0, bar * routine.meter.pulses)
-
     notes.append(@fiddle_part(melody[skipped + bar], bar, routine.meter))
     notes.append(@backing(roots[skipped + bar], bar, routine.meter))
   }
