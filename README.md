@@ -9,10 +9,11 @@ the one before: *BUT-ter-fly, YES-ter-day, YO-del-er, RAIN*. The fiddler joins i
 you complete. There are ten dances and about 2,200 words. You can also make up your own steps, and
 send a finished dance to a friend as a link. Your words and medals are kept in the browser.
 
-    stet run --watch    # serves it at http://127.0.0.1:8080
-    stet test           # runs the tests, a few of which need Chromium
-    stet prove          # proves the claims
-    stet release        # writes the site to site/dist
+    stet run --watch      # serves it at http://127.0.0.1:8080
+    stet test             # runs the tests, a few of which need Chromium
+    stet test --scripts   # also records the built page's sound, and checks it
+    stet prove            # proves the claims
+    stet release          # writes the site to site/dist
 
 It's written in Stet, whose pages are experimental. It has only been tried in Chromium.
 
@@ -21,26 +22,54 @@ It's written in Stet, whose pages are experimental. It has only been tried in Ch
 These are proved, for any words and any routine.
 
 - **Each syllable takes one step, every stress matches, and each word starts with the last letter of
-  the one before.** No chain that breaks these rules can exist. A word is accepted exactly when it
-  keeps them, and one that's refused changes nothing (chain.stet).
+  the one before.** No chain that breaks these rules can exist (chain.stet). A word's syllables and
+  stresses are the ones that its hyphens and capitals mark (word.stet).
+- **Only listed words are laid, in either pronunciation.** A word is accepted exactly when one of its
+  listed pronunciations keeps the rules, and the one that you picked is used if it does. A word
+  that's refused changes nothing (play.stet).
 - **A dead end is found exactly when no chain of listed words can fill the remaining steps.**
-  Otherwise the solver gives an ending that keeps the rules, and no ending has fewer words. Hints and
-  par come from that ending (solver.stet).
-- **In the score of a chain, each syllable is one tap: a heel if it's stressed, and otherwise a toe.**
-  A bar's notes are in that score exactly when all of its steps have syllables (score.stet). Which
-  bar a step or a note belongs to is only tested.
-- **Words that come from a link or from storage are listed ones,** and keep the same rules
-  (progress.stet).
+  Otherwise the solver gives an ending that keeps the rules, and no ending has fewer words. Its count
+  for "Go back" is the fewest words that leave the dead end (solver.stet).
+- **A routine's steps are in order, fill whole bars, and lie in the bars that they name.** They're
+  just the beats that it was made from. Any one to eight whole bars make a routine, if each begins
+  with a step (routine.stet).
+- **In the score of a chain, each syllable is one tap: a heel if it's stressed, and otherwise a toe**
+  (score.stet).
+- **That score has the tune for just the completed bars.** They have all of their notes, the fiddle
+  sounds on every pulse of them, and no note runs past them (score.stet). Every note lies in the bar
+  that it names (tune.stet).
+- **Words that come from a link or from storage are listed ones, and keep the same rules.** None is
+  dropped before the first bad one, so a good chain comes back as it was saved or sent, in the same
+  pronunciations (progress.stet, play.stet, link.stet). The proof stops at the marked words. Their
+  trip through JSON or the address bar, and finding the dance by its name, are only tested.
+- **A friend's link is only watched.** No move changes its words, and saving it changes none of your
+  words or medals (link.stet, play.stet, progress.stet).
+- **Saving a dance leaves what's under other names alone, and never loses or lowers a medal.**
+  Opening one changes no words or medals (progress.stet).
+
+A proof says nothing about a call that panics, or about what the page draws or which rule a button
+calls. The compiler checks that the page's code writes to storage only where it opens a dance, saves
+one, or sets the pace or the muting (app.stet).
+
+The proofs rest on two things that are checked on every call, at run time. One is that a tune is
+written in full bars of its routine's meter, which is also tested for all ten tunes. The other is
+that the solver and the score are given a chain on their own steps.
 
 These are only tested.
 
-- The page offers only listed words, uses either of a word's two pronunciations, shows the chain and
-  the warning, and counts the words back out of a dead end.
-- The score reaches the speaker at the right times, the instruments are in tune, and a heel sounds
-  louder and deeper than a toe. The sound has been measured, but nobody has listened to it yet.
+- The buttons make the moves that they name, and each move is saved. The page shows the chain and
+  the warning, and takes its hints and par from the solver. Two tabs keep up with each other.
+- The notation of routines and tunes is read rightly, and each note has its written pitch.
+- The score reaches the speaker at the right times. test/sound.mjs records the built page playing
+  The Kesh, and finds each tap within a millisecond of its pulse, and the melody's pitch on every
+  pulse. It also hears stopping, muting and interrupting, and sees that a syllable isn't lit until a
+  lagging speaker would sound it. It uses Chromium's offline audio and a clock of its own, so it says
+  nothing about a real device's delays or dropouts.
+- The instruments are in tune, and a heel sounds louder and deeper than a toe. The sound has been
+  measured, but nobody has listened to it yet.
 - The right end of a shoe meets the floor as each tap sounds, and the shoulders never move.
 - Every built-in dance can be finished, and can win gold.
-- Medals, saving, links and homemade routines work as they're described here.
+- Medals are awarded, and homemade routines work, as they're described here.
 
 The words' stresses were marked by hand, and mostly follow American speech. Tests check how the list
 is written, but nothing checks it against a dictionary. The tunes are traditional, and were written
@@ -57,17 +86,20 @@ down from memory, some with a new ending.
 - Gold takes no more words than par, no word twice and no hints. Any two of those win silver, and
   finishing wins bronze. Par is the fewest words that can fill the routine, plus one for every two
   bars. A hint counts until you start over.
-- A friend's link is only watched. It changes none of your words or medals.
+- A friend's link is only watched. It changes none of your words or medals. Any words in it after
+  the last step are ignored.
+- Tabs that are open on the same dance show the same words, and a hint in one counts in them all.
 
 ## The code
 
-It's all in site/src.
+The page is all in site/src.
 
 | Part | Files |
 |-|-|
-| The rules | word, chain, solver, routine, score, judge |
+| The rules | word, chain, play, solver, routine, score, judge |
 | The words, dances and tunes | words.txt, word_list, dances, tunebook, tune, piece |
-| Other plain logic | search, slots, advice, draft, progress, cues, synth, pose |
+| Other plain logic | search, slots, advice, draft, progress, link, cues, synth, pose |
+| A lemma | joining |
 | State | game, player, speaker, sharing |
 | Views | app, sheet, prompt, picker, finale, stage, dancer, controls, and the dialogs |
 
