@@ -61,6 +61,20 @@ test "where both pronunciations fit, the player chooses" {
   expect laid(tab) == syllables
 }
 
+test "where both pronunciations fit, the syllables that are typed choose" {
+  (typed, syllables) = each(
+    ("FAM-i-ly", "FAM i ly"),
+    ("fam i ly", "FAM i ly"),
+    ("fam-ily", "FAM ily"),
+    ("family", "FAM ily"),
+  )
+
+  tab = open_tab("/")
+  tab.type("Next word", typed)
+  tab.press("enter")
+  expect laid(tab) == syllables
+}
+
 test "a word is held up against the steps while it's pointed at or typed" {
   tab = open_tab("/")
   expect tab.count(css(".matching, .clashing")) == 0

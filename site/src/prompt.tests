@@ -47,3 +47,26 @@ test "hints alone finish the dance" {
 
   expect tab.count(css(".bar.complete")) == 2 and tab.is_disabled("Hint")
 }
+
+test "Enter lays a hint in the pronunciation that was hinted" {
+  tab = open_tab("/")
+  choose(tab, "Out on the Ocean")
+  enter(tab, "archipelago overjoyed disobedient thirteen nasturtium")
+  tab.click("Hint")
+  expect prompt(tab) == "Try MACK-er-el. The dance can be finished from there."
+
+  // MACK-erel fits too, but it's a dead end.
+  tab.press("enter")
+  expect laid(tab).ends_with("tium MACK er el") and tab.count(role(:alert)) == 0
+}
+
+test "asking for a hint again goes back to its word" {
+  tab = open_tab("/")
+  choose(tab, "Miss McLeod’s")
+  tab.click("Hint")
+  tab.press("down")
+  expect tab.texts(css(".matching, .clashing")) == ["AC", "tor"]
+  tab.click("Hint")
+  tab.press("enter")
+  expect laid(tab) == "ACT"
+}
