@@ -1,5 +1,11 @@
+import json
 import test_tabs { css, open_tab, role }
+import ./chain { Chain }
+import ./dances { Dance }
+import ./solver { Solver }
 import ./speaker { Speaker }
+import ./word { Word }
+import ./word_list
 import ./helpers { SilentSpeaker, choose, enter, laid, prompt }
 
 with test_tabs, Speaker = SilentSpeaker {}
@@ -69,4 +75,46 @@ test "asking for a hint again goes back to its word" {
   tab.click("Hint")
   tab.press("enter")
   expect laid(tab) == "ACT"
+}
+
+// A chain for every step and last letter that play can reach. A hint depends on nothing else.
+fn every_position(start: Chain, list: [Word]) -> List<Chain> {
+  var found: List<Chain> = [start], seen = Set<(Int, u8)>(), next = 0
+  while next < found.size {
+    chain = copy found[next]
+    next += 1
+    for word in list {
+      position = (chain.covered + word.length(), word.last_letter())
+      if not chain.accepts(word) or seen.has(position) { continue }
+      seen.add(position)
+      found.push(chain)
+      found[found.size - 1].add(word)
+    }
+  }
+
+  found
+}
+
+test "wherever a hinted word fits in both ways, Enter lays the one that leads on" {
+  set_time_limit(5m)
+  list = word_list.load()
+  tab = open_tab("/")
+  var tried = 0
+  for dance in Dance.all {
+    choose(tab, dance.title)
+    solver = Solver(list, dance.routine().stresses())
+    for chain in every_position(Chain(solver.steps), list) {
+      hinted = solver.finish(chain)?.first() else continue
+      if list.count(way => way.spelling == hinted.spelling and chain.accepts(way)) < 2 { continue }
+      words = json.encode(chain.marked_words())
+      tab.store(:local, "progress", `{"attempts":{"` + dance.name + `":{"words":` + words + "}}}")
+      tab.click("Hint")
+      tab.press("enter")
+      expected = (chain.marked_words() + [hinted.marked()]).join(" ").replace("-", " ")
+      expect laid(tab) == expected and tab.count(role(:alert)) == 0
+      tried += 1
+    }
+  }
+
+  expect tried > 0
 }

@@ -1,5 +1,6 @@
 import ./chain { chain_of }
-import ./word { word }
+import ./word { Stress, word }
+import ./word_list
 
 const listed = "AP-ple DOOR RAIN REC-ord re-CORD re-CORD-er rhi-NOC-er-os"
 
@@ -27,4 +28,13 @@ test "typing ignores the filters, and puts the pronunciation that fits first" {
   search = Search { typed: " Re-cord", length: :one, only_fitting: true }
   expect found(search, chain_of("XxXx", "DOOR")) == "re-CORD REC-ord re-CORD-er"
   expect found(search, chain_of("XXxx", "DOOR")) == "REC-ord re-CORD re-CORD-er"
+}
+
+test "any listed word that fits comes first, if it's typed as it's marked" {
+  list = word_list.load()
+  for wanted in list {
+    // The steps that follow leave room for a longer pronunciation, or a longer word.
+    chain = Chain(wanted.stresses + [each(Stress.all), Stress.light])
+    expect Search { typed: wanted.marked() }.results(list, chain).first() == wanted
+  }
 }
