@@ -82,6 +82,8 @@ down from memory, some with a new ending.
 - A long word's second stress is heavy, as in AL-li-GA-tor. The top of words.txt has the details.
   Small words such as "and" are listed both stressed and unstressed.
 - If you pick a pronunciation that doesn't fit and the word's other one does, that one is used.
+- Enter lays the list's first word, which is the first in the alphabet that begins with what you've
+  typed. If both of its pronunciations fit, type the syllables to choose, as in fam-i-ly.
 - A dead end is a warning, so words that fit can still be laid.
 - Gold takes no more words than par, no word twice and no hints. Any two of those win silver, and
   finishing wins bronze. Par is the fewest words that can fill the routine, plus one for every two

@@ -7,6 +7,10 @@ import ./search { Length, Search }
 import ./word { Word }
 
 var search = Search {}
+
+// A hint goes back to the list's first word, even if it leaves the list as it was.
+var hints_shown = 0
+
 live results = @search.results(game.list, game.chain)
 
 live placeholder = match game.chain.next_letter() {
@@ -22,7 +26,8 @@ task clear_typing {
 }
 
 pub fn show_hint() {
-  if game.hint() is some(word) { @search.typed = word.spelling }
+  if game.hint() is some(word) { @search.typed = word.marked() }
+  @hints_shown += 1
   focus_field()
 }
 
@@ -47,7 +52,7 @@ pub view Picker() {
   }
 
   task start_afresh {
-    restart on @results, game.chain
+    restart on @results, game.chain, @hints_shown
 
     @has_used_arrows = false
     @pointed_at = none

@@ -30,6 +30,11 @@ pub data Search {
 // What has been typed, without any capitals, or spaces or hyphens between its syllables.
 pub fn Search.spelling(self) -> Text { @typed.lower_ascii().replace(" ", "").replace("-", "") }
 
+// Whether what has been typed is divided into just this word's syllables.
+fn Search.divides_like(self, word: Word) -> Bool {
+  @typed.lower_ascii().replace("-", " ").words().list().join(" ") == word.syllables.join(" ")
+}
+
 pub fn Search.letter(self, chain: Chain) -> u8 { chain.next_letter() else @opening_letter }
 
 // Typing looks through the whole list, so that a filter never makes a listed word seem missing.
@@ -38,9 +43,10 @@ pub fn Search.results(self, list: [Word], chain: Chain) -> List<Word> {
   if spelling.is_empty() { return list.filter(word => @shows(word, chain)) }
 
   // Enter takes the first result, so that's the word as typed, said in a way that fits if any does.
+  // If both do, the syllables that were typed choose between them.
   list
     .filter(word => word.spelling.starts_with(spelling))
-    .sorted_by(word => (word.spelling[..], not chain.accepts(word)))
+    .sorted_by(word => (word.spelling[..], not chain.accepts(word), not @divides_like(word)))
 }
 
 fn Search.shows(self, word: Word, chain: Chain) -> Bool {

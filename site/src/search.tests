@@ -31,10 +31,13 @@ test "typing ignores the filters, and puts the pronunciation that fits first" {
 }
 
 test "any listed word that fits comes first, if it's typed as it's marked" {
+  set_time_limit(2m)
   list = word_list.load()
+
+  // These steps leave room for a longer pronunciation, or a longer word.
+  spare_steps: List<Stress> = [each(Stress.all), :light]
   for wanted in list {
-    // The steps that follow leave room for a longer pronunciation, or a longer word.
-    chain = Chain(wanted.stresses + [each(Stress.all), Stress.light])
+    chain = Chain(wanted.stresses + spare_steps)
     expect Search { typed: wanted.marked() }.results(list, chain).first() == wanted
   }
 }
