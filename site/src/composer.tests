@@ -51,3 +51,14 @@ test "closing the dialog stops its steps, and keeps the draft" {
   tab.click("Make your own")
   expect tab.is_visible("Bar 1, beat 2: hold")
 }
+
+test "a routine that's half made outlasts a reload" {
+  tab = open_tab("/")
+  tab.click("Make your own")
+  tab.click("Reel")
+  tab.click("8 bars")
+  tab.click("Bar 7, beat 2: light")
+  tab.reload()
+  tab.click("Make your own")
+  expect tab.count(css(".pad")) == 64 and tab.is_visible("Bar 7, beat 2: hold")
+}
