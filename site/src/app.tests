@@ -1,4 +1,5 @@
-import test_tabs { css, open_tab }
+import random
+import test_tabs { BrowserTab, css, open_tab }
 import ./helpers { SilentSpeaker, choose, enter }
 import ./speaker { Speaker }
 
@@ -20,4 +21,48 @@ test "on a phone, a long routine scrolls to keep the next step in sight" {
 test "the page survives a visitor who presses things at random" {
   set_time_limit(3m)
   open_tab("/").run_random_steps(40)
+}
+
+// What the page and its dialogs show of the player's work.
+fn work_in(tab: BrowserTab) -> List<Text> {
+  var shown = tab.texts(css(".heading, .laid, .controls [aria-pressed=true]"))
+  for dialog in ["Dances", "Make your own"] {
+    tab.click(dialog)
+    shown.append(tab.texts(css("dialog li, dialog [aria-pressed=true]")))
+    for number in 1..=tab.count(css(".pad")) {
+      shown.push(tab.name_of(css(".pad:nth-child({number})")))
+    }
+
+    tab.click("Close")
+  }
+
+  shown
+}
+
+type Work = lay_hint | set_pace | shape_routine | change_beat | fill_routine
+
+test "whatever a player has made is still there after a reload" {
+  set_time_limit(5m)
+  var chance = random.new(each(1..=3))
+  tab = open_tab("/")
+  for _ in 0..12 {
+    work = Work.all[chance.below(Work.all.size)]
+    if work is :shape_routine | :change_beat | :fill_routine { tab.click("Make your own") }
+    match work {
+      :lay_hint => if tab.is_enabled("Hint") {
+        tab.click("Hint")
+        tab.press("enter")
+      }
+      :set_pace => tab.click(["Slow", "Steady", "Lively"][chance.below(3)])
+      :shape_routine => tab.click(["Jig", "Reel", "2 bars", "4 bars", "8 bars"][chance.below(5)])
+      :change_beat => tab.click(css(".pad:nth-child({1 + chance.below(tab.count(css(".pad")))})"))
+      :fill_routine => tab.click("Fill it with words")
+    }
+
+    if work is :shape_routine | :change_beat { tab.click("Close") }
+  }
+
+  made = work_in(tab)
+  tab.reload()
+  expect work_in(tab) == made
 }
