@@ -7,7 +7,7 @@ Pick a word from the list, or type one and press Enter. A big disc is a heavy st
 stressed syllable, and a small ring wants an unstressed one. Each word starts with the last letter of
 the one before: *BUT-ter-fly, YES-ter-day, YO-del-er, RAIN*. The fiddler joins in for each bar that
 you complete. There are ten dances and about 2,200 words. You can also make up your own steps, and
-send a finished dance to a friend as a link. Your words and medals are kept in the browser.
+send a finished dance to a friend as a link. Your words, medals and steps are kept in the browser.
 
     stet run --watch      # serves it at http://127.0.0.1:8080
     stet test             # runs the tests, a few of which need Chromium
@@ -49,7 +49,7 @@ These are proved, for any words and any routine.
 
 A proof says nothing about a call that panics, or about what the page draws or which rule a button
 calls. The compiler checks that the page's code writes to storage only where it opens a dance, saves
-one, or sets the pace or the muting (app.stet).
+one, changes the routine that's being made up, or sets the pace or the muting (app.stet).
 
 The proofs rest on two things that are checked on every call, at run time. One is that a tune is
 written in full bars of its routine's meter, which is also tested for all ten tunes. The other is

@@ -18,7 +18,13 @@ import ./stage { Stage }
 with Speaker = WebAudio {}
 
 // Words and medals are saved by just two functions, whose changes have claims in progress.stet.
-claim never uses Storage.set except [game.open, game.save, player.set_pace, player.set_muted]
+claim never uses Storage.set except [
+  game.open,
+  game.save,
+  player.set_pace,
+  player.set_muted,
+  composer.revise,
+]
 
 type Dialog = dances | composer | help
 

@@ -1,5 +1,6 @@
 // The dialog in which a player makes up a routine.
 import icons { Icon }
+import storage
 import ./chain { Chain }
 import ./draft { Bars, Draft }
 import ./game
@@ -12,8 +13,11 @@ import ./solver { Solver }
 
 const lengths: List<Bars> = [2, 4, 8]
 
-// This outlasts the dialog, so that a stray click outside it loses no work.
-var draft = Draft()
+// This is saved, so that neither a stray click outside the dialog nor a reload loses any work.
+live saved = storage.slot("draft", Draft())
+live draft = @saved.value
+
+fn revise(change: pure fn(edit Draft)) { @saved.change(change) }
 
 pub view Composer(on.close) {
   live routine = @draft.routine()
@@ -69,14 +73,14 @@ view Shape() {
   <div class="row">
     <div class="segmented" role="group" aria-label="Meter">
       for meter in Meter.all {
-        <button aria-pressed={@draft.meter == meter} on.click={@draft.meter = meter}>
+        <button aria-pressed={@draft.meter == meter} on.click={revise(it => it.meter = meter)}>
           {meter.label}
         </button>
       }
     </div>
     <div class="segmented" role="group" aria-label="Length">
       for bars in lengths {
-        <button aria-pressed={@draft.bars == bars} on.click={@draft.bars = bars}>
+        <button aria-pressed={@draft.bars == bars} on.click={revise(it => it.bars = bars)}>
           "{bars} bars"
         </button>
       }
@@ -92,7 +96,7 @@ view Pad(pulse: Size, beat: Beat, is_sounding: Bool) {
     class.lit={is_sounding}
     class.opens-bar={pulse % @pulses == 0}
     aria-label="Bar {pulse / @pulses + 1}, beat {pulse % @pulses + 1}: {beat.name}"
-    on.click={@draft.cycle(pulse)}
+    on.click={revise(it => it.cycle(pulse))}
   >
     match beat {
       :heavy => <Mark stress={:heavy}/>

@@ -62,3 +62,20 @@ test "a routine that's half made outlasts a reload" {
   tab.click("Make your own")
   expect tab.count(css(".pad")) == 64 and tab.is_visible("Bar 7, beat 2: hold")
 }
+
+test "a saved draft that isn't a routine is set aside" {
+  tab = open_tab("/")
+  tab.click("Make your own")
+  tab.click("8 bars")
+  good = tab.stored(:local, "draft") else panic("it wasn't saved")
+  (part, damaged) = each(
+    (`"jig":["heavy"`, `"jig":["hold"`),
+    (`"jig":["heavy","light","light",`, `"jig":[`),
+    (`"bars":8`, `"bars":9`),
+  )
+
+  tab.store(:local, "draft", good.replace(part, damaged))
+  tab.reload()
+  tab.click("Make your own")
+  expect tab.count(css(".pad")) == 12 and tab.is_visible("Bar 1, beat 1: heavy")
+}
