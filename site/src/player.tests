@@ -116,3 +116,11 @@ test "eight bars are danced only once" {
   tab.click("Watch it")
   expect taps() == "XXXXXXXX"
 }
+
+test "muting in one tab silences the dance in another" {
+  (dancing, other) = (open_tab("/"), open_tab("/"))
+  dancing.click("Hear the steps")
+  other.click("Mute")
+  expect dancing.attribute("Mute", "aria-pressed") == "true"
+  expect Speaker.hush.calls.size == 1
+}
