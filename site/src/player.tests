@@ -124,3 +124,24 @@ test "muting in one tab silences the dance in another" {
   expect dancing.attribute("Mute", "aria-pressed") == "true"
   expect Speaker.hush.calls.size == 1
 }
+
+test "whichever tab sets the pace or the muting, a dance that goes on agrees with its buttons" {
+  buttons = ["Slow", "Lively", "Mute"]
+  tabs = [open_tab("/"), open_tab("/")]
+  dancing = tabs[0]
+  tabs[each(0, 1)].click(each(buttons))
+  dancing.click("Hear the steps")
+  tabs[each(0, 1)].click(each(buttons))
+
+  // If it has stopped, it must have been hushed. The next one has to agree too.
+  if dancing.is_disabled("Stop") {
+    expect Speaker.hush.calls.size == 1
+    dancing.click("Hear the steps")
+  }
+
+  expect last_played().is_empty() == (dancing.attribute("Mute", "aria-pressed") == "true")
+  if last_played().get(1) is some(second_tap) {
+    shown = Pace.all.first_where(it => dancing.attribute(it.label, "aria-pressed") == "true")
+    expect (second_tap.at * 4.6 * (shown?.speed else panic("no pace is shown")) - 1.0).abs() < 0.001
+  }
+}
