@@ -91,6 +91,7 @@ down from memory, some with a new ending.
 - A friend's link is only watched. It changes none of your words or medals. Any words in it after
   the last step are ignored.
 - Tabs that are open on the same dance show the same words, and a hint in one counts in them all.
+  All tabs share the pace and the muting, and changing either stops the dancer in each.
 
 ## The code
 

@@ -12,7 +12,8 @@ const settling_seconds = 0.4
 data Settings { pace: Pace = :steady, is_muted: Bool = false }
 Settings is Json
 
-live settings = storage.slot("settings", Settings {})
+// A performance is planned as it begins, so a change to these stops it, whichever tab makes it.
+live settings = storage.slot("settings", Settings {}, on.outside_change: stop())
 pub live pace = @settings.value.pace
 pub live is_muted = @settings.value.is_muted
 
@@ -53,7 +54,6 @@ pub fn stop() {
   @performance = none
 }
 
-// A performance is planned as it begins, so one that's under way can't follow these changes.
 pub fn set_pace(pace: Pace) {
   stop()
   @settings.change(it => it.pace = pace)
