@@ -139,3 +139,13 @@ test "Escape clears the field, which then names the letter that's needed" {
   expect tab.value("Next word") == "" and tab.is_visible(chip("YAK"))
   expect tab.attribute("Next word", "placeholder") == "Type a word that starts with Y, or pick one"
 }
+
+test "Enter calls no word unlisted when nothing's typed, and the filters leave nothing to pick" {
+  tab = open_tab("/")
+  tab.click("X")
+  tab.click("4+")
+  before = prompt(tab)
+  tab.press_in("Next word", "down")
+  tab.press("enter")
+  expect prompt(tab) == before
+}
