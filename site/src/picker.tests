@@ -149,3 +149,14 @@ test "Enter calls no word unlisted when nothing's typed, and the filters leave n
   tab.press("enter")
   expect prompt(tab) == before
 }
+
+test "whatever the keys and filters, only something typed that begins no word is called unlisted" {
+  set_time_limit(2m)
+  (typed, is_unlisted) = each(("", false), (" ", false), ("xy", false), ("xyz", true))
+  tab = open_tab("/")
+  tab.click("X")
+  tab.click(each("Any", "4+"))
+  tab.type("Next word", typed)
+  for key in each("enter", "down enter", "up down enter").words() { tab.press(key) }
+  expect prompt(tab).ends_with("isn’t in the word list.") == is_unlisted
+}
