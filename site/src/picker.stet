@@ -65,7 +65,7 @@ pub view Picker() {
     if key.key == "Escape" { @search.typed = "" }
     if key.key is "ArrowDown" | "ArrowUp" and not @is_choosing {
       key.prevent_default()
-      @has_used_arrows = true
+      @has_used_arrows = not @results.is_empty()
       return
     }
 
