@@ -126,6 +126,7 @@ test "muting in one tab silences the dance in another" {
 }
 
 test "whichever tab sets the pace or the muting, a dance that goes on agrees with its buttons" {
+  set_time_limit(2m)
   buttons = ["Slow", "Lively", "Mute"]
   tabs = [open_tab("/"), open_tab("/")]
   dancing = tabs[0]
