@@ -45,7 +45,7 @@ These are proved, for any words and any routine.
 - **A friend's link is only watched.** No move changes its words, and saving it changes none of your
   words or medals (link.stet, play.stet, progress.stet).
 - **Saving a dance leaves what's under other names alone, and never loses or lowers a medal.**
-  Opening one changes no words or medals (progress.stet).
+  Opening one changes no words or medals, and neither drops a homemade routine (progress.stet).
 
 A proof says nothing about a call that panics, or about what the page draws or which rule a button
 calls. The compiler checks that the page's code writes to storage only where it opens a dance, saves

@@ -21,6 +21,10 @@ pub type Progress {
   claim every method {
     every key, earlier in old @attempts { is_as_good(@attempt(key).best, earlier.best) }
   }
+  // Nor is a homemade routine, which is kept only as its key, even while it has no words.
+  claim every method {
+    every key, _ in old @attempts { @attempts.has(key) }
+  }
 
 pub Progress is Json
 
@@ -54,6 +58,7 @@ pub fn Progress.keep(edit self, play: Play, medal: Medal?) {
   claim play.is_watching or (@attempt(key).is_of(play) and is_as_good(@attempt(key).best, medal))
   claim @attempt(key).best == medal or @attempt(key).best == (old self).attempt(key).best
   claim every other: Text { other == key or @attempt(other) == (old self).attempt(other) }
+  claim @current == old @current
 
   if play.is_watching { return }
   attempt = Attempt { words: play.chain.marked_words(), is_hinted: play.is_hinted, best: medal }
