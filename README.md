@@ -40,8 +40,9 @@ These are proved, for any words and any routine.
   that it names (tune.stet).
 - **Words that come from a link or from storage are listed ones, and keep the same rules.** None is
   dropped before the first bad one, so a good chain comes back as it was saved or sent, in the same
-  pronunciations (progress.stet, play.stet, link.stet). The proof stops at the marked words. Their
-  trip through JSON or the address bar, and finding the dance by its name, are only tested.
+  pronunciations. No word is shown that wasn't there (progress.stet, play.stet, link.stet). The proof
+  stops at the marked words. Their trip through JSON or the address bar, and finding the dance by its
+  name, are only tested.
 - **A friend's link is only watched.** No move changes its words, and saving it changes none of your
   words or medals (link.stet, play.stet, progress.stet).
 - **Saving a dance leaves what's under other names alone, and never loses or lowers a medal.**

@@ -43,7 +43,11 @@ pub fn Chain.new(steps: [Stress]) -> Chain {
 
 pub fn Chain.steps_left(self) -> Size { @steps.size - @covered }
 
-pub fn Chain.is_complete(self) -> Bool { @covered == @steps.size }
+pub fn Chain.is_complete(self) -> Bool {
+  claim result == (spoken(@words) == @steps)
+
+  @covered == @steps.size
+}
 
 // Whether all of its words are listed.
 pub spec fn Chain.is_from(self, list: [Word]) -> Bool {

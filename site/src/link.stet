@@ -7,7 +7,11 @@ pub data Link { dance: Text, words: Text }
 
 // Whether the link has just these words, in these pronunciations.
 spec fn Link.carries(self, words: [Word]) -> Bool {
-  @words.parts('.').size == words.size
+  @words.parts('.').size == words.size and @begins_with(words)
+}
+
+spec fn Link.begins_with(self, words: [Word]) -> Bool {
+  words.size <= @words.parts('.').size
     and (every i, word in words { marks(@words.parts('.')[i], word) })
 }
 
@@ -23,6 +27,12 @@ pub fn Link.query(self) -> Text { "?dance={@dance}&words={@words}" }
 // The dance that was sent. It's none if the link doesn't hold a finished one.
 pub fn Link.opened(self, list: Frozen<List<Word>>) -> Play? {
   claim if result is some(play) { play.is_watching and play.list == list }
+
+  // Even a damaged link shows no dance but the one that it names, and no words but its own.
+  claim if result is some(play) {
+    Piece.from_key(@dance) == play.piece and @begins_with(play.chain.words)
+  }
+
   claim every sent: Play {
     if sent.list == list
         and sent.chain.is_complete()

@@ -1,7 +1,7 @@
 // A piece with the words that are on it, and every move that can change them.
 import ./chain { Chain, Refusal, is_chain }
 import ./piece { Piece }
-import ./progress { Attempt }
+import ./progress { Attempt, begins_with }
 import ./word { Word, are_marked }
 
 pub type Play {
@@ -26,6 +26,7 @@ pub type Play {
 // The player's own words, as they were left.
 pub fn Play.resumed(list: Frozen<List<Word>>, piece: Piece, attempt: Attempt) -> Play {
   claim result.list == list and result.piece == piece
+  claim begins_with(attempt.words, result.chain.words)
   claim result.is_hinted == attempt.is_hinted and not result.is_watching
   claim every earlier: Play {
     if earlier.list == list and earlier.piece == piece and attempt.is_of(earlier) {
@@ -42,6 +43,8 @@ pub fn Play.watched(list: Frozen<List<Word>>, piece: Piece, marked_words: [Text]
   claim if result is some(play) {
     play.list == list and play.piece == piece and play.is_watching
   }
+
+  claim if result is some(play) { begins_with(marked_words, play.chain.words) }
 
   claim every sent: Play {
     if sent.list == list

@@ -73,7 +73,7 @@ fn Progress.record(edit self, key: Str, attempt: Attempt) {
 
 fn rank(medal: Medal?) -> Int { Int(medal else return -1) }
 
-spec fn begins_with(marked_words: [Text], words: [Word]) -> Bool {
+pub spec fn begins_with(marked_words: [Text], words: [Word]) -> Bool {
   words.size <= marked_words.size and are_marked(marked_words[..words.size], words)
 }
 

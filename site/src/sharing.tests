@@ -50,6 +50,11 @@ test "a link that's cut short or breaks a rule is explained" {
   expect tab.texts(css("#dance-title")) == ["The Kesh"] and laid(tab) == "" and tab.address() == "/"
 }
 
+test "a link still opens with a sentence's full stop, or more words, after its last step" {
+  tab = open_tab("{kesh_link}{each(".", ".NOON")}")
+  expect laid(tab) == "BUT ter fly YES ter day YO del er RAIN" and tab.count(css(".toast")) == 0
+}
+
 test "nothing that can be pressed beside a friend's dance changes the saved progress" {
   tab = open_tab("/")
   enter(tab, "otter")
