@@ -17,29 +17,6 @@ send a finished dance to a friend as a link. Your words, medals and steps are ke
 
 It's written in Stet, whose pages are experimental. It has only been tried in Chromium.
 
-## Questions for the owner
-
-The brief doesn't settle these. Each says what the page does today, and then the other choice.
-
-- **Should Start over ask first?** One press erases the dance's words for good, even a finished
-  one's, though its medal stays. It could ask, or offer Undo.
-- **Should Enter finish a word?** "rat" isn't listed, so Enter lays RAT-tle, which the sheet is
-  already showing. It could refuse anything but a whole word. Nor is "café" found, though "cafe" is.
-- **Should a hint cost more, or less?** Starting over forgets it, so hinted words can then win gold.
-  And a hint may repeat a word, so hints alone win just bronze on The Swallowtail and Cooley's.
-- **Should every homemade routine be able to win gold?** More than 14 light steps, with no heavy one,
-  can't be filled without a repeat. The dialog could say so.
-- **Should homemade routines have names, and a way to be removed?** Two that have the same meter,
-  length and first two bars look alike in the list.
-- **Should a link with extra words be refused?** Those after the last step are ignored. That also
-  lets a link work with a sentence's full stop after it.
-- **Are these words marked as you'd say them?** "its", "per" and "than" are the only small words that
-  can't be stressed. Both syllables are stressed in thirteen, fifteen, sixteen, nineteen, homemade,
-  northeast, northwest and upstairs, so fif-TEEN is refused. Each could have a second pronunciation.
-- **Must saves outlast a crash?** A browser that's killed can lose the last minute of them, and two
-  tabs that save within a few milliseconds can lose one move. Safer storage would need the saved
-  progress to be moved.
-
 ## The rules, and how they're checked
 
 These are proved, for any words and any routine.
@@ -101,22 +78,38 @@ The words' stresses were marked by hand, and mostly follow American speech. Test
 is written, but nothing checks it against a dictionary. The tunes are traditional, and were written
 down from memory, some with a new ending.
 
-## Where the brief was silent
+## Other rules
 
 - The first word may start with any letter, a word may cross a bar line, and a word may be repeated.
 - A step may be held for longer than the others, and still takes one syllable.
 - A long word's second stress is heavy, as in AL-li-GA-tor. The top of words.txt has the details.
-  Most small words, such as "and", are listed both stressed and unstressed.
+  Small words, such as "and" and "than", are listed both stressed and unstressed, and a word such as
+  "fifteen" is both FIF-TEEN and fif-TEEN.
 - If you pick a pronunciation that doesn't fit and the word's other one does, that one is used.
 - Enter lays the list's first word, which is the first in the alphabet that begins with what you've
   typed. If both of its pronunciations fit, type the syllables to choose, as in fam-i-ly.
 - A dead end is a warning, so words that fit can still be laid.
 - Gold takes no more words than par, no word twice and no hints. Any two of those win silver, and
   finishing wins bronze. Par is the fewest words that can fill the routine, plus one for every two
-  bars, rounded up. A hint counts until you start over.
-- A friend's link is only watched. It changes none of your words or medals.
+  bars, rounded up.
+- A hint counts until you start over, which forgets it. A hint may repeat a word, so hints alone may
+  win just bronze.
+- Start over can be undone. Undo brings back the same words, in the same pronunciations, and a hint
+  that counted before counts again. It's saved like any move. It's offered until a word is laid, a
+  hint is taken, another dance or a link is opened, the page is reloaded, or another tab changes
+  this dance.
+- A friend's link is only watched. It changes none of your words or medals. Its words after the last
+  step are ignored, so it still works with a sentence's full stop after it.
 - Tabs that are open on the same dance show the same words, and a hint in one counts in them all.
   All tabs share the pace and the muting, and changing either stops the dancer in each.
+
+## Limits
+
+- A homemade routine needn't be able to win gold. A long run of light steps, with no heavy one, can't
+  be filled without a repeat.
+- A homemade routine has no name, and no way to be removed, for now.
+- Saves needn't outlast a killed browser, which can lose the last minute of them. Two tabs that save
+  within a few milliseconds can lose one move.
 
 ## The code
 
