@@ -4,6 +4,9 @@ import ./piece { Piece }
 import ./progress { Attempt, begins_with }
 import ./word { Word, are_marked }
 
+// What Start over took.
+pub data Erased { chain: Chain, is_hinted: Bool }
+
 pub type Play {
   pub readonly list: Frozen<List<Word>>,
   pub readonly piece: Piece,
@@ -11,10 +14,17 @@ pub type Play {
   pub readonly is_hinted: Bool,
   // The words are someone else's, and came by a link.
   pub readonly is_watching: Bool,
+  // This is kept for as long as Undo is offered.
+  pub readonly erased: Erased? = none,
 }
   claim @chain.is_from(@list)
   claim @chain.steps == @piece.routine().stresses()
   claim if @is_watching { @chain.is_complete() }
+  claim if @erased is some(erased) {
+    erased.chain.is_from(@list) and erased.chain.steps == @chain.steps
+  }
+  // Undo is never offered where it would replace a word, or wipe out a hint.
+  claim @erased is none or (@chain.words.is_empty() and not @is_hinted and not @is_watching)
   // No move changes a friend's words, or makes them the player's own.
   claim every method {
     if old @is_watching { identical(self, old self) }
@@ -28,6 +38,7 @@ pub fn Play.resumed(list: Frozen<List<Word>>, piece: Piece, attempt: Attempt) ->
   claim result.list == list and result.piece == piece
   claim begins_with(attempt.words, result.chain.words)
   claim result.is_hinted == attempt.is_hinted and not result.is_watching
+  claim result.erased is none
   claim every earlier: Play {
     if earlier.list == list and earlier.piece == piece and attempt.is_of(earlier) {
       result.chain == earlier.chain
@@ -60,6 +71,9 @@ pub fn Play.watched(list: Frozen<List<Word>>, piece: Piece, marked_words: [Text]
   Play { list, piece, chain, is_hinted: false, is_watching: true }
 }
 
+// Whether there's nothing for Start over to take.
+pub fn Play.is_blank(self) -> Bool { @chain.words.is_empty() and not @is_hinted }
+
 // Whether this pronunciation is listed, and keeps the rules if it comes next.
 spec fn Play.allows(self, way: Word) -> Bool {
   @list.has(way) and is_chain(@chain.words + [way], @chain.steps)
@@ -82,12 +96,13 @@ pub fn Play.lay(edit self, picked: Word) -> Word {
   if fitting.is_empty() { fail @chain.refusal(picked) else Refusal.unlisted }
   word = if fitting.has(picked) { picked } else { fitting[0] }
   @chain.add(word)
+  @erased = none
   word
 }
 
 pub fn Play.take_back(edit self, count: Size) {
   claim @is_watching or @chain.words == (old @chain.words)[..max(old @chain.words.size - count, 0)]
-  claim @is_hinted == old @is_hinted
+  claim @is_hinted == old @is_hinted and @erased == old @erased
 
   if @is_watching { return }
   for _ in 0..count { @chain.take_back() }
@@ -97,13 +112,34 @@ pub fn Play.count_hint(edit self) {
   claim @is_watching or @is_hinted
   claim @chain == old @chain
 
-  if not @is_watching { @is_hinted = true }
+  if @is_watching { return }
+  @is_hinted = true
+  @erased = none
 }
 
 pub fn Play.start_over(edit self) {
   claim @is_watching or (@chain.words.is_empty() and not @is_hinted)
+  claim if @is_watching or (old @chain.words.is_empty() and not old @is_hinted) {
+    identical(self, old self)
+  } else {
+    @erased == Erased { chain: old @chain, is_hinted: old @is_hinted }
+  }
 
-  if @is_watching { return }
+  if @is_watching or @is_blank() { return }
+  @erased = Erased { chain: @chain, is_hinted: @is_hinted }
   @chain = Chain(@chain.steps)
   @is_hinted = false
+}
+
+// Brings back what Start over took, if that's still offered.
+pub fn Play.undo(edit self) {
+  claim if old @erased is some(erased) {
+    @chain == erased.chain and @is_hinted == erased.is_hinted and @erased is none
+  } else {
+    identical(self, old self)
+  }
+
+  erased = @erased.take() else return
+  @chain = erased.chain
+  @is_hinted = erased.is_hinted
 }

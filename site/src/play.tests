@@ -45,6 +45,32 @@ test "no move changes a friend's dance" {
   play.count_hint()
   play.take_back(1)
   play.start_over()
+  play.undo()
   expect play.lay(word("DOOR")) fails :too_long(0)
   expect play == friends_play("XxxX--", "OT-ter re-CORD")
+}
+
+test "Undo gives back just what Start over took, however often either is pressed" {
+  var play = own_play("XxxXxx", each("", "EV-er-y", "EV-ery", "OT-ter re-CORD"))
+  if each(false, true) { play.count_hint() }
+  before = copy play
+  presses = each(1, 2)
+  for _ in 0..presses { play.start_over() }
+  expect play.is_blank()
+  for _ in 0..presses { play.undo() }
+  expect play == before
+}
+
+test "a word that's laid ends the offer of Undo, and one that's refused doesn't" {
+  var play = own_play("XxxXxx", "OT-ter")
+  play.start_over()
+  expect play.lay(word("re-CORD")) == word("REC-ord")
+  play.take_back(1)
+  expect play.erased is none
+
+  play = own_play("XxxXxx", "OT-ter")
+  play.start_over()
+  expect play.lay(word("YAK")) fails :unlisted
+  play.undo()
+  expect play.chain.marked_words() == ["OT-ter"]
 }
