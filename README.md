@@ -45,6 +45,9 @@ These are proved, for any words and any routine.
   name, are only tested.
 - **A friend's link is only watched.** No move changes its words, and saving it changes none of your
   words or medals (link.stet, play.stet, progress.stet).
+- **Undo gives back just the words that Start over took, in the same pronunciations, and the hint if
+  there was one.** It's never offered once a word is laid or a hint is taken, nor on words that were
+  just loaded or sent, so it can't replace newer work in its own tab (play.stet).
 - **Saving a dance leaves what's under other names alone, and never loses or lowers a medal.**
   Opening one changes no words or medals, and neither drops a homemade routine (progress.stet).
 
@@ -60,6 +63,8 @@ These are only tested.
 
 - The buttons make the moves that they name, and each move is saved. The page shows the chain and
   the warning, and takes its hints and par from the solver. Two tabs keep up with each other.
+- The medal after Undo is the one from before. The offer ends when another dance is opened or
+  another tab changes this one, and outlasts anything else that another tab does.
 - Enter lays the word that was hinted, or that was typed as it's marked.
 - The words, the pace and the routine that's being made up are all there after a reload.
 - The notation of routines and tunes is read rightly, and each note has its written pitch.
@@ -126,5 +131,6 @@ The page is all in site/src.
 
 The page uses Stet's look, icons, dialog and toasts, and the word list is its combobox's list. Three
 parts were left. Tabs show panels, and the length filter and the alphabet only narrow one list.
-Shortcuts would have no work, since the keys belong to the word field. And extra/undo keeps whole
-copies of a document, where a chain only has to drop its last word.
+Shortcuts would have no work, since the keys belong to the word field. And extra/undo keeps a
+history of every change, where only the last Start over is undone, under claims in play.stet. Its
+button isn't in a toast, since the offer ends with a move and not with time.

@@ -3,6 +3,8 @@ import ./chain { Chain, Refusal }
 import ./marks { capital }
 import ./word { Word }
 
+pub const started_over = "You’ve started over. That can be undone."
+
 pub fn next_move(chain: Chain) -> Text {
   if chain.is_complete() { return "Every step has its syllable." }
   letter = chain.next_letter()

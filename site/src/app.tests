@@ -18,6 +18,19 @@ test "on a phone, a long routine scrolls to keep the next step in sight" {
   expect not tab.overflows_horizontally(css("html, .paper, .controls"))
 }
 
+test "the offer of Undo moves no other button under a second press" {
+  set_time_limit(3m)
+  tab = open_tab("/")
+  enter(tab, "butterfly yesterday yodeler rain")
+  for width in [320, 1280] {
+    tab.resize(width, 800)
+    before = tab.bounding_box("Start over")
+    tab.click("Start over")
+    expect tab.bounding_box("Start over") == before
+    tab.click("Undo")
+  }
+}
+
 test "the page survives a visitor who presses things at random" {
   set_time_limit(3m)
   open_tab("/").run_random_steps(40)

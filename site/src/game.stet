@@ -23,7 +23,7 @@ pub var play = Play.resumed(@list, first_piece, Attempt {})
 pub live piece = @play.piece
 pub live routine = @piece.routine()
 pub live chain = @play.chain
-pub live is_hinted = @play.is_hinted
+live is_hinted = @play.is_hinted
 pub live is_watching = @play.is_watching
 pub var remark: Remark? = none
 
@@ -52,7 +52,7 @@ pub fn resume() { open(Piece.from_key(@saved.value.current) else first_piece) }
 // Goes to a piece, with whatever words were last left on it.
 pub fn open(piece: Piece) {
   key = piece.key()
-  show(Play.resumed(@list, piece, @saved.value.attempt(key)))
+  show(newest(piece))
   @saved.change(it => it.visit(key))
 }
 
@@ -65,8 +65,15 @@ pub fn watch(link: Link) -> Bool {
 // Takes up what another tab has done to this piece, which the next move here would save over.
 fn catch_up() {
   if @is_watching { return }
-  newest = Play.resumed(@list, @piece, @saved.value.attempt(@piece.key()))
-  if newest.chain != @chain or newest.is_hinted != @is_hinted { show(newest) }
+  latest = newest(@piece)
+  if latest != @play { show(latest) }
+}
+
+// A piece as it's saved. If that's what is being played, it keeps its offer of Undo.
+fn newest(piece: Piece) -> Play {
+  stored = Play.resumed(@list, piece, @saved.value.attempt(piece.key()))
+  is_same = piece == @piece and stored.chain == @chain and stored.is_hinted == @is_hinted
+  if is_same and not @is_watching { @play } else { stored }
 }
 
 fn show(play: Play) {
@@ -140,6 +147,13 @@ pub fn take_back(count: Size = 1) {
 pub fn start_over() {
   player.stop()
   @play.start_over()
+  @remark = Remark { text: advice.started_over }
+  save()
+}
+
+pub fn undo() {
+  player.stop()
+  @play.undo()
   @remark = none
   save()
 }

@@ -12,6 +12,8 @@
 /* There's always room for the warning, so that the list doesn't jump when it comes. */
 .messages { display: grid; flex: 1 1 380px; align-content: center; min-height: 46px; margin-right: 6px }
 .messages p { margin: 0; line-height: 1.25 }
+.line { display: flex; align-items: center; gap: 8px }
+.line p { flex: 1; min-width: 0 }
 .refusal { color: var(--heel); font-weight: 600 }
 
 .dead-end {

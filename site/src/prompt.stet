@@ -12,7 +12,11 @@ pub view Prompt() {
   <div class="prompt">
     <div class="messages">
       if game.ending is none { <DeadEnd/> }
-      <p role="status" class.refusal={game.remark?.is_refusal else false}>{@message}</p>
+      <div class="line">
+        <p role="status" class.refusal={game.remark?.is_refusal else false}>{@message}</p>
+        // Among the other buttons it would shift them, and a double press could then take a hint.
+        if game.play.erased is not none { <Undo/> }
+      </div>
     </div>
     <button
       class="ghost small"
@@ -26,15 +30,24 @@ pub view Prompt() {
       <Icon name={icons.undo_2}/>
       "Take back"
     </button>
-    <button
-      class="ghost small"
-      disabled={game.chain.words.is_empty() and not game.is_hinted}
-      on.click={game.start_over()}
-    >
+    <button class="ghost small" disabled={game.play.is_blank()} on.click={game.start_over()}>
       <Icon name={icons.rotate_ccw}/>
       "Start over"
     </button>
   </div>
+}
+
+view Undo() {
+  <button
+    class="small"
+    on.click={
+      game.undo()
+      if not game.chain.is_complete() { picker.focus_field() }
+    }
+  >
+    <Icon name={icons.undo}/>
+    "Undo"
+  </button>
 }
 
 view DeadEnd() {
