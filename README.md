@@ -96,7 +96,9 @@ down from memory, some with a new ending.
 - A dead end is a warning, so words that fit can still be laid.
 - Gold takes no more words than par, no word twice and no hints. Any two of those win silver, and
   finishing wins bronze. Par is the fewest words that can fill the routine, plus one for every two
-  bars, rounded up.
+  bars, rounded up. It leaves out the eleven pronunciations that were listed later, such as fif-TEEN
+  (word_list.stet). They'd lower the par of a few homemade routines, and with it the medal of words
+  that were saved before.
 - A hint counts until you start over, which forgets it. A hint may repeat a word, so hints alone may
   win just bronze.
 - Start over can be undone. Undo brings back the same words, in the same pronunciations, and a hint

@@ -1,5 +1,7 @@
-import test_tabs { css, open_tab }
-import ./helpers { SilentSpeaker, enter }
+import json
+import test_tabs { css, open_blank_tab, open_tab }
+import ./dances { Dance }
+import ./helpers { SilentSpeaker, choose, enter }
 import ./speaker { Speaker }
 
 with test_tabs, Speaker = SilentSpeaker {}
@@ -36,4 +38,28 @@ test "a hint still counts after its word is taken back, but not after starting o
   tab.click(button)
   enter(tab, "butterfly yesterday yodeler rain")
   expect tab.texts(css(".finale h3")) == [medal]
+}
+
+test "each dance's par is what it has always been" {
+  set_time_limit(2m)
+  tab = open_tab("/")
+  for index, par in [4, 4, 7, 10, 8, 10, 15, 20, 15, 21] {
+    choose(tab, Dance.all[index].title)
+    expect tab.texts(css(".tally")) == ["0 words · par {par}"]
+  }
+}
+
+// These steps took seven words before nine-TEEN was listed, and with it they take six.
+test "a homemade routine that was saved with gold, at par, still opens with gold" {
+  key = "jig.XxXxXXXXXxXxXxxXXxxX----"
+  words = "AC-ro-BAT-ic CAKE EACH HOME-MADE EA-sy-GO-ing GAL-ax-y YACHT TA-ble-cloth HAD"
+  attempt = `{"best":"gold","words":` + json.encode(words.words().list().map(it => Text(it))) + "}"
+  tab = open_blank_tab()
+  tab.store(
+    :local,
+    "progress",
+    `{"current":"` + key + `","attempts":{"` + key + `":` + attempt + "}}",
+  )
+  tab.visit("/")
+  expect tab.texts(css(".tally, .finale h3")) == ["9 words · par 9", "Gold medal"]
 }

@@ -34,9 +34,12 @@ live solver = Solver(@list, @routine.stresses())
 pub live ending = @solver.finish(@chain)
 pub live words_astray = @solver.words_astray(@chain)
 
+live par_list = word_list.for_par(@list)
+
 // A routine that can't be filled has no par.
-pub live par =
-  @solver.finish(Chain(@routine.stresses())).map(words => judge.par_for(words.size, @routine.bars))
+pub live par = Solver(@par_list, @routine.stresses())
+  .finish(Chain(@routine.stresses()))
+  .map(words => judge.par_for(words.size, @routine.bars))
 
 pub live verdict = if @chain.is_complete() {
   @par.map(most => judge.verdict(@chain.words, most, @is_hinted))

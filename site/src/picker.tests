@@ -1,6 +1,6 @@
 import test_tabs { css, open_tab }
 import ./speaker { Speaker }
-import ./helpers { SilentSpeaker, chip, enter, laid, prompt }
+import ./helpers { SilentSpeaker, chip, choose, enter, laid, prompt }
 
 with test_tabs, Speaker = SilentSpeaker {}
 
@@ -43,6 +43,19 @@ test "a typed word is said in whichever way fits" {
   tab.click("Start over")
   enter(tab, "otter record")
   expect laid(tab) == "OT ter re CORD"
+}
+
+test "fifteen and than are stressed as their steps need" {
+  (title, words, syllables) = each(
+    ("Soldier’s Joy", "leaf fifteen", "LEAF fif TEEN"),
+    ("Miss McLeod’s", "fifteen", "FIF TEEN"),
+    ("The Kesh", "than", "THAN"),
+  )
+
+  tab = open_tab("/")
+  choose(tab, title)
+  enter(tab, words)
+  expect laid(tab) == syllables
 }
 
 test "clicking the pronunciation that doesn't fit lays the one that does" {

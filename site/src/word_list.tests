@@ -33,3 +33,15 @@ test "both of a word's pronunciations are listed" {
     each(("record", "REC-ord re-CORD"), ("family", "FAM-ily FAM-i-ly"), ("banana", "ba-NAN-a"))
   expect load().filter(way => way.spelling == spelling).map(way => way.marked()).join(" ") == ways
 }
+
+test "a word that was given a second pronunciation keeps its first, which alone counts for par" {
+  list = load()
+  expect for_par(list).size == list.size - 11
+  entries = "THIR-TEEN/thir-TEEN FIF-TEEN/fif-TEEN SIX-TEEN/six-TEEN NINE-TEEN/nine-TEEN HOME-MADE/home-MADE "
+    + "NORTH-EAST/north-EAST NORTH-WEST/north-WEST UP-STAIRS/up-STAIRS its/ITS per/PER than/THAN"
+  for entry in entries.words() {
+    ways = entry.split('/').list().map(word)
+    expect list.filter(way => way.spelling == ways[0].spelling) == ways
+    expect for_par(list).filter(way => way.spelling == ways[0].spelling) == ways[..1]
+  }
+}
