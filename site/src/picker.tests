@@ -113,6 +113,18 @@ test "Enter in an empty field lays nothing, until an arrow has chosen a word" {
   expect tab.texts(css(".matching, .clashing")) == ["YACHTS", "man"]
 }
 
+test "Enter doesn't finish a word, and Down then chooses the first that begins that way" {
+  (typed, syllables) = each(("rat", "RAT tle"), ("car", "CAR di gan"))
+  tab = open_tab("/")
+  enter(tab, typed)
+  expect laid(tab) == "" and prompt(tab) == "“{typed}” isn’t in the word list."
+  expect tab.value("Next word") == typed and tab.count(css(".matching, .clashing")) == 0
+  expect tab.texts(css("[role=option]"))[0] == syllables
+  tab.press("down")
+  tab.press("enter")
+  expect laid(tab) == syllables
+}
+
 test "the filters narrow the list" {
   tab = open_tab("/")
   tab.click("X")
