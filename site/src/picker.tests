@@ -1,3 +1,4 @@
+import random
 import test_tabs { css, open_tab }
 import ./speaker { Speaker }
 import ./helpers { SilentSpeaker, chip, choose, enter, laid, prompt }
@@ -184,4 +185,72 @@ test "whatever the keys and filters, only something typed that begins no word is
   tab.type("Next word", typed)
   for key in each("enter", "down enter", "up down enter").words() { tab.press(key) }
   expect prompt(tab).ends_with("isn’t in the word list.") == is_unlisted
+}
+
+// What might be in the field, and the words that are then listed. With nothing typed, they're X's.
+table Typing   | text: Str     | listed: Str {
+  nothing      | ""            | "XE-bec XY-lem XY-lo-phone"
+  start        | "rat"         | "RAT-tle RAT-tle-snake"
+  longer_start | "rattl"       | "RAT-tle RAT-tle-snake"
+  whole        | "rattle"      | "RAT-tle RAT-tle-snake"
+  only_start   | "rattles"     | "RAT-tle-snake"
+  only_whole   | "rattlesnake" | "RAT-tle-snake"
+  unlisted     | "rattlex"     | ""
+}
+
+type Touch = type_in | down | up | page_down | escape | point_at | enter
+
+test "whatever the keys, the sheet holds up and Enter lays only a word that's typed whole or chosen" {
+  set_time_limit(5m)
+  var chance = random.new(each(1..=3))
+  var typing = Typing.nothing
+  var meant: Int? = none
+  tab = open_tab("/")
+  tab.click("X")
+  for _ in 0..80 {
+    listed = typing.listed.words().list()
+    match Touch.all[chance.below(Touch.all.size)] {
+      :type_in => {
+        typing = Typing.all[(Int(typing) + 1 + chance.below(Typing.all.size - 1)) % Typing.all.size]
+        tab.type("Next word", typing.text)
+        meant = if typing is :whole | :only_whole { 0 } else { none }
+      }
+      :down => if not listed.is_empty() {
+        tab.press_in("Next word", "down")
+        meant = meant.map(index => (index + 1) % listed.size) else 0
+      }
+      :up => if not listed.is_empty() {
+        tab.press_in("Next word", "up")
+        meant = meant.map(index => (index - 1).floor_mod(listed.size)) else 0
+      }
+      :page_down => {
+        tab.press_in("Next word", "pagedown")
+        meant = meant.map(_ => listed.size - 1)
+      }
+      :escape => if typing != :nothing {
+        tab.press_in("Next word", "escape")
+        (typing, meant) = (Typing.nothing, none)
+      }
+      :point_at => if listed.last() is some(marked) {
+        tab.hover(chip(marked))
+        tab.hover(css("h1"))
+      }
+      :enter => {
+        tab.press_in("Next word", "enter")
+        if meant is some(index) {
+          expect laid(tab) == listed[index].replace("-", " ")
+          tab.click("Take back")
+          (typing, meant) = (Typing.nothing, none)
+        } else if typing != :nothing {
+          expect prompt(tab) == "“{typing.text}” isn’t in the word list."
+        }
+      }
+    }
+
+    now_listed = typing.listed.words().list().map(marked => marked.replace("-", " "))
+    expect laid(tab) == "" and tab.value("Next word") == typing.text
+    expect tab.texts(css("[role=option]")) == now_listed
+    expect tab.texts(css(".matching, .clashing")).join(" ")
+      == (meant.map(index => now_listed[index]) else "")
+  }
 }
