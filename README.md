@@ -65,7 +65,7 @@ These are only tested.
   the warning, and takes its hints and par from the solver. Two tabs keep up with each other.
 - The medal after Undo is the one from before. The offer ends when another dance is opened or
   another tab changes this one, and outlasts anything else that another tab does.
-- Enter lays the word that was hinted, or that was typed as it's marked.
+- Enter lays no word but one that was hinted, typed whole or chosen, and lays it as it was marked.
 - The words, the pace and the routine that's being made up are all there after a reload.
 - The notation of routines and tunes is read rightly, and each note has its written pitch.
 - The score reaches the speaker at the right times. test/sound.mjs records the built page playing
@@ -91,8 +91,11 @@ down from memory, some with a new ending.
   Small words, such as "and" and "than", are listed both stressed and unstressed, and a word such as
   "fifteen" is both FIF-TEEN and fif-TEEN.
 - If you pick a pronunciation that doesn't fit and the word's other one does, that one is used.
-- Enter lays the list's first word, which is the first in the alphabet that begins with what you've
-  typed. If both of its pronunciations fit, type the syllables to choose, as in fam-i-ly.
+- Enter tries only a whole listed word that was typed, or a word that was chosen with the arrows.
+  Otherwise it leaves the typing, and says that the word isn't in the list. The list shows the words
+  that begin that way, and the first Down chooses the first of them. More typing forgets that choice.
+  While you type, the sheet holds up only a word that Enter would try.
+- If both of a typed word's pronunciations fit, type the syllables to choose, as in fam-i-ly.
 - A dead end is a warning, so words that fit can still be laid.
 - Gold takes no more words than par, no word twice and no hints. Any two of those win silver, and
   finishing wins bronze. Par is the fewest words that can fill the routine, plus one for every two

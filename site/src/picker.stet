@@ -37,11 +37,12 @@ pub fn focus_field() {
 }
 
 pub view Picker() {
-  // The list's first word is always active, but that only counts once the player has used the keys.
+  // The list's first word is always active, but that only counts once the player has typed the
+  // whole of it, or used the arrows.
   var has_used_arrows = false
   var pointed_at: Word? = none
   live list = combobox.choices(@results, mode: :always_open, on.pick: game.lay(value))
-  live is_choosing = @has_used_arrows or not @search.spelling().is_empty()
+  live is_choosing = @has_used_arrows or @results.first()?.spelling == @search.spelling()
   live keyed = if @is_choosing and @list.active is some(index) { @results.get(index) } else { none }
   live trial = if @pointed_at is not none { @pointed_at } else { @keyed }
 
@@ -52,7 +53,7 @@ pub view Picker() {
   }
 
   task start_afresh {
-    restart on @results, game.chain, @hints_shown
+    restart on @search.typed, @results, game.chain, @hints_shown
 
     @has_used_arrows = false
     @pointed_at = none
@@ -63,18 +64,14 @@ pub view Picker() {
   fn press(key: KeyEvent) {
     @pointed_at = none
     if key.key == "Escape" { @search.typed = "" }
-    if key.key is "ArrowDown" | "ArrowUp" and not @is_choosing {
+    if @is_choosing {
+      _ = @list.press(key)
+    } else if key.key is "ArrowDown" | "ArrowUp" {
       key.prevent_default()
       @has_used_arrows = not @results.is_empty()
-      return
-    }
-
-    if key.key == "Enter" and not @is_choosing { return }
-    if key.key == "Enter" and @results.is_empty() {
+    } else if key.key == "Enter" and not @search.spelling().is_empty() {
       game.refuse(advice.not_listed(@search.typed.trim()))
     }
-
-    _ = @list.press(key)
   }
 
   <div class="picker" class.choosing={@is_choosing}>

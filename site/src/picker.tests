@@ -97,7 +97,7 @@ test "a word is held up against the steps while it's pointed at or typed" {
     and tab.texts(css(".clashing")) == ["GA", "tor"]
   tab.hover(css("h1"))
   expect tab.count(css(".matching, .clashing")) == 0
-  tab.type("Next word", "dinos")
+  tab.type("Next word", "dinosaur")
   expect tab.texts(css(".matching")) == ["DI", "no", "saur"] and laid(tab) == ""
 }
 
@@ -176,14 +176,16 @@ test "Enter calls no word unlisted when nothing's typed, and the filters leave n
   expect prompt(tab) == before
 }
 
-test "whatever the keys and filters, only something typed that begins no word is called unlisted" {
+test "whatever the keys and filters, only typing that's no word, with none chosen, is called unlisted" {
   set_time_limit(2m)
-  (typed, is_unlisted) = each(("", false), (" ", false), ("xy", false), ("xyz", true))
+  typed = each("", " ", "xy", "xylem", "xyz")
+  keys = each("enter", "down enter", "up down enter")
+  is_unlisted = typed == "xyz" or (typed == "xy" and keys == "enter")
   tab = open_tab("/")
   tab.click("X")
   tab.click(each("Any", "4+"))
   tab.type("Next word", typed)
-  for key in each("enter", "down enter", "up down enter").words() { tab.press(key) }
+  for key in keys.words() { tab.press(key) }
   expect prompt(tab).ends_with("isn’t in the word list.") == is_unlisted
 }
 

@@ -42,7 +42,7 @@ pub fn Search.results(self, list: [Word], chain: Chain) -> List<Word> {
   spelling = @spelling()
   if spelling.is_empty() { return list.filter(word => @shows(word, chain)) }
 
-  // Enter takes the first result, so that's the word as typed, said in a way that fits if any does.
+  // A word that's typed whole comes first, for Enter to take, said in a way that fits if any does.
   // If both do, the syllables that were typed choose between them.
   list
     .filter(word => word.spelling.starts_with(spelling))
