@@ -31,6 +31,12 @@ test "a word that's refused is explained, and changes nothing" {
   expect laid(tab) == "BUT ter fly" and tab.value("Next word") == word
 }
 
+test "a word may be typed with its accents" {
+  tab = open_tab("/")
+  enter(tab, "café Éclair")
+  expect laid(tab) == "CAF e e CLAIR"
+}
+
 test "a word can't overhang the end" {
   tab = open_tab("/")
   enter(tab, "butterfly yesterday yodeler rabbit")
