@@ -1,3 +1,4 @@
+import random
 import ./chain { chain_of }
 import ./word { Stress, word }
 import ./word_list
@@ -40,4 +41,40 @@ test "any listed word that fits comes first, if it's typed as it's marked" {
     chain = Chain(wanted.stresses + spare_steps)
     expect Search { typed: wanted.marked() }.results(list, chain).first() == wanted
   }
+}
+
+// Each letter's accented forms. Some keyboards send the accent after the letter, as in the last
+// ones.
+table Letter | forms: Str {
+  a          | "á à â ä ã å ā Á À Â Ä Ã Å Ā a\u{301} A\u{308}"
+  c          | "ç Ç c\u{327}"
+  e          | "é è ê ë ē ě ế É È Ê Ë Ē e\u{301} E\u{300}"
+  i          | "í ì î ï ī Í Ì Î Ï Ī İ i\u{308}"
+  n          | "ñ Ñ n\u{303}"
+  o          | "ó ò ô ö õ ō ő Ó Ò Ô Ö Õ Ō o\u{302}"
+  u          | "ú ù û ü ū ů Ú Ù Û Ü Ū u\u{308}"
+  y          | "ý ÿ Ý Ÿ y\u{301}"
+}
+
+test "any listed word is found, in the way that it's marked, whatever accents it's typed with" {
+  set_time_limit(2m)
+  var chance = random.new(1)
+  list = word_list.load()
+  for wanted in list {
+    var typed = ""
+    for plain in wanted.marked().lower_ascii().chars {
+      forms = (Letter.from_name("{plain}")?.forms else "{plain}").words().list().map(it => Text(it))
+      typed.add(forms[chance.below(forms.size)])
+    }
+
+    chain = Chain(wanted.stresses + [Stress.light, :light])
+    expect Search { typed }.results(list, chain).first() == wanted
+  }
+}
+
+test "no other letter or sign counts as a plain one, or as nothing" {
+  expect found(
+    Search { typed: each("ŕain", "raiń", "ra\u{456}n", "rain!", "\u{301}") },
+    chain_of("X"),
+  ) == ""
 }
