@@ -66,6 +66,7 @@ These are only tested.
 - The medal after Undo is the one from before. The offer ends when another dance is opened or
   another tab changes this one, and outlasts anything else that another tab does.
 - Enter lays no word but one that was hinted, typed whole or chosen, and lays it as it was marked.
+  Every listed word is found with accents too.
 - The words, the pace and the routine that's being made up are all there after a reload.
 - The notation of routines and tunes is read rightly, and each note has its written pitch.
 - The score reaches the speaker at the right times. test/sound.mjs records the built page playing
@@ -95,6 +96,8 @@ down from memory, some with a new ending.
   Otherwise it leaves the typing, and says that the word isn't in the list. The list shows the words
   that begin that way, and the first Down chooses the first of them. More typing forgets that choice.
   While you type, the sheet holds up only a word that Enter would try.
+- A typed vowel with an accent or a diaeresis, small or capital, counts as its plain letter. So do ç
+  and ñ.
 - If both of a typed word's pronunciations fit, type the syllables to choose, as in fam-i-ly.
 - A dead end is a warning, so words that fit can still be laid.
 - Gold takes no more words than par, no word twice and no hints. Any two of those win silver, and
