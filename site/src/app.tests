@@ -18,6 +18,22 @@ test "on a phone, a long routine scrolls to keep the next step in sight" {
   expect not tab.overflows_horizontally(css("html, .paper, .controls"))
 }
 
+fn bottom(tab: BrowserTab, selector: Str) -> F64 {
+  box = tab.bounding_box(css(selector))
+  box.y + box.height
+}
+
+test "at a dead end on a narrow phone, the word list ends inside the paper" {
+  set_time_limit(3m)
+  (title, words) =
+    each(("The Kesh", "butterfly yoke"), ("The Silver Spear", "kangaroo overcoat tablecloth hen"))
+  tab = open_tab("/")
+  tab.resize(320, 700)
+  choose(tab, title)
+  enter(tab, words)
+  expect tab.is_visible(css(".dead-end")) and bottom(tab, ".shelf") <= bottom(tab, ".paper")
+}
+
 test "the offer of Undo moves no other button under a second press" {
   set_time_limit(3m)
   tab = open_tab("/")
