@@ -1,6 +1,7 @@
 import random
 import test_tabs { BrowserTab, css, open_tab }
 import ./helpers { SilentSpeaker, choose, enter }
+import ./sharing { kesh_link }
 import ./speaker { Speaker }
 
 with test_tabs, Speaker = SilentSpeaker {}
@@ -32,6 +33,50 @@ test "at a dead end on a narrow phone, the word list ends inside the paper" {
   choose(tab, title)
   enter(tab, words)
   expect tab.is_visible(css(".dead-end")) and bottom(tab, ".shelf") <= bottom(tab, ".paper")
+}
+
+// Each side of every width at which the layout changes, mostly at the least height.
+const screens = [
+  (320, 480), (320, 700), (360, 740), (699, 400), (700, 400), (899, 400), (900, 400), (1100, 720),
+]
+
+fn expect_all_on_paper(tab: BrowserTab) {
+  for (width, height) in screens {
+    tab.resize(width, height)
+    paper = tab.bounding_box(css(".paper"))
+    for part in tab.bounding_boxes(css(".paper > *, .prompt button, .picker > *")) {
+      expect part.y + part.height <= paper.y + paper.height
+      expect part.x + part.width <= paper.x + paper.width
+    }
+
+    // There's still room for a row of words.
+    expect tab.bounding_box(css(".shelf, .finale")).height >= 60.0
+    expect not tab.overflows_horizontally(css("html, .paper"))
+  }
+}
+
+test "whatever the screen and the messages, everything stays on the paper" {
+  set_time_limit(5m)
+  (title, words) =
+    each(("The Kesh", "butterfly yoke"), ("The Silver Spear", "kangaroo overcoat tablecloth hen"))
+  tab = open_tab("/")
+  tab.click("Mute")
+  choose(tab, title)
+  expect_all_on_paper(tab)
+
+  // A dead end with a refusal under it, and then Undo beside the longest thing that can be typed.
+  enter(tab, "{words} extravaganza")
+  expect tab.count(css(".dead-end, .refusal")) == 2
+  expect_all_on_paper(tab)
+  tab.click("Start over")
+  enter(tab, "W".repeat(30))
+  expect_all_on_paper(tab)
+
+  choose(tab, "The Kesh")
+  enter(tab, "butterfly yesterday yodeler rain")
+  expect_all_on_paper(tab)
+  tab.visit(kesh_link)
+  expect_all_on_paper(tab)
 }
 
 test "the offer of Undo moves no other button under a second press" {
