@@ -68,6 +68,7 @@ These are only tested.
 - Enter lays no word but one that was hinted, typed whole or chosen, and lays it as it was marked.
   Every listed word is found with accents too.
 - The words, the pace and the routine that's being made up are all there after a reload.
+- The sheet, the messages and the word list stay on the paper, on screens from 320 px wide.
 - The notation of routines and tunes is read rightly, and each note has its written pitch.
 - The score reaches the speaker at the right times. test/sound.mjs records the built page playing
   The Kesh, and finds each tap within a millisecond of its pulse, and the melody's pitch on every

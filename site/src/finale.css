@@ -1,7 +1,7 @@
 .finale {
   --size: clamp(64px, 12vw, 150px);
   display: flex;
-  flex: 1 0 250px;
+  flex: 1 1 250px;
   align-items: safe center;
   justify-content: center;
   gap: clamp(14px, 3vw, 40px);

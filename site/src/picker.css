@@ -1,4 +1,4 @@
-.picker { display: flex; flex: 1 0 250px; flex-direction: column; gap: 10px; min-height: 0 }
+.picker { display: flex; flex: 1 1 250px; flex-direction: column; gap: 10px; min-height: 0 }
 
 .tools { display: flex; flex-wrap: wrap; align-items: center; gap: 8px 18px }
 #word { flex: 1 1 150px; width: 0; font-size: 17px }

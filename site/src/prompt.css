@@ -13,7 +13,7 @@
 .messages { display: grid; flex: 1 1 380px; align-content: center; min-height: 46px; margin-right: 6px }
 .messages p { margin: 0; line-height: 1.25 }
 .line { display: flex; align-items: center; gap: 8px }
-.line p { flex: 1; min-width: 0 }
+.line p { flex: 1; overflow-wrap: anywhere }
 .refusal { color: var(--heel); font-weight: 600 }
 
 .dead-end {

@@ -1,6 +1,8 @@
 .sheet {
   --row: 28px;
   display: grid;
+  /* On a crowded paper this gives way first, and what's under it only once this is at its least. */
+  flex-shrink: 1000;
   grid-template-columns: 1fr 1fr;
   gap: 8px 0;
   min-height: 66px;
