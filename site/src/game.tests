@@ -199,3 +199,18 @@ test "whatever the moves, both tabs show the words that the rules allow" {
     }
   }
 }
+
+const afresh = "Your saved progress couldn’t be read, so you’re starting afresh."
+
+test "progress that can't be read is set aside, and the player is told on that visit" {
+  tab = open_tab("/")
+  enter(tab, "butterfly yesterday yodeler rain")
+  damaged = (tab.stored(:local, "progress") else "").replace("gold", "platinum")
+  tab.store(:local, "progress", damaged)
+  tab.reload()
+  expect tab.is_visible(afresh) and laid(tab) == ""
+  expect tab.stored(:local, "progress.unread") == damaged
+  enter(tab, "otter")
+  tab.reload()
+  expect laid(tab) == "OT ter" and not tab.is_visible(afresh)
+}
