@@ -79,3 +79,15 @@ test "a saved draft that isn't a routine is set aside" {
   tab.click("Make your own")
   expect tab.count(css(".pad")) == 12 and tab.is_visible("Bar 1, beat 1: heavy")
 }
+
+test "a saved draft that can't be read is set aside, and the dialog says so until it's changed" {
+  notice = "The steps that you were making up couldn’t be read, so you’re starting afresh."
+  damaged = each("[", `{"meter":"waltz"}`)
+  tab = open_tab("/")
+  tab.store(:local, "draft", damaged)
+  tab.reload()
+  tab.click("Make your own")
+  expect tab.is_visible(notice)
+  tab.click("Reel")
+  expect not tab.is_visible(notice) and tab.stored(:local, "draft.unread") == damaged
+}

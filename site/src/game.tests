@@ -1,5 +1,5 @@
 import random
-import test_tabs { css, open_tab }
+import test_tabs { css, open_blank_tab, open_tab, wait }
 import ./helpers { SilentSpeaker, choose, enter, laid, prompt }
 import ./sharing { kesh_link }
 import ./speaker { Speaker }
@@ -213,4 +213,36 @@ test "progress that can't be read is set aside, and the player is told on that v
   enter(tab, "otter")
   tab.reload()
   expect laid(tab) == "OT ter" and not tab.is_visible(afresh)
+}
+
+type Arrival = plain_visit | by_link | by_broken_link | from_other_tab | unheard
+
+test "however it's found, progress is set aside just if it's unreadable, and the player is told once" {
+  set_time_limit(3m)
+  (text, is_unreadable) = each(
+    (`{"attempts":{"kesh":{"words":["OT-ter"],"best":"gold"}}}`, false),
+    (`{"attempts":{"kesh":{"words":["OT-ter"],"be`, true),
+    (`{"attempts":{"spear":{"words":7}}}`, true),
+  )
+
+  arrival = each(Arrival.all)
+  tab = open_blank_tab()
+  if arrival is :from_other_tab | :unheard { tab.visit("/") }
+  tab.store(:local, "progress", text, is_heard: arrival != :unheard)
+  match arrival {
+    :plain_visit => tab.visit("/")
+    :by_link => {
+      tab.visit(kesh_link)
+      expect tab.is_visible(afresh) == is_unreadable
+      tab.click("Try it with my own words")
+    }
+    :by_broken_link => tab.visit("/?dance=waltz")
+    :from_other_tab => expect tab.is_visible(afresh) == is_unreadable
+    :unheard => {}
+  }
+
+  tab.click("Hint")
+  wait(1m)
+  expect tab.count(css(".toast"), showing: afresh) == if is_unreadable { 1 } else { 0 }
+  expect tab.stored(:local, "progress.unread") == if is_unreadable { text } else { none }
 }
