@@ -67,7 +67,8 @@ These are only tested.
   another tab changes this one, and outlasts anything else that another tab does.
 - Enter lays no word but one that was hinted, typed whole or chosen, and lays it as it was marked.
   Every listed word is found with accents too.
-- The words, the pace and the routine that's being made up are all there after a reload.
+- The words, the pace and the routine that's being made up are all there after a reload. If the
+  progress or that routine can't be read, it's set aside and the player is told.
 - The sheet, the messages and the word list stay on the paper, on screens from 320 px wide.
 - The notation of routines and tunes is read rightly, and each note has its written pitch.
 - The score reaches the speaker at the right times. test/sound.mjs records the built page playing
@@ -114,6 +115,10 @@ down from memory, some with a new ending.
   this dance.
 - A friend's link is only watched. It changes none of your words or medals. Its words after the last
   step are ignored, so it still works with a sentence's full stop after it.
+- Saved progress that can't be read is set aside, under "progress.unread", and the player is told on
+  that visit that they're starting afresh. A tab that had read it before it was damaged goes on from
+  what it had, and says so. A routine that was being made up is set aside too, and if that means
+  starting afresh, its dialog says so.
 - Tabs that are open on the same dance show the same words, and a hint in one counts in them all.
   All tabs share the pace and the muting, and changing either stops the dancer in each.
 

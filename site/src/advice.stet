@@ -4,6 +4,10 @@ import ./marks { capital }
 import ./word { Word }
 
 pub const started_over = "You’ve started over. That can be undone."
+pub const progress_lost = "Your saved progress couldn’t be read, so you’re starting afresh."
+
+pub const progress_gone_back =
+  "Your saved progress couldn’t be read, so you’re going on from what this tab had."
 
 pub fn next_move(chain: Chain) -> Text {
   if chain.is_complete() { return "Every step has its syllable." }

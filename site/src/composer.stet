@@ -38,6 +38,11 @@ pub view Composer(on.close) {
   }
 
   <Modal title="Make your own" on.close={close()}>
+    if @saved.is_unreadable and @saved.found is none {
+      <p role="alert">
+        "The steps that you were making up couldn’t be read, so you’re starting afresh."
+      </p>
+    }
     <p>"Press a beat to change it from heavy to light, or to hold the step before it."</p>
     <Shape/>
     <div class="bars" style.--pulses={@draft.meter.pulses}>

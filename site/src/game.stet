@@ -1,5 +1,6 @@
 // The game that's being played.
 import storage
+import widgets/toasts
 import ./advice
 import ./chain { Chain }
 import ./judge { Medal }
@@ -50,18 +51,37 @@ pub live verdict = if @chain.is_complete() {
 // The word that the player is considering, which the sheet holds up against the next steps.
 pub var trial: Word? = none
 
+var has_reported_unreadable = false
+
+// A save sets aside progress that can't be read, so the player is told first.
+fn change_progress(change: pure fn(edit Progress)) {
+  report_unreadable()
+  @saved.change(change)
+}
+
+fn report_unreadable() {
+  @saved.read_again()
+  if @has_reported_unreadable or not @saved.is_unreadable { return }
+  @has_reported_unreadable = true
+
+  // If it could be read earlier on this visit, the slot still has that.
+  text = if @saved.found is none { advice.progress_lost } else { advice.progress_gone_back }
+  toasts.show(text, kind: :warning, duration: 0s)
+}
+
 pub fn resume() { open(Piece.from_key(@saved.value.current) else first_piece) }
 
 // Goes to a piece, with whatever words were last left on it.
 pub fn open(piece: Piece) {
   key = piece.key()
   show(newest(piece))
-  @saved.change(it => it.visit(key))
+  change_progress(it => it.visit(key))
 }
 
 // Shows someone else's words. Returns false if the link doesn't hold a finished dance.
 pub fn watch(link: Link) -> Bool {
   show(link.opened(@list) else return false)
+  report_unreadable()
   true
 }
 
@@ -87,7 +107,7 @@ fn show(play: Play) {
 
 fn save() {
   (played, medal) = (@play, @verdict?.medal())
-  @saved.change(it => it.keep(played, medal))
+  change_progress(it => it.keep(played, medal))
 }
 
 pub fn best_medal(piece: Piece) -> Medal? { @saved.value.attempt(piece.key()).best }

@@ -201,6 +201,7 @@ test "whatever the moves, both tabs show the words that the rules allow" {
 }
 
 const afresh = "Your saved progress couldn’t be read, so you’re starting afresh."
+const going_on = "Your saved progress couldn’t be read, so you’re going on from what this tab had."
 
 test "progress that can't be read is set aside, and the player is told on that visit" {
   tab = open_tab("/")
@@ -227,7 +228,12 @@ test "however it's found, progress is set aside just if it's unreadable, and the
 
   arrival = each(Arrival.all)
   tab = open_blank_tab()
-  if arrival is :from_other_tab | :unheard { tab.visit("/") }
+  was_open = arrival is :from_other_tab | :unheard
+  if was_open {
+    tab.visit("/")
+    enter(tab, "otter")
+  }
+
   tab.store(:local, "progress", text, is_heard: arrival != :unheard)
   match arrival {
     :plain_visit => tab.visit("/")
@@ -237,12 +243,13 @@ test "however it's found, progress is set aside just if it's unreadable, and the
       tab.click("Try it with my own words")
     }
     :by_broken_link => tab.visit("/?dance=waltz")
-    :from_other_tab => expect tab.is_visible(afresh) == is_unreadable
-    :unheard => {}
+    :from_other_tab | :unheard => {}
   }
 
   tab.click("Hint")
   wait(1m)
-  expect tab.count(css(".toast"), showing: afresh) == if is_unreadable { 1 } else { 0 }
+  expect tab.count(css(".toast"), showing: "couldn’t be read") == if is_unreadable { 1 } else { 0 }
+  expect tab.is_visible(if was_open { going_on } else { afresh }) == is_unreadable
+  expect laid(tab) == if is_unreadable and not was_open { "" } else { "OT ter" }
   expect tab.stored(:local, "progress.unread") == if is_unreadable { text } else { none }
 }
