@@ -175,6 +175,8 @@ pub fn start_over() {
 }
 
 pub fn undo() {
+  // A change in another tab ends the offer, even if word of it hasn't yet arrived.
+  @saved.read_again()
   player.stop()
   @play.undo()
   @remark = none

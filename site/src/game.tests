@@ -135,6 +135,16 @@ test "Undo is offered until this dance is changed or left" {
   expect laid(tab) == "OT ter re CORD"
 }
 
+test "Undo doesn't replace another tab's words, even before this tab has heard of them" {
+  tab = open_tab("/")
+  enter(tab, "otter record")
+  tab.click("Start over")
+  tab.store(:local, "progress", `{"attempts":{"kesh":{"words":["OAK"]}}}`, is_heard: false)
+  tab.click("Undo")
+  tab.reload()
+  expect laid(tab) == "OAK"
+}
+
 // A few words that often follow each other, with all of their pronunciations.
 table Typed | ways: Str {
   calendar  | "CAL en dar"
