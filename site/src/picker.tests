@@ -132,6 +132,19 @@ test "Enter doesn't finish a word, and Down then chooses the first that begins t
   expect laid(tab) == syllables
 }
 
+test "more typing forgets an arrow's choice, even if the list stays as it was" {
+  (typed, key, syllables) = each(("rat", "t", ""), ("rattl", "e", "RAT tle"))
+  tab = open_tab("/")
+  tab.type("Next word", typed)
+  tab.press("down")
+  tab.press("down")
+  expect tab.texts(css(".matching, .clashing")) == ["RAT", "tle", "snake"]
+  tab.press(key)
+  expect tab.value("Next word") == typed + key
+  tab.press("enter")
+  expect laid(tab) == syllables
+}
+
 test "the filters narrow the list" {
   tab = open_tab("/")
   tab.click("X")
