@@ -6,8 +6,9 @@ them out, with a cup of tea on each shoulder.
 Pick a word from the list, or type one and press Enter. A big disc is a heavy step and wants a
 stressed syllable, and a small ring wants an unstressed one. Each word starts with the last letter of
 the one before: *BUT-ter-fly, YES-ter-day, YO-del-er, RAIN*. The fiddler joins in for each bar that
-you complete. There are ten dances and about 2,200 words. You can also make up your own steps, and
-send a finished dance to a friend as a link. Your words, medals and steps are kept in the browser.
+you complete. There are ten dances and over 3,000 words, and you can teach the dancer more. You can
+also make up your own steps, and send a finished dance to a friend as a link. Your words, medals and
+steps are kept in the browser.
 
     stet run --watch      # serves it at http://127.0.0.1:8080
     stet test             # runs the tests, a few of which need Chromium
@@ -16,6 +17,29 @@ send a finished dance to a friend as a link. Your words, medals and steps are ke
     stet release          # writes the site to site/dist
 
 It's written in Stet, whose pages are experimental. It has only been tried in Chromium.
+
+## Teaching your own words
+
+Type a word that isn't listed, and press **Teach it**. Press between its letters to divide it into
+syllables, and press each syllable that's stressed. **Hear it** taps it out. **Keep it** teaches it
+and tries it as the next word, and it stays taught even if it doesn't fit. **My words** lists what
+you've taught, and teaches more without laying anything.
+
+- A taught word has only letters, read as in typing, and one to six syllables of one to ten letters
+  each. With two or more, at least one is stressed.
+- A word has two pronunciations at most, counting built-in ones, and their beats must differ. You can
+  teach 500 pronunciations. A refusal says why, and leaves what you entered.
+- Taught words are listed words, and are marked as yours in the list and on the sheet. Dead ends and
+  "Go back" count them at once. A hint keeps to built-in words whenever those can finish the dance.
+- If a typed word's built-in and taught pronunciations both fit, the built-in one is laid, unless the
+  typed syllables choose yours, as in yode-ler.
+- A dance that has a taught pronunciation in it wins silver at most, and the page says why. Teaching
+  changes no par, no laid word and no medal. It isn't a hint, and doesn't end the offer of Undo.
+- They're saved, and open tabs share them. If they can't be read, they're set aside and you're told,
+  as with progress.
+- A link gives the taught words that its dance uses, and shows them as the sender's. Watching it
+  teaches nothing. It's refused if it gives a word that couldn't be taught, or uses one that's
+  neither built in nor given, even if you've taught that word yourself.
 
 ## The rules, and how they're checked
 
@@ -99,14 +123,14 @@ down from memory, some with a new ending.
   that begin that way, and the first Down chooses the first of them. More typing forgets that choice.
   While you type, the sheet holds up only a word that Enter would try.
 - A typed vowel with an accent or a diaeresis, small or capital, counts as its plain letter. So do ç
-  and ñ.
+  and ñ. Apostrophes, straight or curly, are ignored.
 - If both of a typed word's pronunciations fit, type the syllables to choose, as in fam-i-ly.
 - A dead end is a warning, so words that fit can still be laid.
 - Gold takes no more words than par, no word twice and no hints. Any two of those win silver, and
   finishing wins bronze. Par is the fewest words that can fill the routine, plus one for every two
-  bars, rounded up. It leaves out the eleven pronunciations that were listed later, such as fif-TEEN
-  (word_list.stet). They'd lower the par of a few homemade routines, and with it the medal of words
-  that were saved before.
+  bars, rounded up. It counts only the game's first words (words.txt), and neither the ones that
+  were built in later (later_words.txt) nor taught ones. Those would lower some routines' par, and
+  with it the medal of words that were saved before.
 - A hint counts until you start over, which forgets it. A hint may repeat a word, so hints alone may
   win just bronze.
 - Start over can be undone. Undo brings back the same words, in the same pronunciations, and a hint
@@ -127,6 +151,7 @@ down from memory, some with a new ending.
 - A homemade routine needn't be able to win gold. A long run of light steps, with no heavy one, can't
   be filled without a repeat.
 - A homemade routine has no name, and no way to be removed, for now.
+- A taught word can't be removed, for now.
 - Saves needn't outlast a killed browser, which can lose the last minute of them. Two tabs that save
   within a few milliseconds can lose one move.
 
