@@ -10,6 +10,6 @@ test "the listed words can fill every dance" {
 
 // "that" may be stressed or not, and can follow itself.
 test "the listed words can fill any steps that a player makes up" (steps: [Stress; 12]) {
-  list = word_list.for_par(word_list.load()).filter(word => word.first_letter() == 't')
+  list = word_list.for_par().filter(word => word.first_letter() == 't')
   expect Solver(list, steps).finish(Chain(steps)) is not none
 }

@@ -35,7 +35,7 @@ live solver = Solver(@list, @routine.stresses())
 pub live ending = @solver.finish(@chain)
 pub live words_astray = @solver.words_astray(@chain)
 
-live par_list = word_list.for_par(@list)
+live par_list = word_list.for_par()
 
 // A routine that can't be filled has no par.
 pub live par = Solver(@par_list, @routine.stresses())

@@ -37,6 +37,12 @@ test "a word may be typed with its accents" {
   expect laid(tab) == "CAF e e CLAIR"
 }
 
+test "an everyday word is built in" {
+  tab = open_tab("/")
+  enter(tab, "mother")
+  expect laid(tab) == "MOTH er"
+}
+
 test "a word can't overhang the end" {
   tab = open_tab("/")
   enter(tab, "butterfly yesterday yodeler rabbit")
@@ -121,7 +127,7 @@ test "Enter in an empty field lays nothing, until an arrow has chosen a word" {
 }
 
 test "Enter doesn't finish a word, and Down then chooses the first that begins that way" {
-  (typed, syllables) = each(("rat", "RAT tle"), ("car", "CAR di gan"))
+  (typed, syllables) = each(("ratt", "RAT tle"), ("cardi", "CAR di gan"))
   tab = open_tab("/")
   enter(tab, typed)
   expect laid(tab) == "" and prompt(tab) == "“{typed}” isn’t in the word list."
@@ -133,7 +139,7 @@ test "Enter doesn't finish a word, and Down then chooses the first that begins t
 }
 
 test "more typing forgets an arrow's choice, even if the list stays as it was" {
-  (typed, key, syllables) = each(("rat", "t", ""), ("rattl", "e", "RAT tle"))
+  (typed, key, syllables) = each(("ratt", "l", ""), ("rattl", "e", "RAT tle"))
   tab = open_tab("/")
   tab.type("Next word", typed)
   tab.press("down")
@@ -211,7 +217,7 @@ test "whatever the keys and filters, only typing that's no word, with none chose
 // What might be in the field, and the words that are then listed. With nothing typed, they're X's.
 table Typing   | text: Str     | listed: Str {
   nothing      | ""            | "XE-bec XY-lem XY-lo-phone"
-  start        | "rat"         | "RAT-tle RAT-tle-snake"
+  start        | "ratt"        | "RAT-tle RAT-tle-snake"
   longer_start | "rattl"       | "RAT-tle RAT-tle-snake"
   whole        | "rattle"      | "RAT-tle RAT-tle-snake"
   only_start   | "rattles"     | "RAT-tle-snake"

@@ -43,8 +43,8 @@ test "the warning comes while words still fit, and counts the way back" {
 test "hints alone finish the dance" {
   tab = open_tab("/")
   tab.click("Hint")
-  expect prompt(tab) == "Try AB-ra-ca-DAB-ra. The dance can be finished from there."
-  expect laid(tab) == "" and tab.texts(css(".matching")) == ["AB", "ra", "ca", "DAB", "ra"]
+  expect prompt(tab) == "Try A-ble. The dance can be finished from there."
+  expect laid(tab) == "" and tab.texts(css(".matching")) == ["A", "ble"]
   tab.press("enter")
   for _ in 0..2 {
     tab.click("Hint")
@@ -71,7 +71,7 @@ test "asking for a hint again goes back to its word" {
   choose(tab, "Miss McLeod’s")
   tab.click("Hint")
   tab.press("down")
-  expect tab.texts(css(".matching, .clashing")) == ["AC", "tor"]
+  expect tab.texts(css(".matching, .clashing")) == ["AC", "tion"]
   tab.click("Hint")
   tab.press("enter")
   expect laid(tab) == "ACT"

@@ -1,30 +1,28 @@
 // The built-in list of words.
 import ./word { Word }
 
-const source: Str = embed "words.txt"
-
-// These were listed after players had begun to win medals.
-const latecomers =
-  "fif-TEEN home-MADE ITS nine-TEEN north-EAST north-WEST PER six-TEEN THAN thir-TEEN up-STAIRS"
+const first_words: Str = embed "words.txt"
+const later_words: Str = embed "later_words.txt"
 
 // Every pronunciation of every word, in alphabetical order.
 pub fn load() -> List<Word> {
+  (words_in(first_words) + words_in(later_words)).sorted_by(word => word.spelling[..])
+}
+
+// The words that par is worked out from. Saved words are judged again whenever they're opened, so
+// a later word that lowered a routine's par would lower their medal.
+pub fn for_par() -> List<Word> { words_in(first_words) }
+
+fn words_in(source: Str) -> List<Word> {
   var list = List<Word>()
   for line in source.lines() {
     if line.starts_with("#") { continue }
     for entry in line.words() {
       for marked in entry.split('/') {
-        list.push(Word.read(marked) else panic("{marked} is badly marked in words.txt"))
+        list.push(Word.read(marked) else panic("{marked} is badly marked in the word list"))
       }
     }
   }
 
   list
-}
-
-// The words that par is worked out from. Saved words are judged again whenever they're opened, so
-// a latecomer that lowered a routine's par would lower their medal.
-pub fn for_par(list: [Word]) -> List<Word> {
-  late = latecomers.words().list().filter_map(Word.read)
-  list.filter(word => not late.has(word))
 }

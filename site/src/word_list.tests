@@ -18,7 +18,7 @@ test "a word has one pronunciation, or two whose stresses differ" {
 }
 
 test "the two halves of an entry are spelled alike" {
-  for entry in source.words() {
+  for entry in "{first_words} {later_words}".words() {
     (first, some(second)) = entry.cut('/') else continue
     expect word(first).spelling == word(second).spelling
   }
@@ -36,12 +36,26 @@ test "both of a word's pronunciations are listed" {
 
 test "a word that was given a second pronunciation keeps its first, which alone counts for par" {
   list = load()
-  expect for_par(list).size == list.size - 11
   entries = "THIR-TEEN/thir-TEEN FIF-TEEN/fif-TEEN SIX-TEEN/six-TEEN NINE-TEEN/nine-TEEN HOME-MADE/home-MADE "
     + "NORTH-EAST/north-EAST NORTH-WEST/north-WEST UP-STAIRS/up-STAIRS its/ITS per/PER than/THAN"
   for entry in entries.words() {
     ways = entry.split('/').list().map(word)
     expect list.filter(way => way.spelling == ways[0].spelling) == ways
-    expect for_par(list).filter(way => way.spelling == ways[0].spelling) == ways[..1]
+    expect for_par().filter(way => way.spelling == ways[0].spelling) == ways[..1]
   }
+}
+
+test "at least 500 everyday words were added, and none counts for par" {
+  (list, first) = (load(), for_par())
+  expect Set.of(list.map(way => way.spelling)).size
+    >= Set.of(first.map(way => way.spelling)).size + 500
+  named = "MOTH-er FA-ther BA-by HOUSE PEO-ple FRIEND DANC-ing SHOES GOOD RED SEE VER-y FOUR-TEEN four-TEEN"
+  for marked in named.words() {
+    expect list.has(word(marked)) and not first.has(word(marked))
+  }
+}
+
+// A change to these could change a par, and with it the medal of a dance that's saved.
+test "par's words are as many and as long as they've always been" {
+  expect for_par().size == 2372 and for_par().sum(way => way.length()) == 5445
 }

@@ -1,5 +1,6 @@
-# The built-in words, in alphabetical order. Hyphens divide the syllables, and stressed ones are in
-# capitals. A slash divides a word's two pronunciations. Name any new one in word_list.stet too.
+# The game's first words, in alphabetical order. Par is worked out from them, so any new word or
+# pronunciation goes in later_words.txt. Hyphens divide the syllables, and stressed ones are in
+# capitals. A slash divides a word's two pronunciations.
 #
 # A long word's second stress is marked too, as in AL-li-GA-tor and KAN-ga-ROO, unless it falls on
 # the last syllable, as in BUT-ter-fly, or beside the main one, as in SUN-flow-er.
@@ -76,7 +77,7 @@ EYE EYE-brow EYE-lash
 FA-ble FAB-u-lous fa-CADE FAIR FAL-con fal-SET-to FAM-ily/FAM-i-ly fan-DAN-go fan-TAS-tic FAN-ta-sy
 FARM FARM-er FAS-ci-NA-tion fa-TIGUE FA-vorite/FA-vor-ite FEATH-er FEET FEL-low-ship fer-MENT FERN
 FER-ry FES-ti-val fes-TIV-i-ty FET-tuc-CI-ne fi-AS-co FID-dle FID-dle-FAD-dle FID-dler FIELD
-fi-ES-ta FIF-TEEN/fif-TEEN fi-NA-le fi-NESSE FIN-ger FIN-ger-tip FISH FISH-er-man FIZZ FLAG
+fi-ES-ta FIF-TEEN fi-NA-le fi-NESSE FIN-ger FIN-ger-tip FISH FISH-er-man FIZZ FLAG
 fla-MEN-co fla-MIN-go FLAN-nel FLEX-i-BIL-i-ty FLING FLOOR FLOW-er-pot FLUTE FLUT-ter FOG FOLK
 FOL-low-ing FOOT-step for/FOR FOR-est fore-TELL for-EV-er for-GET for-GET-ful-ness for-GIVE for-LORN
 for-TIS-si-mo FOR-tu-nate FOUN-tain FOX FRECK-le FRE-quent/fre-QUENT FROG FROL-ic from/FROM ful-FILL
@@ -100,7 +101,7 @@ har-MO-ni-ous HAR-mo-ny HARP har-POON HARP-si-chord HAR-vest has/HAS HAT HAWK HA
 HA-zel-nut he/HE HEART HEATH-er HEDGE HEDGE-hog HEEL HEL-i-COP-ter hel-LO HEL-ter-SKEL-ter HEN
 her/HER HE-ro he-RO-ic HER-on HER-ring her-SELF HI-ber-NA-tion hi-BIS-cus HIC-cup hi-LAR-i-ous HILL
 him-SELF HIP-po-POT-a-mus his/HIS his-TOR-ic HIS-tory/HIS-to-ry HO-cus-PO-cus HOL-i-day HOL-low
-HOL-ly HOL-ly-hock HOME HOME-MADE/home-MADE HON-ey HON-ey-comb HON-ey-moon HON-ey-SUCK-le HOOF
+HOL-ly HOL-ly-hock HOME HOME-MADE HON-ey HON-ey-comb HON-ey-moon HON-ey-SUCK-le HOOF
 hoo-RAY HOP ho-RI-zon HORN-pipe HORSE HORSE-shoe HOS-pi-tal HOS-pi-TAL-i-ty ho-TEL how-EV-er HUB-bub
 HUG HUL-la-ba-LOO HUM hu-MANE HUM-ming-bird hu-MON-gous HUR-dy-GUR-dy hur-RAH HUR-ri-cane HUSH
 huz-ZAH HY-a-cinth hy-DRAN-gea hy-E-na hy-POTH-e-sis
@@ -112,7 +113,7 @@ in-CRED-i-ble in-DEED IN-de-PEN-dent IN-dex IN-di-go IN-fant in-FER-no IN-fi-nit
 in-FORM INK INK-well INN IN-ner INN-keep-er IN-no-cent IN-sect in-SIST in-SPEC-tor IN-spi-RA-tion
 in-SPIRE IN-stant in-STEAD IN-stru-ment IN-sult/in-SULT IN-ter-MEZ-zo IN-ter-RUPT IN-ter-val IN-to
 IN-tri-cate in-TRIGUE IN-tro-DUCE in-VENT in-VEN-tion in-VIS-i-ble IN-vi-TA-tion IN-vite/in-VITE
-IR-i-DES-cent I-ris I-ron IR-re-SIST-i-ble is/IS IS-land ISLE it/IT ITCH I-tem its/ITS it-SELF
+IR-i-DES-cent I-ris I-ron IR-re-SIST-i-ble is/IS IS-land ISLE it/IT ITCH I-tem its it-SELF
 I-vory/I-vo-ry I-vy
 
 JAC-a-RAN-da JACK-daw JACK-et ja-LOP-y JAM JAM-ba-LAY-a JAM-bo-REE JAR JAS-mine JAUN-ty JAY JAZZ
@@ -156,9 +157,9 @@ NAV-i-gate NAV-i-GA-tion NAV-i-GA-tor NA-vy NE-a-POL-i-tan NEAR NEAT NEB-u-la ne
 NECK-lace NEC-tar NEE-dle NEE-dle-work ne-GATE neg-LECT ne-GLECT-ful ne-GO-ti-ate NEIGH-bor
 NEIGH-bor-hood NE-o-LITH-ic NE-on NEPH-ew NEST NET NET-tle NEV-er NEV-er-MORE NEV-er-the-LESS NEW
 NEWS NEWS-pa-per NEWT NIB NIB-ble NICK-name NIGHT NIGHT-cap NIGHT-in-gale NIM-ble NIM-ble-ness
-NIN-com-poop NINE NINE-TEEN/nine-TEEN NIN-ja nir-VA-na NI-tro-gen NO no-BIL-i-ty NO-bod-y
+NIN-com-poop NINE NINE-TEEN NIN-ja nir-VA-na NI-tro-gen NO no-BIL-i-ty NO-bod-y
 noc-TUR-nal NOD NOISE NOI-sy NO-mad no-MAD-ic NOM-i-NA-tion NOM-i-NEE NONE-the-LESS non-PLUS
-NON-sense non-SEN-si-cal NOO-dle NOOK NOON nor/NOR NORTH NORTH-EAST/north-EAST NORTH-WEST/north-WEST
+NON-sense non-SEN-si-cal NOO-dle NOOK NOON nor/NOR NORTH NORTH-EAST NORTH-WEST
 NOSE nos-TAL-gia nos-TAL-gic no-TA-tion NOTE NOTE-book NOTH-ing no-TO-ri-ous NOUR-ish-ing
 NOUR-ish-ment NOV-el NOV-el-ist no-VEL-la NOV-el-ty no-VEM-ber NOW NUG-get NUM-ber nu-MER-i-cal
 NU-mer-ous NURS-ery/NURS-er-y NUT NUT-crack-er NUT-hatch NUT-meg nu-TRI-tious NUT-shell
@@ -176,7 +177,7 @@ O-ver-ture OWL OX OX-y-gen OYS-ter
 PAD-dle pa-GO-da pa-JA-mas PAN-cake PAN-da PAN-de-MO-ni-um PAN-o-RA-ma pa-PA-ya PA-per PAR-a-chute
 pa-RADE PAR-a-dise PAR-a-sol PARK PAR-rot PARS-nip par-TIC-u-lar PATCH PATH pa-TROL PEA PEA-cock
 PEAR PEAT PEB-ble pe-DES-tri-an PEL-i-can PEN-du-lum PEN-guin PEN-ny PEP-per PEP-per-mint
-PEP-per-O-ni per/PER per-CUS-sion PER-fect/per-FECT per-FORM per-FORM-er PER-fume/per-FUME per-HAPS
+PEP-per-O-ni per per-CUS-sion PER-fect/per-FECT per-FORM per-FORM-er PER-fume/per-FUME per-HAPS
 PER-i-WIN-kle PER-mit/per-MIT PER-son-AL-i-ty pe-TITE PET-ti-coat phe-NOM-e-non pho-TOG-ra-pher
 pi-AN-o PIC-co-lo PICK-le PIC-nic PIE PIG PIL-low PINE-ap-ple PI-o-NEER PIPE PIP-er pi-RA-nha
 PIR-ou-ETTE PIT-ter-PAT-ter PIZ-zi-CA-to pla-TOON PLAT-y-pus PLUM PO-et-ry po-LITE POND PO-ny
@@ -208,7 +209,7 @@ sar-DINE SAT-el-lite SAT-ur-day SAU-cer SAU-sage SAU-sag-es SAX-o-phone SCAL-ly-
 SEA-gull SEAL SEA-weed se-LECT SEM-o-LI-na sen-SA-tion SEP-arate/SEP-a-rate sep-TEM-ber SER-e-NADE
 SER-en-DIP-i-ty se-RENE SEV-eral/SEV-er-al SHAD-ow shall/SHALL sham-POO SHAM-rock SHAWL she/SHE
 SHEEP she-NAN-i-gans shil-LE-lagh SHOE SHOUL-der SHUF-fle si-ES-ta SIL-hou-ETTE SIL-ver
-SIL-ver-smith sim-PLIC-i-ty sin-CERE SING-er SIX SIX-TEEN/six-TEEN ske-DAD-dle SKEL-e-ton SKIP SKY
+SIL-ver-smith sim-PLIC-i-ty sin-CERE SING-er SIX SIX-TEEN ske-DAD-dle SKEL-e-ton SKIP SKY
 SKY-lark SLIP-per SNOW so/SO SOCK SO-da so-LIL-o-quy SO-lo som-BRE-ro some/SOME SOM-er-sault
 so-NA-ta SONG so-PHIS-ti-CAT-ed so-PRA-no SOUP SOU-ve-NIR spa-GHET-ti SPAR-row spec-TAC-u-lar
 SPI-der SPIN SPIN-ach SPOON SQUIR-rel stac-CA-to STAMP stam-PEDE STAR STAR-fish STEG-o-SAU-rus STEP
@@ -220,8 +221,8 @@ SYL-la-ble sym-MET-ri-cal SYM-pho-ny SYN-co-PA-tion
 TA-ble TA-ble-cloth TA-ble-spoon ta-BOO TAD-pole TAI-lor TAM-a-rind TAM-bou-RINE TAN-ger-INE TAN-go
 TAP TAP-es-try TAP-i-O-ca TAP-ping TAR-an-TEL-la ta-RAN-tu-la TART tat-TOO TAV-ern TEA TEA-cup
 TEA-pot tech-NIQUE TEL-e-gram TEL-e-phone TEL-e-scope TEL-e-VI-sion TEM-po TER-ra-COT-ta ter-RAIN
-TER-ri-er ter-RIF-ic than/THAN that/THAT THATCH the/THE them/THEM them-SELVES ther-MOM-e-ter
-THIM-ble THIR-TEEN/thir-TEEN THIS-tle THORN THRUSH THUMB THUN-der THUN-der-bolt THUN-der-storm
+TER-ri-er ter-RIF-ic than that/THAT THATCH the/THE them/THEM them-SELVES ther-MOM-e-ter
+THIM-ble THIR-TEEN THIS-tle THORN THRUSH THUMB THUN-der THUN-der-bolt THUN-der-storm
 TICK-et TIDE TI-ger TIM-ber TIME TIM-pa-ni TIN TIN-sel TIN-tin-NAB-u-LA-tion TIP-toe TIT-tle-TAT-tle
 to/TO TOAD TOAD-stool TOAST to-BOG-gan to-DAY TOE TOF-fee to-GETH-er to-MA-to tom-FOOL-er-y
 to-MOR-row to-NIGHT TOP-sy-TUR-vy TOR-ment/tor-MENT tor-NA-do tor-REN-tial TOR-tel-LI-ni tor-TIL-la
@@ -235,7 +236,7 @@ ty-RAN-no-SAU-rus
 UG-ly U-ku-LE-le UL-ti-mate um-BREL-la u-NAN-i-mous UN-be-LIEV-a-ble UN-cle un-COM-mon UN-der
 UN-der-growth UN-der-NEATH UN-der-STAND UN-der-WA-ter un-DO un-FOLD U-ni-corn U-ni-CY-cle U-ni-form
 u-NIQUE U-ni-son U-nit u-NITE U-ni-verse U-ni-VER-si-ty un-LESS un-LOCK un-RAV-el un-RU-ly un-TI-dy
-un-TIE un-TIL un-WIND UP UP-grade/up-GRADE up-ON UP-per UP-roar UP-set/up-SET UP-STAIRS/up-STAIRS
+un-TIE un-TIL un-WIND UP UP-grade/up-GRADE up-ON UP-per UP-roar UP-set/up-SET UP-STAIRS
 UP-ward UR-chin URGE URN us/US USE USE-ful u-TEN-sil UT-most u-TO-pi-a
 
 VAG-a-bond VALE VAL-en-tine VAL-ley va-MOOSE VAN va-NIL-la va-RI-e-ty VASE VEG-e-TAR-i-an
