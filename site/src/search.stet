@@ -1,6 +1,6 @@
 // Which of the listed words the player is looking at.
-import unicode
 import ./chain { Chain }
+import ./typing
 import ./word { Word }
 
 pub table Length | label: Str {
@@ -28,34 +28,10 @@ pub data Search {
   only_fitting: Bool = false,
 }
 
-// Whether this is a mark that makes no difference to the letter before it.
-table is_accent(letter: Char, mark: Char) -> Bool {
-  'a' or 'e' or 'i' or 'o' or 'u' or 'y' | '\u{300}'..='\u{36f}' => true
-  'c'                                    | '\u{327}'             => true  // ç
-  'n'                                    | '\u{303}'             => true  // ñ
-  _                                      | _                     => false
-}
-
-// What has been typed, without any capitals or accents.
-fn Search.plain(self) -> Text {
-  var plain = ""
-  var previous: Char = ' '
-  for char in unicode.nfd(@typed).lower_ascii().chars {
-    if is_accent(previous, char) { continue }
-    plain.push_char(char)
-    previous = char
-  }
-
-  plain
-}
-
-// The same, without any spaces or hyphens between its syllables.
-pub fn Search.spelling(self) -> Text { @plain().replace(" ", "").replace("-", "") }
+pub fn Search.spelling(self) -> Text { typing.syllables(@typed).join("") }
 
 // Whether what has been typed is divided into just this word's syllables.
-fn Search.divides_like(self, word: Word) -> Bool {
-  @plain().replace("-", " ").words().list().join(" ") == word.syllables.join(" ")
-}
+fn Search.divides_like(self, word: Word) -> Bool { typing.syllables(@typed) == word.syllables }
 
 pub fn Search.letter(self, chain: Chain) -> u8 { chain.next_letter() else @opening_letter }
 

@@ -78,3 +78,8 @@ test "no other letter or sign counts as a plain one, or as nothing" {
     chain_of("X"),
   ) == ""
 }
+
+test "an apostrophe is ignored, whether it's straight or curly" {
+  typed = each("d'oor", "D’oor", "‘door’", "do''or")
+  expect found(Search { typed }, chain_of("X")) == "DOOR"
+}
