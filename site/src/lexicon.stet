@@ -1,0 +1,116 @@
+// The words that may be laid: the built-in ones, and those that someone has taught.
+import ./word { Word, are_marked }
+
+pub const most_syllables = 6
+pub const most_letters = 10
+pub const most_taught = 500
+
+// Why a pronunciation can't be taught.
+pub type Objection =
+  | too_many_syllables
+  | long_syllable(index: Size)
+  | no_stress
+  | same_beats(listed: Word)
+  | has_two(first: Word, second: Word)
+  | full
+
+pub type Lexicon {
+  pub readonly built_in: Frozen<List<Word>>,
+  pub readonly taught: List<Word>,
+  pub readonly list: Frozen<List<Word>>,
+}
+  claim @list[..] == @built_in[..] + @taught
+  claim can_be_taught(@taught, @built_in)
+
+// The rules of teaching. The counts include the taught word itself.
+pub spec fn can_be_taught(taught: [Word], built_in: [Word]) -> Bool {
+  taught.size <= 500
+    and (every word in taught {
+      has_good_shape(word)
+        and spelled_like(word, built_in) + spelled_like(word, taught) <= 2
+        and beaten_like(word, built_in) + beaten_like(word, taught) <= 1
+    })
+}
+
+spec fn has_good_shape(word: Word) -> Bool {
+  word.syllables.size <= 6
+    and (every syllable in word.syllables { syllable.size <= 10 })
+    and (word.syllables.size == 1 or word.stresses.has(:heavy))
+}
+
+spec fn spelled_like(word: Word, list: [Word]) -> Int {
+  list.count(way => way.spelling == word.spelling)
+}
+
+spec fn beaten_like(word: Word, list: [Word]) -> Int {
+  list.count(way => way.spelling == word.spelling and way.stresses == word.stresses)
+}
+
+pub fn Lexicon.new(built_in: Frozen<List<Word>>) -> Lexicon {
+  claim result.built_in == built_in and result.taught.is_empty()
+
+  Lexicon { built_in, taught: [], list: built_in }
+}
+
+// Teaches marked words, from storage or a link. It's none if any of them couldn't be taught.
+pub fn Lexicon.read(built_in: Frozen<List<Word>>, marked_words: [Text]) -> Lexicon? {
+  claim if result is some(lexicon) {
+    lexicon.built_in == built_in and are_marked(marked_words, lexicon.taught)
+  }
+
+  claim every words: List<Word> {
+    if are_marked(marked_words, words) and can_be_taught(words, built_in) {
+      result?.taught == words
+    }
+  }
+
+  var taught = List<Word>()
+  for marked in marked_words {
+    word = try Word.read(marked)
+    if objection_to(word, taught, built_in) is not none { return none }
+    taught.push(word)
+  }
+
+  Lexicon { built_in, taught, list: Frozen.of(built_in[..] + taught) }
+}
+
+pub fn Lexicon.teach(edit self, word: Word) {
+  claim succeeds == can_be_taught(old @taught + [word], @built_in)
+  claim if fails { identical(self, old self) } else { @taught == old @taught + [word] }
+  claim @built_in == old @built_in
+
+  if objection_to(word, @taught, @built_in) is some(objection) { fail objection }
+  @taught.push(word)
+  @list = Frozen.of(@built_in[..] + @taught)
+}
+
+fn objection_to(word: Word, taught: [Word], built_in: [Word]) -> Objection? {
+  proved require can_be_taught(taught, built_in)
+  claim (result is none) == can_be_taught(taught + [word], built_in)
+
+  if word.length() > most_syllables { return Objection.too_many_syllables }
+  if word.syllables.find_where(syllable => syllable.size > most_letters) is some(index) {
+    return Objection.long_syllable(index)
+  }
+
+  if word.length() > 1 and not word.stresses.has(:heavy) { return Objection.no_stress }
+  ways = ways_of(word, built_in) + ways_of(word, taught)
+  if ways.size >= 2 { return Objection.has_two(ways[0], ways[1]) }
+  if ways.first() is some(way) and way.stresses == word.stresses {
+    return Objection.same_beats(way)
+  }
+
+  if taught.size >= most_taught { return Objection.full }
+  none
+}
+
+fn ways_of(word: Word, list: [Word]) -> List<Word> {
+  list.filter(way => way.spelling == word.spelling)
+}
+
+pub fn Lexicon.is_taught(self, word: Word) -> Bool {
+  // No pronunciation is both taught and built in.
+  claim result == (@list.has(word) and not @built_in.has(word))
+
+  @taught.has(word)
+}
