@@ -4,6 +4,7 @@ import widgets/toasts
 import ./advice
 import ./chain { Chain }
 import ./judge { Medal }
+import ./lexicon { Lexicon }
 import ./link { Link }
 import ./piece { Piece }
 import ./play { Play }
@@ -20,7 +21,7 @@ pub data Remark { text: Text, is_refusal: Bool = false }
 const first_piece = Piece.listed(:kesh)
 
 pub live list = Frozen.of(word_list.load())
-pub var play = Play.resumed(@list, first_piece, Attempt {})
+pub var play = Play.resumed(Lexicon(@list), first_piece, Attempt {})
 pub live piece = @play.piece
 pub live routine = @piece.routine()
 pub live chain = @play.chain
@@ -43,7 +44,7 @@ pub live par = Solver(@par_list, @routine.stresses())
   .map(words => judge.par_for(words.size, @routine.bars))
 
 pub live verdict = if @chain.is_complete() {
-  @par.map(most => judge.verdict(@chain.words, most, @is_hinted))
+  @par.map(most => judge.verdict(@chain.words, most, @is_hinted, @play.lexicon))
 } else {
   none
 }
@@ -94,7 +95,7 @@ fn catch_up() {
 
 // A piece as it's saved. If that's what is being played, it keeps its offer of Undo.
 fn newest(piece: Piece) -> Play {
-  stored = Play.resumed(@list, piece, @saved.value.attempt(piece.key()))
+  stored = Play.resumed(Lexicon(@list), piece, @saved.value.attempt(piece.key()))
   is_same = piece == @piece and stored.chain == @chain and stored.is_hinted == @is_hinted
   if is_same and not @is_watching { @play } else { stored }
 }

@@ -1,11 +1,12 @@
 import ./chain { Chain }
 import ./dances { Dance }
+import ./lexicon { lexicon_of }
 import ./solver { Solver }
 import ./word { word }
 import ./word_list
 
 fn medal_for(words: Str, par: Int, is_hinted: Bool) -> Medal {
-  verdict(words.words().list().map(word), par, is_hinted).medal()
+  verdict(words.words().list().map(word), par, is_hinted, lexicon_of("", "RUTH HAH")).medal()
 }
 
 expect par_for(3, 2) == 4 and par_for(11, 8) == 15 and par_for(2, 1) == 3
@@ -17,6 +18,15 @@ test "gold takes all three of the judge's marks, and silver takes two" {
   expect medal_for("NOON NOON", 2, false) == :silver
   expect medal_for("NOON NOON", 1, false) == :bronze
   expect medal_for("NOON NOON", 1, true) == :bronze
+}
+
+test "a taught word turns gold to silver, and changes no other medal" {
+  expect medal_for("DOOR RUTH", 2, false) == :silver
+  expect medal_for("RUTH HAH", 2, false) == :silver
+  expect medal_for("DOOR RUTH", 1, false) == :silver
+  expect medal_for("DOOR RUTH", 2, true) == :silver
+  expect medal_for("DOOR RUTH", 1, true) == :bronze
+  expect medal_for("HAH HAH", 1, false) == :bronze
 }
 
 test "a word that's said in its other way is still a repeat" {
@@ -33,5 +43,5 @@ test "every dance can win gold" {
     unused.retain(other => other.spelling != ending[0].spelling)
   }
 
-  expect verdict(chain.words, par_for(fewest, routine.bars), false).medal() == :gold
+  expect verdict(chain.words, par_for(fewest, routine.bars), false, lexicon_of("")).medal() == :gold
 }

@@ -1,4 +1,5 @@
 // What a link to a finished dance says, as in "?dance=kesh&words=BUT-ter-fly.YES-ter-day".
+import ./lexicon { Lexicon }
 import ./piece { Piece }
 import ./play { Play }
 import ./word { Word, marks }
@@ -25,8 +26,8 @@ pub fn Link.to(play: Play) -> Link {
 pub fn Link.query(self) -> Text { "?dance={@dance}&words={@words}" }
 
 // The dance that was sent. It's none if the link doesn't hold a finished one.
-pub fn Link.opened(self, list: Frozen<List<Word>>) -> Play? {
-  claim if result is some(play) { play.is_watching and play.list == list }
+pub fn Link.opened(self, built_in: Frozen<List<Word>>) -> Play? {
+  claim if result is some(play) { play.is_watching and play.lexicon.built_in == built_in }
 
   // Even a damaged link shows no dance but the one that it names, and no words but its own.
   claim if result is some(play) {
@@ -34,7 +35,7 @@ pub fn Link.opened(self, list: Frozen<List<Word>>) -> Play? {
   }
 
   claim every sent: Play {
-    if sent.list == list
+    if sent.lexicon == Lexicon(built_in)
         and sent.chain.is_complete()
         and Piece.from_key(@dance) == sent.piece
         and @carries(sent.chain.words) {
@@ -43,5 +44,5 @@ pub fn Link.opened(self, list: Frozen<List<Word>>) -> Play? {
   }
 
   marked_words = @words.split('.').list().map(marked => Text(marked))
-  Play.watched(list, try Piece.from_key(@dance), marked_words)
+  Play.watched(Lexicon(built_in), try Piece.from_key(@dance), marked_words)
 }

@@ -1,5 +1,6 @@
 // A piece with the words that are on it, and every move that can change them.
 import ./chain { Chain, Refusal, is_chain }
+import ./lexicon { Lexicon }
 import ./piece { Piece }
 import ./progress { Attempt, begins_with }
 import ./word { Word, are_marked }
@@ -8,7 +9,8 @@ import ./word { Word, are_marked }
 pub data Erased { chain: Chain, is_hinted: Bool }
 
 pub type Play {
-  pub readonly list: Frozen<List<Word>>,
+  // For someone else's dance, the taught words in this are theirs.
+  pub readonly lexicon: Lexicon,
   pub readonly piece: Piece,
   pub readonly chain: Chain,
   pub readonly is_hinted: Bool,
@@ -17,11 +19,11 @@ pub type Play {
   // This is kept for as long as Undo is offered.
   pub readonly erased: Erased? = none,
 }
-  claim @chain.is_from(@list)
+  claim @chain.is_from(@lexicon.list)
   claim @chain.steps == @piece.routine().stresses()
   claim if @is_watching { @chain.is_complete() }
   claim if @erased is some(erased) {
-    erased.chain.is_from(@list) and erased.chain.steps == @chain.steps
+    erased.chain.is_from(@lexicon.list) and erased.chain.steps == @chain.steps
   }
   // Undo is never offered where it would replace a word, or wipe out a hint.
   claim @erased is none or (@chain.words.is_empty() and not @is_hinted and not @is_watching)
@@ -30,35 +32,35 @@ pub type Play {
     if old @is_watching { identical(self, old self) }
   }
   claim every method {
-    @is_watching == old @is_watching and @piece == old @piece and @list == old @list
+    @is_watching == old @is_watching and @piece == old @piece and @lexicon == old @lexicon
   }
 
 // The player's own words, as they were left.
-pub fn Play.resumed(list: Frozen<List<Word>>, piece: Piece, attempt: Attempt) -> Play {
-  claim result.list == list and result.piece == piece
+pub fn Play.resumed(lexicon: Lexicon, piece: Piece, attempt: Attempt) -> Play {
+  claim result.lexicon == lexicon and result.piece == piece
   claim begins_with(attempt.words, result.chain.words)
   claim result.is_hinted == attempt.is_hinted and not result.is_watching
   claim result.erased is none
   claim every earlier: Play {
-    if earlier.list == list and earlier.piece == piece and attempt.is_of(earlier) {
+    if earlier.lexicon == lexicon and earlier.piece == piece and attempt.is_of(earlier) {
       result.chain == earlier.chain
     }
   }
 
-  chain = progress.replay(attempt.words, piece.routine().stresses(), list)
-  Play { list, piece, chain, is_hinted: attempt.is_hinted, is_watching: false }
+  chain = progress.replay(attempt.words, piece.routine().stresses(), lexicon.list)
+  Play { lexicon, piece, chain, is_hinted: attempt.is_hinted, is_watching: false }
 }
 
 // Someone else's words. It's none if they don't finish the piece by the rules.
-pub fn Play.watched(list: Frozen<List<Word>>, piece: Piece, marked_words: [Text]) -> Play? {
+pub fn Play.watched(lexicon: Lexicon, piece: Piece, marked_words: [Text]) -> Play? {
   claim if result is some(play) {
-    play.list == list and play.piece == piece and play.is_watching
+    play.lexicon == lexicon and play.piece == piece and play.is_watching
   }
 
   claim if result is some(play) { begins_with(marked_words, play.chain.words) }
 
   claim every sent: Play {
-    if sent.list == list
+    if sent.lexicon == lexicon
         and sent.piece == piece
         and sent.chain.is_complete()
         and are_marked(marked_words, sent.chain.words) {
@@ -66,9 +68,27 @@ pub fn Play.watched(list: Frozen<List<Word>>, piece: Piece, marked_words: [Text]
     }
   }
 
-  chain = progress.replay(marked_words, piece.routine().stresses(), list)
+  chain = progress.replay(marked_words, piece.routine().stresses(), lexicon.list)
   if not chain.is_complete() { return none }
-  Play { list, piece, chain, is_hinted: false, is_watching: true }
+  Play { lexicon, piece, chain, is_hinted: false, is_watching: true }
+}
+
+// The same play, after the player's taught words have changed. There are fewer only if they were
+// lost, and then the chain stops before the first that's missing.
+pub fn Play.relisted(self, lexicon: Lexicon) -> Play {
+  claim if @is_watching { result == self } else { result.lexicon == lexicon }
+  claim result.piece == @piece and result.is_watching == @is_watching
+  claim result.is_hinted == @is_hinted and result.chain.words.is_prefix_of(@chain.words)
+
+  // Teaching changes no laid word, and doesn't end the offer of Undo.
+  claim if lexicon.built_in == @lexicon.built_in and @lexicon.taught.is_prefix_of(lexicon.taught) {
+    result.chain == @chain and result.erased == @erased
+  }
+
+  if @is_watching { return self }
+  chain = progress.replay(@chain.marked_words(), @chain.steps, lexicon.list)
+  can_undo = @erased is some(erased) and erased.chain.words.all(word => lexicon.list.has(word))
+  Play { ..self, lexicon, chain, erased: if can_undo { @erased } else { none } }
 }
 
 // Whether there's nothing for Start over to take.
@@ -76,14 +96,14 @@ pub fn Play.is_blank(self) -> Bool { @chain.words.is_empty() and not @is_hinted 
 
 // Whether this pronunciation is listed, and keeps the rules if it comes next.
 spec fn Play.allows(self, way: Word) -> Bool {
-  @list.has(way) and is_chain(@chain.words + [way], @chain.steps)
+  @lexicon.list.has(way) and is_chain(@chain.words + [way], @chain.steps)
 }
 
 // Lays a word on the next steps, and returns the pronunciation that was used.
 pub fn Play.lay(edit self, picked: Word) -> Word {
   // Any listed pronunciation will do, and the one that was picked comes first.
   claim succeeds
-    == (any way in old @list { way.spelling == picked.spelling and (old self).allows(way) })
+    == (any way in old @lexicon.list { way.spelling == picked.spelling and (old self).allows(way) })
   claim if succeeds {
     result.spelling == picked.spelling and (old self).allows(result)
   }
@@ -92,7 +112,7 @@ pub fn Play.lay(edit self, picked: Word) -> Word {
   claim if fails { identical(self, old self) } else { @chain.words == old @chain.words + [result] }
   claim @is_hinted == old @is_hinted
 
-  fitting = @list.filter(way => way.spelling == picked.spelling and @chain.accepts(way))
+  fitting = @lexicon.list.filter(way => way.spelling == picked.spelling and @chain.accepts(way))
   if fitting.is_empty() { fail @chain.refusal(picked) else Refusal.unlisted }
   word = if fitting.has(picked) { picked } else { fitting[0] }
   @chain.add(word)

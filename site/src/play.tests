@@ -1,8 +1,9 @@
+import ./lexicon { lexicon_of }
 import ./routine { jig }
 import ./word { word }
 
-fn short_list() -> Frozen<List<Word>> {
-  Frozen.of("DOOR EV-er-y EV-ery OT-ter RAB-bit REC-ord re-CORD".words().list().map(word))
+pub fn short_list(taught: Str = "") -> Lexicon {
+  lexicon_of("DOOR EV-er-y EV-ery OT-ter RAB-bit REC-ord re-CORD", taught: taught)
 }
 
 fn texts(words: Str) -> List<Text> { words.words().list().map(marked => Text(marked)) }
@@ -73,4 +74,21 @@ test "a word that's laid ends the offer of Undo, and one that's refused doesn't"
   expect play.lay(word("YAK")) fails :unlisted
   play.undo()
   expect play.chain.marked_words() == ["OT-ter"]
+}
+
+test "a word can be laid once it's taught, and teaching leaves the words and Undo alone" {
+  var play = own_play("XxXxxx", "OT-ter")
+  play.start_over()
+  play = play.relisted(short_list(taught: "RUTH"))
+  play.undo()
+  play = play.relisted(short_list(taught: "RUTH eh"))
+  expect play.lay(word("RUTH")) == word("RUTH") and play.chain.marked_words() == ["OT-ter", "RUTH"]
+}
+
+test "if a taught word is lost, the chain stops before it, and Undo can't bring it back" {
+  var play = own_play("XxXxxx", "OT-ter").relisted(short_list(taught: "RUTH"))
+  _ = play.lay(word("RUTH"))
+  expect play.relisted(short_list()) == own_play("XxXxxx", "OT-ter")
+  play.start_over()
+  expect play.relisted(short_list()) == own_play("XxXxxx")
 }
