@@ -1,5 +1,6 @@
 // What the game says to the player.
 import ./chain { Chain, Refusal }
+import ./lexicon { Objection }
 import ./marks { capital }
 import ./word { Word }
 
@@ -8,6 +9,16 @@ pub const progress_lost = "Your saved progress couldn’t be read, so you’re s
 
 pub const progress_gone_back =
   "Your saved progress couldn’t be read, so you’re going on from what this tab had."
+
+pub const taught_lost = "Your taught words couldn’t be read, so My words is starting afresh."
+
+pub const taught_gone_back =
+  "Your taught words couldn’t be read, so you’re going on from what this tab had."
+
+pub const nothing_to_teach = "Type the word first."
+
+pub const only_letters =
+  "A word can have only the letters A to Z. Accents on vowels, ç and ñ are fine too."
 
 pub fn next_move(chain: Chain) -> Text {
   if chain.is_complete() { return "Every step has its syllable." }
@@ -48,4 +59,22 @@ pub fn dead_end(chain: Chain) -> Text {
   steps = if chain.steps_left() == 1 { "last step" } else { "remaining {chain.steps_left()} steps" }
   letter = chain.next_letter() else return "No chain of listed words can fill these steps."
   "No chain of listed words can fill the {steps}, starting from {capital(letter)}."
+}
+
+pub fn taught(word: Word) -> Text { "{word.marked()} is now in My words." }
+
+pub fn why_not_taught(word: Word, objection: Objection) -> Text {
+  match objection {
+    :too_many_syllables =>
+      "That has {word.length()} syllables, and a word can have {lexicon.most_syllables} at most."
+    :long_syllable(index) => {
+      syllable = word.syllables[index]
+      "“{syllable}” has {syllable.size} letters, and a syllable can have {lexicon.most_letters} at most."
+    }
+    :no_stress => "A word of two or more syllables needs at least one that’s stressed."
+    :same_beats(listed) => "{listed.marked()} is already listed, with the same beats."
+    :has_two(first, second) =>
+      "“{word.spelling}” has two pronunciations already, {first.marked()} and {second.marked()}."
+    :full => "You’ve taught {lexicon.most_taught} pronunciations, and there’s no room for more."
+  }
 }

@@ -14,19 +14,24 @@ import ./prompt { Prompt }
 import ./sheet { Sheet }
 import ./speaker { Speaker, WebAudio }
 import ./stage { Stage }
+import ./teaching { MyWords }
+import ./vocabulary
 
 with Speaker = WebAudio {}
 
 // Words and medals are saved by just two functions, whose changes have claims in progress.stet.
+// Taught words are saved by two more.
 claim never uses Storage.set except [
   game.open,
   game.save,
+  vocabulary.teach,
+  vocabulary.set_aside_unreadable,
   player.set_pace,
   player.set_muted,
   composer.revise,
 ]
 
-type Dialog = dances | composer | help
+type Dialog = dances | composer | my_words | help
 
 view Page() {
   var dialog: Dialog? = none
@@ -40,6 +45,9 @@ view Page() {
       </button>
       <button on.click={@dialog = :composer}>
         <Icon name={icons.pencil}/><span>"Make your own"</span>
+      </button>
+      <button on.click={@dialog = :my_words}>
+        <Icon name={icons.book_heart}/><span>"My words"</span>
       </button>
       <button on.click={@dialog = :help}>
         <Icon name={icons.circle_help}/><span>"How to play"</span>
@@ -61,6 +69,7 @@ view Page() {
     match @dialog {
       some(:dances) => <DanceList on.close={@dialog = none}/>
       some(:composer) => <Composer on.close={@dialog = none}/>
+      some(:my_words) => <MyWords on.close={@dialog = none}/>
       some(:help) => <Help on.close={@dialog = none}/>
       none => {}
     }

@@ -4,7 +4,6 @@ import widgets/toasts
 import ./advice
 import ./chain { Chain }
 import ./judge { Medal }
-import ./lexicon { Lexicon }
 import ./link { Link }
 import ./piece { Piece }
 import ./play { Play }
@@ -12,6 +11,7 @@ import ./player
 import ./progress { Attempt, Progress }
 import ./score
 import ./solver { Solver }
+import ./vocabulary
 import ./word { Word }
 import ./word_list
 
@@ -20,8 +20,8 @@ pub data Remark { text: Text, is_refusal: Bool = false }
 
 const first_piece = Piece.listed(:kesh)
 
-pub live list = Frozen.of(word_list.load())
-pub var play = Play.resumed(Lexicon(@list), first_piece, Attempt {})
+pub live list = vocabulary.mine.list
+pub var play = Play.resumed(vocabulary.mine, first_piece, Attempt {})
 pub live piece = @play.piece
 pub live routine = @piece.routine()
 pub live chain = @play.chain
@@ -56,6 +56,7 @@ var has_reported_unreadable = false
 
 // A save sets aside progress that can't be read, so the player is told first.
 fn change_progress(change: pure fn(edit Progress)) {
+  vocabulary.set_aside_unreadable()
   report_unreadable()
   @saved.change(change)
 }
@@ -81,7 +82,8 @@ pub fn open(piece: Piece) {
 
 // Shows someone else's words. Returns false if the link doesn't hold a finished dance.
 pub fn watch(link: Link) -> Bool {
-  show(link.opened(@list) else return false)
+  show(link.opened(vocabulary.built_in) else return false)
+  vocabulary.report_unreadable()
   report_unreadable()
   true
 }
@@ -95,9 +97,24 @@ fn catch_up() {
 
 // A piece as it's saved. If that's what is being played, it keeps its offer of Undo.
 fn newest(piece: Piece) -> Play {
-  stored = Play.resumed(Lexicon(@list), piece, @saved.value.attempt(piece.key()))
+  // It may have a word that another tab has only just taught.
+  vocabulary.read_again()
+  stored = Play.resumed(vocabulary.mine, piece, @saved.value.attempt(piece.key()))
   is_same = piece == @piece and stored.chain == @chain and stored.is_hinted == @is_hinted
   if is_same and not @is_watching { @play } else { stored }
+}
+
+pub fn teach(word: Word) {
+  vocabulary.teach(word)
+  relist()
+}
+
+// Takes up a change to the player's taught words, after which a refusal may be untrue.
+pub fn relist() {
+  relisted = @play.relisted(vocabulary.mine)
+  if relisted.chain != @chain or relisted.erased != @play.erased { return show(relisted) }
+  @play = relisted
+  if @remark?.is_refusal == true { @remark = none }
 }
 
 fn show(play: Play) {

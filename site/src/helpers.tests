@@ -15,6 +15,36 @@ pub fn choose(tab: BrowserTab, title: Str) {
   tab.click(css("dialog li button", showing: title))
 }
 
+// Divides and stresses the word that's in a teaching dialog, as it's marked here.
+pub fn mark(tab: BrowserTab, marked: Str) {
+  var start = 0
+  for syllable in marked.split('-') {
+    if start > 0 { tab.click(css("#gap-{start}")) }
+    if syllable[0] is 'A'..='Z' { tab.click(css("#part-{start}")) }
+    start += syllable.size
+  }
+}
+
+// Teaches each of these marked words in My words.
+pub fn teach(tab: BrowserTab, words: Str) {
+  tab.click("My words")
+  for marked in words.words() {
+    tab.type("Word to teach", marked.replace("-", "").lower_ascii())
+    mark(tab, marked)
+    tab.click("Keep it")
+  }
+
+  tab.click("Close")
+}
+
+// What My words lists.
+pub fn my_words(tab: BrowserTab) -> Text {
+  tab.click("My words")
+  listed = tab.texts(css(".taught li")).map(word => word.replace(" ", "-"))
+  tab.click("Close")
+  listed.join(" ")
+}
+
 // The syllables that are laid on the sheet.
 pub fn laid(tab: BrowserTab) -> Text { tab.texts(css(".sheet .laid")).join(" ") }
 

@@ -6,6 +6,9 @@ import ./marks { Mark, capital }
 import ./search { Length, Search }
 import ./word { Word }
 
+// This leaves room for the longest taught word, with hyphens and an accent after every letter.
+pub const longest_typing = 130
+
 var search = Search {}
 
 // A hint goes back to the list's first word, even if it leaves the list as it was.
@@ -88,7 +91,7 @@ pub view Picker() {
         autocomplete="off"
         autocapitalize="none"
         spellcheck="false"
-        maxlength="30"
+        maxlength={longest_typing}
         value={edit @search.typed}
         on.keydown={press(event)}
       />

@@ -7,7 +7,7 @@ with test_tabs, Speaker = SilentSpeaker {}
 fn last_played() -> List<Cue> { Speaker.play.calls.last()?.args.cues else [] }
 
 // The taps that were last played, with X for a heel and x for a toe.
-fn taps() -> Text {
+pub fn taps() -> Text {
   signs = last_played().filter_map(cue => match cue.sound {
     :tap(:heel) => some("X")
     :tap(:toe) => some("x")

@@ -1,0 +1,50 @@
+form { display: grid; grid-template-columns: minmax(0, 1fr); gap: 12px; max-width: none }
+fieldset { display: block; min-width: 0; margin: 0; padding: 0; border: 0 }
+legend { margin-bottom: 6px; padding: 0 }
+form p { margin: 0; overflow-wrap: anywhere }
+form footer { margin: 0 }
+.refusal { color: var(--heel); font-weight: 600 }
+
+.letters, .parts, .taught { display: flex; flex-wrap: wrap; gap: 6px }
+.letters { gap: 6px 0; padding-right: 16px }
+
+.letter {
+  position: relative;
+  display: grid;
+  place-items: center;
+  width: 32px;
+  height: 44px;
+  background: #fffdf6;
+  font-size: 22px;
+}
+
+/* A gap can be pressed from the middle of one letter to the middle of the next. */
+.gap { position: absolute; z-index: 1; inset: 0 auto 0 50%; width: 100%; padding: 0; border-radius: 6px; background: none }
+.gap::after { content: ""; position: absolute; inset: 8px auto 8px calc(50% - 1px); border-left: 2px dotted var(--rule) }
+.gap:hover::after { border-color: var(--faint-ink) }
+.gap[aria-pressed=true]::after { inset: 0 auto 0 calc(50% - 2px); border-left: 4px solid var(--ink) }
+
+.part {
+  display: grid;
+  justify-items: center;
+  gap: 2px;
+  width: auto;
+  min-width: 76px;
+  max-width: 100%;
+  padding: 8px 8px 4px;
+  border-radius: 10px;
+  background: #fffdf6;
+  color: var(--ink);
+  box-shadow: 0 0 0 1px var(--rule);
+  font-size: 18px;
+  white-space: normal;
+  overflow-wrap: anywhere;
+}
+
+.part[aria-pressed=true] { box-shadow: 0 0 0 2px var(--heel) }
+.part.lit { background: var(--gold) }
+.part small { color: var(--faint-ink); font-size: 12px }
+
+h3 { margin: 0; padding-top: 12px; border-top: 1px solid var(--rule); font-size: 18px }
+.taught { margin: 0; padding: 0; list-style: none }
+.taught li { max-width: 100%; margin: 0; border-radius: 9px; background: var(--paper-shade) }

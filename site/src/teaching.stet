@@ -1,0 +1,150 @@
+// The dialogs in which a player teaches a word, and sees those that they've taught.
+import icons { Icon }
+import ./advice
+import ./game { Remark }
+import ./lesson { Lesson, Part }
+import ./lexicon
+import ./marks { Mark }
+import ./modal { Modal }
+import ./picker { Chip }
+import ./player
+import ./score
+import ./vocabulary
+import ./word { Word }
+
+pub view MyWords(on.close) {
+  live words = vocabulary.mine.taught.sorted_by(word => word.spelling[..])
+
+  fn close() {
+    player.stop()
+    on.close()
+  }
+
+  <Modal title="My words" on.close={close()}>
+    <LessonForm typed="" on.taught={Window.focus("new-word")}/>
+    <h3>"Taught so far: {@words.size} of {lexicon.most_taught}"</h3>
+    if @words.is_empty() {
+      <p>"The words that you teach will be listed here."</p>
+    } else {
+      <ul class="taught">
+        for word in @words key word.marked() { <li><Chip word={word}/></li> }
+      </ul>
+    }
+  </Modal>
+}
+
+view LessonForm(typed: Str, on.taught: Word) {
+  var lesson = Lesson(typed)
+  var remark: Remark? = none
+  live routine = @lesson.routine()
+  live step = if @routine is some(routine) { player.step_in(routine) } else { none }
+
+  // What was being danced, or said, was about the word as it was.
+  fn revise(change: fn(edit Lesson)) {
+    player.stop()
+    change(edit @lesson)
+    @remark = none
+  }
+
+  fn refuse(text: Str) { @remark = Remark { text, is_refusal: true } }
+
+  fn keep() {
+    if @lesson.letters.is_empty() { return refuse(advice.nothing_to_teach) }
+    word = @lesson.word() else return refuse(advice.only_letters)
+    game.teach(word) catch objection { return refuse(advice.why_not_taught(word, objection)) }
+    revise(it => it = Lesson(""))
+    @remark = Remark { text: advice.taught(word) }
+    on.taught(word)
+  }
+
+  fn hear() {
+    if @routine is some(routine) { player.perform(score.of_steps(routine), routine, 1) }
+  }
+
+  <form on.submit={keep()}>
+    <label>
+      "Word to teach"
+      <input
+        id="new-word"
+        autofocus={typed.is_empty()}
+        autocomplete="off"
+        autocapitalize="none"
+        spellcheck="false"
+        enterkeyhint="next"
+        maxlength={picker.longest_typing}
+        value={@lesson.typed}
+        on.input={revise(it => it = Lesson(value))}
+        // A taught word can't be removed, so Enter goes on to marking it, and doesn't keep it.
+        on.keydown.enter.prevent={Window.focus(
+          if @lesson.letters.size > 1 { "gap-1" } else { "part-0" }
+        )}
+      />
+    </label>
+    if @lesson.letters.size > 1 {
+      <Letters lesson={@lesson} on.toggle={revise(it => it.toggle_division(value))}/>
+    }
+    if not @lesson.letters.is_empty() {
+      <fieldset>
+        <legend>"Press each syllable that’s stressed"</legend>
+        <div class="parts">
+          for index, part in @lesson.parts() {
+            <Syllable
+              part={part}
+              is_sounding={@step == index}
+              on.toggle={revise(it => it.toggle_stress(part.start))}
+            />
+          }
+        </div>
+      </fieldset>
+    }
+    <p role="status" class.refusal={@remark?.is_refusal else false}>{@remark?.text else ""}</p>
+    <footer>
+      <button type="button" disabled={@routine is none} on.click={hear()}>
+        <Icon name={icons.footprints}/>
+        "Hear it"
+      </button>
+      <button class="primary">"Keep it"</button>
+    </footer>
+  </form>
+}
+
+view Letters(lesson: Lesson, on.toggle: Size) {
+  <fieldset>
+    <legend>"Press between letters to divide it into syllables"</legend>
+    <div class="letters">
+      for at, letter in lesson.letters key at {
+        <span class="letter">
+          <span>"{letter}"</span>
+          if lesson.letters.get(at + 1) is some(next) {
+            <button
+              id="gap-{at + 1}"
+              type="button"
+              class="plain gap"
+              aria-label="Divide after letter {at + 1}, between {letter} and {next}"
+              aria-pressed={lesson.divisions.has(at + 1)}
+              on.click={on.toggle(at + 1)}
+            ></button>
+          }
+        </span>
+      }
+    </div>
+  </fieldset>
+}
+
+view Syllable(part: Part, is_sounding: Bool, on.toggle) {
+  <button
+    id="part-{part.start}"
+    type="button"
+    class="plain part"
+    class.lit={is_sounding}
+    aria-label="Stress {part.letters}"
+    aria-pressed={part.stress == :heavy}
+    on.click={on.toggle()}
+  >
+    <Mark stress={part.stress}/>
+    <strong>{part.marked()}</strong>
+    <small>
+      if part.stress == :heavy { "stressed" } else { "unstressed" }
+    </small>
+  </button>
+}

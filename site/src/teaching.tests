@@ -1,0 +1,96 @@
+import test_tabs { BrowserTab, css, open_tab, wait }
+import ./helpers { SilentSpeaker, enter, laid, mark, my_words, prompt, teach }
+import ./player { taps }
+import ./speaker { Speaker }
+
+with test_tabs, Speaker = SilentSpeaker {}
+
+fn said(tab: BrowserTab) -> Text { tab.texts(css("dialog [role=status]")).join(" ") }
+
+test "My words teaches without laying, lists the words in order, and keeps them" {
+  tab = open_tab("/")
+  expect my_words(tab) == ""
+  teach(tab, "mc-CAR-thy BREN-dan")
+  expect laid(tab) == "" and my_words(tab) == "BREN-dan mc-CAR-thy"
+  tab.reload()
+  expect my_words(tab) == "BREN-dan mc-CAR-thy"
+  enter(tab, "brendan")
+  expect laid(tab) == "BREN dan"
+}
+
+test "a refusal says why, leaves what was entered, and teaches nothing" {
+  set_time_limit(2m)
+  (typed, marked, why) = each(
+    ("R2D2", "R2D2", only_letters),
+    ("Brendan", "bren-dan", "A word of two or more syllables needs at least one that’s stressed."),
+    (
+      "lalalalalalala",
+      "LA-la-la-la-la-la-la",
+      "That has 7 syllables, and a word can have 6 at most.",
+    ),
+    (
+      "Strengthened",
+      "STRENGTHENE-d",
+      "“strengthene” has 11 letters, and a syllable can have 10 at most.",
+    ),
+    ("butter", "BUTT-er", "BUT-ter is already listed, with the same beats."),
+    ("address", "AD-DRESS", "“address” has two pronunciations already, AD-dress and ad-DRESS."),
+  )
+
+  tab = open_tab("/")
+  tab.click("My words")
+  tab.type("Word to teach", typed)
+  mark(tab, marked)
+  tab.click("Keep it")
+  expect said(tab) == why and tab.value("Word to teach") == typed
+  expect tab.texts(css("dialog .parts strong")).join("-") == marked
+  expect tab.count(css(".taught li")) == 0 and tab.stored(:local, "taught") is none
+}
+
+const only_letters =
+  "A word can have only the letters A to Z. Accents on vowels, ç and ñ are fine too."
+
+test "with no word there's nothing to hear or keep" {
+  tab = open_tab("/")
+  tab.click("My words")
+  tab.click("Keep it")
+  expect said(tab) == "Type the word first." and tab.is_disabled("Hear it")
+}
+
+test "a name is taught by keyboard alone, and found with either apostrophe" {
+  tab = open_tab("/")
+  tab.click("My words")
+  expect tab.is_focused("Word to teach")
+  tab.type("Word to teach", "O’Brien")
+
+  // Enter goes to the first of the five gaps. Then come the syllables, Hear it and Keep it.
+  for key in "enter space tab tab tab space tab tab tab space tab tab tab enter".words() {
+    tab.press(key)
+  }
+
+  expect said(tab) == "o-BRI-en is now in My words."
+  expect tab.value("Word to teach") == "" and tab.is_focused("Word to teach")
+  tab.press("escape")
+  enter(tab, "also O'Brien")
+  expect laid(tab) == "AL so o BRI en"
+}
+
+test "a word is tapped out before it's kept, until it's changed or the dialog is closed" {
+  tab = open_tab("/")
+  tab.click("My words")
+  tab.type("Word to teach", "McCarthy")
+  mark(tab, "mc-CAR-thy")
+  tab.click("Hear it")
+  wait(300ms)
+  expect taps() == "xXx" and tab.texts(css(".lit strong")) == ["CAR"]
+  tab.click(each("Stress thy", "Close"))
+  expect Speaker.hush.calls.size == 1 and tab.stored(:local, "taught") is none
+}
+
+test "teaching a word ends the message that it isn't listed" {
+  tab = open_tab("/")
+  enter(tab, "yurt")
+  expect prompt(tab) == "“yurt” isn’t in the word list."
+  teach(tab, "YURT")
+  expect prompt(tab).starts_with("Pick any word") and laid(tab) == ""
+}

@@ -1,0 +1,61 @@
+// The words that this player has taught, which are saved and shared by their tabs.
+import json { Json }
+import storage
+import widgets/toasts
+import ./advice
+import ./game
+import ./lexicon { Lexicon }
+import ./word { Word }
+import ./word_list
+
+// The words are kept as they're marked, in the order that they were taught.
+data Taught { words: List<Text> }
+Taught is Json
+
+pub live built_in = Frozen.of(word_list.load())
+
+live saved =
+  storage.slot("taught", Taught { words: [] }, from_text: read, on.outside_change: game.relist())
+
+pub live mine = lexicon_from(@built_in, @saved.value)
+
+var has_reported_unreadable = false
+
+// Words that couldn't have been taught are as unreadable as broken JSON.
+fn read(text: Str) -> Taught? {
+  taught = try json.try_decode<Taught>(text)
+  _ = try Lexicon.read(@built_in, taught.words)
+  taught
+}
+
+fn lexicon_from(built_in: Frozen<List<Word>>, taught: Taught) -> Lexicon {
+  Lexicon.read(built_in, taught.words) else panic("the slot holds only words that can be taught")
+}
+
+// It's checked against the newest words, and added to them, whichever tab taught those.
+pub fn teach(word: Word) {
+  set_aside_unreadable()
+  built_in_words = @built_in
+  @saved.change(it => {
+    var lexicon = lexicon_from(built_in_words, it)
+    lexicon.teach(word)
+    it.words.push(word.marked())
+  })
+}
+
+// Takes up any words that this tab hasn't yet heard of.
+pub fn read_again() { @saved.read_again() }
+
+pub fn report_unreadable() {
+  @saved.read_again()
+  if @has_reported_unreadable or not @saved.is_unreadable { return }
+  @has_reported_unreadable = true
+  text = if @saved.found is none { advice.taught_lost } else { advice.taught_gone_back }
+  toasts.show(text, kind: :warning, duration: 0s)
+}
+
+// A save is what sets unreadable text aside, and it puts back any words that this tab had.
+pub fn set_aside_unreadable() {
+  report_unreadable()
+  if @saved.is_unreadable { @saved.set(@saved.value) }
+}
