@@ -24,7 +24,7 @@ with Speaker = WebAudio {}
 claim never uses Storage.set except [
   game.open,
   game.save,
-  vocabulary.teach,
+  vocabulary.add,
   vocabulary.set_aside_unreadable,
   player.set_pace,
   player.set_muted,

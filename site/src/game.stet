@@ -105,7 +105,7 @@ fn newest(piece: Piece) -> Play {
 }
 
 pub fn teach(word: Word) {
-  vocabulary.teach(word)
+  vocabulary.add(word)
   relist()
 }
 

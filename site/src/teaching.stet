@@ -75,9 +75,10 @@ view LessonForm(typed: Str, on.taught: Word) {
         value={@lesson.typed}
         on.input={revise(it => it = Lesson(value))}
         // A taught word can't be removed, so Enter goes on to marking it, and doesn't keep it.
-        on.keydown.enter.prevent={Window.focus(
-          if @lesson.letters.size > 1 { "gap-1" } else { "part-0" }
-        )}
+        on.keydown.enter.prevent={
+          if @lesson.letters.size == 1 { Window.focus("part-0") }
+          if @lesson.letters.size > 1 { Window.focus("gap-1") }
+        }
       />
     </label>
     if @lesson.letters.size > 1 {

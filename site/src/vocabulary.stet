@@ -9,7 +9,7 @@ import ./word { Word }
 import ./word_list
 
 // The words are kept as they're marked, in the order that they were taught.
-data Taught { words: List<Text> }
+data Taught { words: List<Text>, times_set_aside: Int = 0 }
 Taught is Json
 
 pub live built_in = Frozen.of(word_list.load())
@@ -33,7 +33,7 @@ fn lexicon_from(built_in: Frozen<List<Word>>, taught: Taught) -> Lexicon {
 }
 
 // It's checked against the newest words, and added to them, whichever tab taught those.
-pub fn teach(word: Word) {
+pub fn add(word: Word) {
   set_aside_unreadable()
   built_in_words = @built_in
   @saved.change(it => {
@@ -54,8 +54,9 @@ pub fn report_unreadable() {
   toasts.show(text, kind: :warning, duration: 0s)
 }
 
-// A save is what sets unreadable text aside, and it puts back any words that this tab had.
+// A save is what sets unreadable text aside, and it puts back any words that this tab had. The slot
+// only saves a value that has changed, which is what the count is for.
 pub fn set_aside_unreadable() {
   report_unreadable()
-  if @saved.is_unreadable { @saved.set(@saved.value) }
+  if @saved.is_unreadable { @saved.change(it => it.times_set_aside += 1) }
 }

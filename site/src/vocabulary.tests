@@ -1,0 +1,144 @@
+import json
+import test_tabs { BrowserTab, css, open_blank_tab, open_tab, wait }
+import ./dances { Dance }
+import ./helpers { SilentSpeaker, choose, enter, laid, mark, my_words, teach }
+import ./lexicon { invented }
+import ./sharing { kesh_link }
+import ./speaker { Speaker }
+
+with test_tabs, Speaker = SilentSpeaker {}
+
+// Saves these words as if another tab had taught them.
+pub fn store_taught(tab: BrowserTab, words: [Text], is_heard: Bool = true) {
+  tab.store(:local, "taught", json.encode(Taught { words }), is_heard: is_heard)
+}
+
+test "two tabs share what they teach, and teaching doesn't end the offer of Undo" {
+  (first, second) = (open_tab("/"), open_tab("/"))
+  enter(first, "butterfly")
+  first.click("Start over")
+  teach(first, "BREN-dan")
+  teach(second, "RUTH")
+  expect my_words(first) == "BREN-dan RUTH" and my_words(second) == "BREN-dan RUTH"
+  first.click("Undo")
+  expect laid(first) == "BUT ter fly"
+}
+
+test "a tab shows a taught word that another lays, and Undo brings it back" {
+  (first, second) = (open_tab("/"), open_tab("/"))
+  teach(second, "BREN-dan")
+  enter(second, "brendan")
+  expect laid(first) == "BREN dan"
+  first.click("Start over")
+  teach(second, "RUTH")
+  first.click("Undo")
+  expect laid(second) == "BREN dan"
+}
+
+test "teaching neither loses nor repeats a word that this tab hasn't yet heard of" {
+  (marked, listed) = each(("BREN-dan", "BREN-dan RUTH"), ("RUTH", "RUTH"))
+  tab = open_tab("/")
+  store_taught(tab, ["RUTH"], is_heard: false)
+  teach(tab, marked)
+  expect my_words(tab) == listed
+  tab.reload()
+  expect my_words(tab) == listed
+}
+
+test "another tab's dance isn't cut short at a word that this tab hasn't yet heard of" {
+  tab = open_tab("/")
+  store_taught(tab, ["BREN-dan"], is_heard: false)
+  tab.store(:local, "progress", `{"attempts":{"kesh":{"words":["BREN-dan"]}}}`)
+  expect laid(tab) == "BREN dan"
+}
+
+test "with 500 taught, one more is refused, and each par is what it was" {
+  set_time_limit(3m)
+  tab = open_blank_tab()
+
+  // The first four alone would fill The Kesh, and Soldier’s Joy, in fewer words.
+  store_taught(tab, ["A-a-a-A-a-a", "A-a-a-A", "B-b-B-b-B-b", "B-b-B-b-B"] + invented(496))
+  tab.visit("/")
+  for index, par in [4, 4, 7, 10, 8, 10, 15, 20, 15, 21] {
+    choose(tab, Dance.all[index].title)
+    expect tab.texts(css(".tally")) == ["0 words · par {par}"]
+  }
+
+  tab.click("My words")
+  tab.type("Word to teach", "Ruth")
+  mark(tab, "RUTH")
+  tab.click("Keep it")
+  expect tab.is_visible("You’ve taught 500 pronunciations, and there’s no room for more.")
+  expect tab.count(css(".taught li")) == 500
+}
+
+test "a taught word that fills a homemade routine by itself doesn't change its par" {
+  tab = open_tab("/?dance=jig.xxxxxX&words=that.that.that.that.that.THAT")
+  tab.click("Try it with my own words")
+  before = tab.texts(css(".tally"))
+  teach(tab, "la-la-la-la-la-LA")
+  tab.reload()
+  expect tab.texts(css(".tally")) == before and before != ["0 words · par 2"]
+}
+
+const afresh = "Your taught words couldn’t be read, so My words is starting afresh."
+const going_on = "Your taught words couldn’t be read, so you’re going on from what this tab had."
+
+test "taught words that can't be read are set aside, and the player is told on that visit" {
+  set_time_limit(3m)
+  damaged = each(
+    `{"words":["RU`,
+    `{}`,
+    `{"words":["RUTH","R2D2"]}`,
+    `{"words":["RUTH","bren-dan"]}`,
+    `{"words":["RUTH","BUTT-er"]}`,
+  )
+
+  tab = open_blank_tab()
+  tab.store(:local, "taught", damaged)
+  if each(false, true) {
+    tab.visit(kesh_link)
+    expect tab.is_visible(afresh) and tab.stored(:local, "taught") == damaged
+    tab.click("Try it with my own words")
+  } else {
+    tab.visit("/")
+  }
+
+  wait(1m)
+  expect tab.is_visible(afresh) and tab.count(css(".toast")) == 1 and my_words(tab) == ""
+  expect tab.stored(:local, "taught.unread") == damaged
+  tab.reload()
+  expect tab.count(css(".toast")) == 0
+}
+
+test "a tab that had read them before they were damaged goes on from what it had, and says so" {
+  tab = open_tab("/")
+  teach(tab, "BREN-dan")
+  tab.store(:local, "taught", "[", is_heard: each(true, false))
+  is_teaching = each(true, false)
+  if is_teaching { teach(tab, "RUTH") } else { enter(tab, "brendan") }
+  expect tab.is_visible(going_on) and tab.stored(:local, "taught.unread") == "["
+  tab.reload()
+  expect my_words(tab) == if is_teaching { "BREN-dan RUTH" } else { "BREN-dan" }
+  expect laid(tab) == if is_teaching { "" } else { "BREN dan" }
+}
+
+test "a dance stops before a word that was lost, in every tab, and keeps its medal" {
+  tab = open_tab("/")
+  teach(tab, "RUTH")
+  enter(tab, "butterfly yesterday yodeler ruth")
+  tab.store(:local, "taught", "[")
+  other = open_tab("/")
+  expect laid(tab) == "BUT ter fly YES ter day YO del er" and laid(other) == laid(tab)
+  teach(other, "RUTH")
+  expect laid(tab) == "BUT ter fly YES ter day YO del er" and laid(other) == laid(tab)
+  other.click("Dances")
+  expect other.attribute(css("dialog li:first-child .rosette"), "data-medal") == "silver"
+}
+
+test "if a taught word can't be saved, the player is told" {
+  tab = open_tab("/")
+  tab.set_storage_full(true)
+  teach(tab, "BREN-dan")
+  expect tab.is_visible("Your changes couldn't be saved on this device.")
+}
