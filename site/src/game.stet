@@ -169,9 +169,9 @@ pub fn show_steps() { player.perform(score.of_steps(@routine), @routine, 1) }
 
 pub fn refuse(text: Str) { @remark = Remark { text, is_refusal: true } }
 
-// Suggests the first word of a shortest ending.
+// Suggests the first word of a shortest ending, in built-in words if there's one of those.
 pub fn hint() -> Word? {
-  word = try (try @ending).first()
+  word = try (try solver.ending_to_hint(@chain, @play.lexicon)).first()
   @play.count_hint()
   @remark = Remark { text: advice.hint(word) }
   save()

@@ -14,7 +14,7 @@ var search = Search {}
 // A hint goes back to the list's first word, even if it leaves the list as it was.
 var hints_shown = 0
 
-live results = @search.results(game.list, game.chain)
+live results = @search.results(game.play.lexicon, game.chain)
 
 live placeholder = match game.chain.next_letter() {
   some(letter) => "Type a word that starts with {capital(letter)}, or pick one"
@@ -26,10 +26,11 @@ task clear_typing {
   restart on game.chain
 
   @search.typed = ""
+  @search.hinted = none
 }
 
 pub fn show_hint() {
-  if game.hint() is some(word) { @search.typed = word.marked() }
+  if game.hint() is some(word) { @search = Search { ..@search, typed: word.marked(), hinted: word } }
   @hints_shown += 1
   focus_field()
 }

@@ -6,7 +6,7 @@ import ./solver { Solver }
 import ./speaker { Speaker }
 import ./word { Word }
 import ./word_list
-import ./helpers { SilentSpeaker, choose, enter, laid, prompt }
+import ./helpers { SilentSpeaker, choose, enter, laid, prompt, teach }
 
 with test_tabs, Speaker = SilentSpeaker {}
 
@@ -117,4 +117,40 @@ test "wherever a hinted word fits in both ways, Enter lays the one that leads on
   }
 
   expect tried > 0
+}
+
+test "a taught word ends a dead end at once, and is hinted only where it's needed" {
+  tab = open_tab("/")
+  enter(tab, "butterfly yoke")
+  expect tab.count(role(:alert)) == 1
+  teach(tab, "eh")
+  expect tab.count(role(:alert)) == 0 and laid(tab) == "BUT ter fly YOKE"
+  tab.click("Hint")
+  expect prompt(tab) == "Try eh. The dance can be finished from there."
+  enter(tab, "eh horizon neglect")
+  expect tab.texts(css(".finale h3, .tally")) == ["5 words · par 4", "Bronze medal"]
+}
+
+test "Go back counts taught words" {
+  tab = open_tab("/")
+  choose(tab, "The Silver Spear")
+  enter(tab, "kangaroo overcoat tablecloth hen nor")
+  expect tab.is_visible("Go back 2 words")
+
+  // This leads on from "hen", but not from "nor".
+  teach(tab, "na-na-na-NAT")
+  expect tab.is_visible("Go back 1 word")
+}
+
+test "a hint keeps to built-in words, though a taught one would finish sooner" {
+  tab = open_tab("/?dance=jig.XxxxxX&words=THAT.that.that.that.that.THAT")
+  tab.click("Try it with my own words")
+  teach(tab, "LA-la-la-la-la-LA")
+  while tab.is_enabled("Hint") {
+    tab.click("Hint")
+    tab.press_in("Next word", "enter")
+    expect not laid(tab).contains("la la")
+  }
+
+  expect tab.count(css(".finale")) == 1
 }

@@ -1,5 +1,6 @@
 // Which of the listed words the player is looking at.
 import ./chain { Chain }
+import ./lexicon { Lexicon }
 import ./typing
 import ./word { Word }
 
@@ -22,6 +23,8 @@ table has_length(length: Length, syllables: Size) -> Bool {
 
 pub data Search {
   typed: Text = "",
+  // The word that a hint typed, in the pronunciation that leads on.
+  hinted: Word? = none,
   // The letter to browse for the first word, which may start with any.
   opening_letter: u8 = 'a',
   length: Length = :any_length,
@@ -36,15 +39,24 @@ fn Search.divides_like(self, word: Word) -> Bool { typing.syllables(@typed) == w
 pub fn Search.letter(self, chain: Chain) -> u8 { chain.next_letter() else @opening_letter }
 
 // Typing looks through the whole list, so that a filter never makes a listed word seem missing.
-pub fn Search.results(self, list: [Word], chain: Chain) -> List<Word> {
+pub fn Search.results(self, lexicon: Lexicon, chain: Chain) -> List<Word> {
   spelling = @spelling()
-  if spelling.is_empty() { return list.filter(word => @shows(word, chain)) }
+  if spelling.is_empty() {
+    return lexicon.list.filter(word => @shows(word, chain)).sorted_by(word => word.spelling[..])
+  }
 
   // A word that's typed whole comes first, for Enter to take, said in a way that fits if any does.
-  // If both do, the syllables that were typed choose between them.
-  list
+  lexicon.list
     .filter(word => word.spelling.starts_with(spelling))
-    .sorted_by(word => (word.spelling[..], not chain.accepts(word), not @divides_like(word)))
+    .sorted_by(word => (word.spelling[..], not chain.accepts(word), @rank(word, lexicon)))
+}
+
+// If both pronunciations fit, the lower rank is laid. The syllables that were typed choose between
+// them, but typing that isn't divided at all never chooses a taught one over a built-in one.
+fn Search.rank(self, word: Word, lexicon: Lexicon) -> Int {
+  if @hinted == word and @typed == word.marked() { return 0 }
+  if @divides_like(word) and word.length() > 1 { return 1 }
+  (if lexicon.is_taught(word) { 4 } else { 2 }) + (if @divides_like(word) { 0 } else { 1 })
 }
 
 fn Search.shows(self, word: Word, chain: Chain) -> Bool {

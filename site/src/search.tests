@@ -1,12 +1,13 @@
 import random
 import ./chain { chain_of }
+import ./lexicon { lexicon_of }
 import ./word { Stress, word }
 import ./word_list
 
 const listed = "AP-ple DOOR RAIN REC-ord re-CORD re-CORD-er rhi-NOC-er-os"
 
-fn found(search: Search, chain: Chain) -> Text {
-  search.results(listed.words().list().map(word), chain).map(it => it.marked()).join(" ")
+fn found(search: Search, chain: Chain, taught: Str = "") -> Text {
+  search.results(lexicon_of(listed, taught: taught), chain).map(it => it.marked()).join(" ")
 }
 
 test "the first word is browsed by any letter, and the rest by the last word's" {
@@ -33,13 +34,13 @@ test "typing ignores the filters, and puts the pronunciation that fits first" {
 
 test "any listed word that fits comes first, if it's typed as it's marked" {
   set_time_limit(2m)
-  list = word_list.load()
+  lexicon = Lexicon(Frozen.of(word_list.load()))
 
   // These steps leave room for a longer pronunciation, or a longer word.
   spare_steps: List<Stress> = [each(Stress.all), :light]
-  for wanted in list {
+  for wanted in lexicon.list {
     chain = Chain(wanted.stresses + spare_steps)
-    expect Search { typed: wanted.marked() }.results(list, chain).first() == wanted
+    expect Search { typed: wanted.marked() }.results(lexicon, chain).first() == wanted
   }
 }
 
@@ -59,8 +60,8 @@ table Letter | forms: Str {
 test "any listed word is found, in the way that it's marked, whatever accents it's typed with" {
   set_time_limit(2m)
   var chance = random.new(1)
-  list = word_list.load()
-  for wanted in list {
+  lexicon = Lexicon(Frozen.of(word_list.load()))
+  for wanted in lexicon.list {
     var typed = ""
     for plain in wanted.marked().lower_ascii().chars {
       forms = (Letter.from_name("{plain}")?.forms else "{plain}").words().list().map(it => Text(it))
@@ -68,7 +69,7 @@ test "any listed word is found, in the way that it's marked, whatever accents it
     }
 
     chain = Chain(wanted.stresses + [Stress.light, :light])
-    expect Search { typed }.results(list, chain).first() == wanted
+    expect Search { typed }.results(lexicon, chain).first() == wanted
   }
 }
 
@@ -82,4 +83,35 @@ test "no other letter or sign counts as a plain one, or as nothing" {
 test "an apostrophe is ignored, whether it's straight or curly" {
   typed = each("d'oor", "D’oor", "‘door’", "do''or")
   expect found(Search { typed }, chain_of("X")) == "DOOR"
+}
+
+test "taught words take their places in the list, and pass through its filters" {
+  (chain, taught) = (chain_of("XxXx", "DOOR"), "RUTH ra-JEEV BREN-dan")
+  expect found(Search { length: :one }, chain, taught: taught) == "RAIN RUTH"
+  expect found(Search { only_fitting: true }, chain, taught: taught) == "ra-JEEV re-CORD re-CORD-er"
+  expect found(Search { typed: "b" }, chain, taught: taught) == "BREN-dan"
+}
+
+test "where both fit, the built-in pronunciation comes first unless the syllables choose the taught one" {
+  (taught, typed, order) = each(
+    ("DO-or", "door", "DOOR DO-or"),
+    ("DO-or", "doo-r", "DOOR DO-or"),
+    ("DO-or", "do or", "DO-or DOOR"),
+    ("APPLE", "apple", "AP-ple APPLE"),
+    ("APPLE", "APPLE ", "AP-ple APPLE"),
+    ("A-pp-le", "a-pp-le", "A-pp-le AP-ple"),
+    ("ap-PLE", "ap-ple", "AP-ple ap-PLE"),
+    ("SE-an SEAN", "sean", "SEAN SE-an"),
+  )
+
+  expect found(Search { typed }, chain_of("Xxx"), taught: taught) == order
+}
+
+test "a taught pronunciation comes first if only it fits" {
+  expect found(Search { typed: "apple" }, chain_of("XX"), taught: "APPLE") == "APPLE AP-ple"
+}
+
+test "a hinted pronunciation comes first, until something else is typed" {
+  (typed, order) = each(("APPLE", "APPLE AP-ple"), ("apple", "AP-ple APPLE"))
+  expect found(Search { typed, hinted: word("APPLE") }, chain_of("Xxx"), taught: "APPLE") == order
 }

@@ -3,6 +3,7 @@
 // What can follow a chain depends only on the step that it has reached and on its last letter. So
 // the solver works backward from the last step, and keeps the shortest ending for each such pair.
 import ./chain { Chain, is_linked, spoken }
+import ./lexicon { Lexicon }
 import ./word { Stress, Word }
 
 // Whether these words are all listed, and would make the chain cover every step by the rules.
@@ -138,6 +139,24 @@ pub fn Solver.words_astray(self, chain: Chain) -> Size? {
   }
 
   chain.words.size - shorter.words.size
+}
+
+// The ending whose first word is the hint.
+pub fn ending_to_hint(chain: Chain, lexicon: Lexicon) -> List<Word>? {
+  claim if result is some(words) { finishes(words, chain, lexicon.list) }
+  claim every other: List<Word> {
+    if finishes(other, chain, lexicon.list) { result is not none }
+  }
+
+  // It keeps to built-in words whenever those can finish the dance.
+  claim every other: List<Word> {
+    if finishes(other, chain, lexicon.built_in) {
+      result is some(words) and finishes(words, chain, lexicon.built_in)
+    }
+  }
+
+  if Solver(lexicon.built_in, chain.steps).finish(chain) is some(words) { return words }
+  Solver(lexicon.list, chain.steps).finish(chain)
 }
 
 // The words of the ending that the table has for this step and letter.
