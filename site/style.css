@@ -15,6 +15,7 @@
   --gold: #e9b44c;
   --heel: #a63d1c;
   --toe: #17706b;
+  --taught: #6d3580;
 }
 
 body {

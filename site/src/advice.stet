@@ -78,3 +78,8 @@ pub fn why_not_taught(word: Word, objection: Objection) -> Text {
     :full => "You’ve taught {lexicon.most_taught} pronunciations, and there’s no room for more."
   }
 }
+
+pub fn silver_at_most(taught_words: [Word]) -> Text {
+  named = taught_words.map(word => word.marked()).join(", ")
+  "A dance with a taught word ({named}) wins silver at most"
+}

@@ -15,7 +15,7 @@
 
 @keyframes award { from { transform: scale(0.2) rotate(-40deg); opacity: 0 } }
 
-.words { display: grid; gap: 10px; max-width: 560px }
+.words { display: grid; overflow-wrap: anywhere; gap: 10px; max-width: 560px }
 h3 { margin: 0; outline: none; font-size: 30px; line-height: 1.1 }
 
 .verse { margin: 0; font: italic 19px/1.35 var(--font-heading); text-transform: capitalize }

@@ -1,5 +1,6 @@
 // What takes the word list's place once every step is covered.
 import icons { Icon }
+import ./advice
 import ./sharing
 import ./game
 import ./judge { Verdict }
@@ -22,6 +23,9 @@ pub view Finale(verdict: Verdict) {
         <Criterion is_met={verdict.is_within_par}>"No more words than par"</Criterion>
         <Criterion is_met={verdict.has_no_repeats}>"No word used twice"</Criterion>
         <Criterion is_met={verdict.is_unaided}>"No hints"</Criterion>
+        if verdict.has_taught_word {
+          <Criterion is_met={false}>{advice.silver_at_most(game.play.taught_words())}</Criterion>
+        }
       </ul>
       <div class="row">
         if game.piece.next() is some(next) {

@@ -1,7 +1,7 @@
 import json
 import test_tabs { css, open_blank_tab, open_tab }
 import ./dances { Dance }
-import ./helpers { SilentSpeaker, choose, enter }
+import ./helpers { SilentSpeaker, choose, enter, laid, marked_on_sheet, teach }
 import ./speaker { Speaker }
 
 with test_tabs, Speaker = SilentSpeaker {}
@@ -62,4 +62,36 @@ test "a homemade routine that was saved with gold, at par, still opens with gold
   )
   tab.visit("/")
   expect tab.texts(css(".tally, .finale h3")) == ["9 words · par 9", "Gold medal"]
+}
+
+test "a taught word wins silver at most, with the reason, and leaves a gold that was won" {
+  silver: List<Text> = [
+    "4 words · par 4",
+    "Silver medal",
+    "A dance with a taught word (RUTH) wins silver at most",
+  ]
+  tab = open_tab("/")
+  teach(tab, "RUTH")
+  enter(tab, "butterfly yesterday yodeler Ruth")
+  expect tab.texts(css(".tally, .finale h3, .missed")) == silver
+  tab.click("Take back")
+  enter(tab, "rain")
+  expect tab.texts(css(".finale h3, .missed")) == ["Gold medal"]
+  tab.click("Take back")
+  enter(tab, "Ruth")
+  tab.reload()
+  expect tab.texts(css(".tally, .finale h3, .missed")) == silver
+  tab.click("Dances")
+  expect tab.attribute(css("dialog li:first-child .rosette"), "data-medal") == "gold"
+}
+
+test "a built-in pronunciation is laid and wins gold, unless the typed syllables choose a taught one" {
+  tab = open_tab("/")
+  teach(tab, "YODE-ler")
+  enter(tab, "butterfly yesterday yodeler rain")
+  expect laid(tab).ends_with("YO del er RAIN") and marked_on_sheet(tab) == []
+  expect tab.texts(css(".finale h3, .missed")) == ["Gold medal"]
+  for _ in 0..2 { tab.click("Take back") }
+  enter(tab, "yode-ler")
+  expect laid(tab).ends_with("day YODE ler") and marked_on_sheet(tab) == ["YODE mine"]
 }

@@ -40,6 +40,7 @@
 
 .shelf :global([role=option]) {
   width: auto;
+  max-width: 100%;
   padding: 0;
   border-radius: 9px;
   background: #fffdf6;
@@ -51,10 +52,11 @@
 .shelf :global([role=option]:hover),
 .choosing .shelf :global([aria-selected=true]) { background: #fff; box-shadow: 0 0 0 2px var(--ink) }
 
-.word { display: flex; gap: 7px; padding: 7px 10px 3px }
+.word { display: flex; flex-wrap: wrap; gap: 0 7px; padding: 7px 10px 3px }
 .part { position: relative; display: grid; justify-items: center; gap: 1px; font-size: 15px }
 .part + .part::before { content: "·"; position: absolute; bottom: 0; left: -7px; width: 7px; color: var(--faint-ink); text-align: center }
 .part :global(.mark) { font-size: 11px }
+.whose { align-self: center; padding: 0 5px; border-radius: 6px; background: var(--taught); color: #fff; font-size: 11px }
 
 @media (width < 700px) {
   .picker { flex-basis: 290px; gap: 6px }

@@ -30,7 +30,10 @@ task clear_typing {
 }
 
 pub fn show_hint() {
-  if game.hint() is some(word) { @search = Search { ..@search, typed: word.marked(), hinted: word } }
+  if game.hint() is some(word) {
+    @search = Search { ..@search, typed: word.marked(), hinted: word }
+  }
+
   @hints_shown += 1
   focus_field()
 }
@@ -104,6 +107,7 @@ pub view Picker() {
         view row(word) {
           <Chip
             word={word}
+            is_mine={game.play.lexicon.is_taught(word)}
             on.pointermove={@pointed_at = word}
             on.pointerleave={@pointed_at = none}
           />
@@ -156,10 +160,16 @@ view Alphabet() {
   </div>
 }
 
-pub view Chip(word: Word, ...span) {
-  <span class="word" role="img" aria-label={word.marked()} ...>
+pub view Chip(word: Word, is_mine: Bool = false, ...span) {
+  <span
+    class="word"
+    role="img"
+    aria-label={if is_mine { "{word.marked()}, mine" } else { word.marked() }}
+    ...
+  >
     for index, stress in word.stresses key index {
       <span class="part"><Mark stress={stress}/>{word.marked_syllable(index)}</span>
     }
+    if is_mine { <small class="whose">"mine"</small> }
   </span>
 }

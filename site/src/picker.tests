@@ -1,7 +1,7 @@
 import random
 import test_tabs { css, open_tab }
 import ./speaker { Speaker }
-import ./helpers { SilentSpeaker, chip, choose, enter, laid, prompt }
+import ./helpers { SilentSpeaker, chip, choose, enter, laid, marked_on_sheet, prompt, teach }
 
 with test_tabs, Speaker = SilentSpeaker {}
 
@@ -40,7 +40,7 @@ test "a word may be typed with its accents" {
 test "an everyday word is built in" {
   tab = open_tab("/")
   enter(tab, "mother")
-  expect laid(tab) == "MOTH er"
+  expect laid(tab) == "MOTH er" and marked_on_sheet(tab) == []
 }
 
 test "a word can't overhang the end" {
@@ -280,4 +280,17 @@ test "whatever the keys, the sheet holds up and Enter lays only a word that's ty
     expect tab.texts(css(".matching, .clashing")).join(" ")
       == (meant.map(index => now_listed[index]) else "")
   }
+}
+
+test "a taught word is marked as mine in the list, and is picked and filtered like any other" {
+  tab = open_tab("/")
+  teach(tab, "XAN-der xe-NI-a")
+  tab.click("X")
+  expect tab.texts(css("[role=option]"))
+    == ["XAN der mine", "XE bec", "xe NI a mine", "XY lem", "XY lo phone"]
+  tab.click("Only words that fit")
+  tab.click("2")
+  expect tab.texts(css("[role=option]")) == ["XAN der mine", "XE bec", "XY lem"]
+  tab.click(chip("XAN-der, mine"))
+  expect laid(tab) == "XAN der" and marked_on_sheet(tab) == ["XAN mine"]
 }

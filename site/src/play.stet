@@ -91,6 +91,11 @@ pub fn Play.relisted(self, lexicon: Lexicon) -> Play {
   Play { ..self, lexicon, chain, erased: if can_undo { @erased } else { none } }
 }
 
+// The taught pronunciations that are laid, once each.
+pub fn Play.taught_words(self) -> List<Word> {
+  @lexicon.taught.filter(word => @chain.words.has(word))
+}
+
 // Whether there's nothing for Start over to take.
 pub fn Play.is_blank(self) -> Bool { @chain.words.is_empty() and not @is_hinted }
 

@@ -25,7 +25,7 @@
 .bar:nth-child(even) { border-right: 2px solid var(--ink) }
 .bar:last-child { border-right: 6px double var(--ink) }
 
-.step { grid-column: span var(--length); container-type: inline-size }
+.step { position: relative; grid-column: span var(--length); container-type: inline-size }
 
 /* The mark stands over the pulse that the step lands on, and a line runs on for as long as it's held. */
 .beat {
@@ -72,8 +72,22 @@
 
 .step .laid { background: #17594a; color: #fff; animation: land 0.25s ease-out }
 .step .laid.odd { background: #2c4a73 }
+.step .laid.taught { background: var(--taught) }
 .step .matching { background: #cfe6d2; color: #124636 }
 .step .clashing { background: #f6cbbd; color: #86260b; text-decoration: line-through }
+
+/* This hangs on the lower edge of a taught word's first syllable. */
+.whose {
+  position: absolute;
+  bottom: -4px;
+  left: 2px;
+  padding: 0 3px;
+  border-radius: 5px;
+  background: var(--paper);
+  color: var(--taught);
+  box-shadow: 0 0 0 1px var(--taught);
+  font: 700 min(var(--row) * 0.3, 11px) / 1.1 var(--font-sans);
+}
 
 .beat :global(.mark) { transition: scale 0.2s, box-shadow 0.2s }
 .sounding .beat :global(.mark) { scale: 1.3; box-shadow: 0 0 0 5px var(--gold); transition: none }

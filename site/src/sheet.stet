@@ -5,7 +5,7 @@ import ./player
 import ./routine { Step }
 import ./slots { Syllable }
 
-live syllables = slots.syllables(game.chain, game.trial)
+live syllables = slots.syllables(game.chain, game.trial, game.play.lexicon)
 live sounding = player.step_in(game.routine)
 
 pub view Sheet() {
@@ -69,9 +69,15 @@ view Tile(syllable: Syllable) {
     class="syllable {syllable.standing.name}"
     class.first={syllable.is_first}
     class.last={syllable.is_last}
+    class.taught={syllable.is_taught}
     class.odd={syllable.word % 2 == 1}
     style.--letters={syllable.text.size}
   >
     {syllable.text}
   </span>
+  if syllable.is_taught and syllable.is_first {
+    <small class="whose">
+      if game.is_watching { "sender’s" } else { "mine" }
+    </small>
+  }
 }

@@ -1,15 +1,16 @@
 // What's written under each step of the sheet.
 import ./chain { Chain }
+import ./lexicon { Lexicon }
 import ./word { Word }
 
 // A syllable has been laid, or else it's only being tried on, and matches its step or clashes.
 pub type Standing = laid | matching | clashing
 
-pub data Syllable { text: Text, standing: Standing, word: Size, is_first: Bool, is_last: Bool }
+pub data Syllable { text: Text, standing: Standing, word: Size, is_first: Bool, is_last: Bool, is_taught: Bool }
 
 // The syllables under the first steps: the chain's, and then as many of `trial`'s as there's room
 // for.
-pub fn syllables(chain: Chain, trial: Word?) -> List<Syllable> {
+pub fn syllables(chain: Chain, trial: Word?, lexicon: Lexicon) -> List<Syllable> {
   var words = copy chain.words
   if trial is some(word) { words.push(word) }
 
@@ -24,6 +25,7 @@ pub fn syllables(chain: Chain, trial: Word?) -> List<Syllable> {
         word: number,
         is_first: index == 0,
         is_last: index == word.length() - 1,
+        is_taught: lexicon.is_taught(word),
       })
     }
   }
