@@ -14,7 +14,7 @@ import ./prompt { Prompt }
 import ./sheet { Sheet }
 import ./speaker { Speaker, WebAudio }
 import ./stage { Stage }
-import ./teaching { MyWords }
+import ./teaching { MyWords, TeachIt }
 import ./vocabulary
 
 with Speaker = WebAudio {}
@@ -31,7 +31,7 @@ claim never uses Storage.set except [
   composer.revise,
 ]
 
-type Dialog = dances | composer | my_words | help
+type Dialog = dances | composer | my_words | teach_it(typed: Text) | help
 
 view Page() {
   var dialog: Dialog? = none
@@ -62,7 +62,7 @@ view Page() {
           <Invitation/>
         } else {
           <Prompt/>
-          if game.verdict is some(verdict) { <Finale verdict={verdict}/> } else { <Picker/> }
+          if game.verdict is some(verdict) { <Finale verdict={verdict}/> } else { <Picker on.teach={@dialog = :teach_it(value)}/> }
         }
       </section>
     </main>
@@ -70,6 +70,7 @@ view Page() {
       some(:dances) => <DanceList on.close={@dialog = none}/>
       some(:composer) => <Composer on.close={@dialog = none}/>
       some(:my_words) => <MyWords on.close={@dialog = none}/>
+      some(:teach_it(typed)) => <TeachIt typed={typed} on.close={@dialog = none}/>
       some(:help) => <Help on.close={@dialog = none}/>
       none => {}
     }

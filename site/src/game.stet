@@ -154,6 +154,12 @@ pub fn lay(picked: Word) {
   if @chain.is_complete() { dance_words() } else { dance_from_bar(@routine.steps[first_step].bar) }
 }
 
+// Tries a word that has just been taught.
+pub fn lay_taught(word: Word) {
+  lay(word)
+  if @remark is some(said) and said.is_refusal { refuse(advice.taught_anyway(said.text)) }
+}
+
 fn dance_from_bar(bar: Size) {
   passage = @piece.score(@chain).starting_at(bar * @routine.meter.pulses)
   player.perform(passage, @routine, 1)

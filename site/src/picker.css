@@ -1,7 +1,8 @@
 .picker { display: flex; flex: 1 1 250px; flex-direction: column; gap: 10px; min-height: 0 }
 
 .tools { display: flex; flex-wrap: wrap; align-items: center; gap: 8px 18px }
-#word { flex: 1 1 150px; width: 0; font-size: 17px }
+.field { display: flex; flex: 1 1 250px; gap: 6px }
+#word { flex: 1; width: 0; font-size: 17px }
 .lengths, .fitting { display: flex; align-items: center; gap: 8px; font-size: 14px; font-weight: 400 }
 
 .alphabet { display: flex; gap: 1px }
@@ -61,7 +62,7 @@
 @media (width < 700px) {
   .picker { flex-basis: 290px; gap: 6px }
   .tools { justify-content: space-between; gap: 6px }
-  #word { flex-basis: 100% }
+  .field { flex-basis: 100% }
   .lengths button { padding-inline: 6px }
   .lengths, .fitting { gap: 4px; font-size: 12.5px }
   .alphabet { overflow-x: auto }

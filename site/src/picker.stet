@@ -43,13 +43,14 @@ pub fn focus_field() {
   if not Window.matches_media("(pointer: coarse)") { Window.focus("word") }
 }
 
-pub view Picker() {
+pub view Picker(on.teach: Text) {
   // The list's first word is always active, but that only counts once the player has typed the
   // whole of it, or used the arrows.
   var has_used_arrows = false
   var pointed_at: Word? = none
   live list = combobox.choices(@results, mode: :always_open, on.pick: game.lay(value))
-  live is_choosing = @has_used_arrows or @results.first()?.spelling == @search.spelling()
+  live is_typed_whole = @results.first()?.spelling == @search.spelling()
+  live is_choosing = @has_used_arrows or @is_typed_whole
   live keyed = if @is_choosing and @list.active is some(index) { @results.get(index) } else { none }
   live trial = if @pointed_at is not none { @pointed_at } else { @keyed }
 
@@ -83,22 +84,27 @@ pub view Picker() {
 
   <div class="picker" class.choosing={@is_choosing}>
     <div class="tools">
-      <input
-        id="word"
-        role="combobox"
-        aria-label="Next word"
-        aria-expanded="true"
-        aria-autocomplete="list"
-        aria-controls={@list.id}
-        aria-activedescendant={if @is_choosing { @list.active_id } else { none }}
-        placeholder={@placeholder}
-        autocomplete="off"
-        autocapitalize="none"
-        spellcheck="false"
-        maxlength={longest_typing}
-        value={edit @search.typed}
-        on.keydown={press(event)}
-      />
+      <div class="field">
+        <input
+          id="word"
+          role="combobox"
+          aria-label="Next word"
+          aria-expanded="true"
+          aria-autocomplete="list"
+          aria-controls={@list.id}
+          aria-activedescendant={if @is_choosing { @list.active_id } else { none }}
+          placeholder={@placeholder}
+          autocomplete="off"
+          autocapitalize="none"
+          spellcheck="false"
+          maxlength={longest_typing}
+          value={edit @search.typed}
+          on.keydown={press(event)}
+        />
+        if not @is_typed_whole and not @search.spelling().is_empty() {
+          <button on.click={on.teach(@search.typed.trim())}>"Teach it"</button>
+        }
+      </div>
       <Filters/>
     </div>
     if game.chain.words.is_empty() { <Alphabet/> }

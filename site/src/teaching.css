@@ -1,4 +1,4 @@
-form { display: grid; grid-template-columns: minmax(0, 1fr); gap: 12px; max-width: none }
+form { display: grid; grid-template-columns: minmax(0, 1fr); gap: 12px; max-width: none; outline: none }
 fieldset { display: block; min-width: 0; margin: 0; padding: 0; border: 0 }
 legend { margin-bottom: 6px; padding: 0 }
 form p { margin: 0; overflow-wrap: anywhere }

@@ -33,7 +33,28 @@ pub view MyWords(on.close) {
   </Modal>
 }
 
+// Teaches a word that was typed, and tries it as the next one.
+pub view TeachIt(typed: Str, on.close) {
+  fn close() {
+    player.stop()
+    on.close()
+    picker.focus_field()
+  }
+
+  <Modal title="Teach it" on.close={close()}>
+    <LessonForm
+      typed={typed}
+      on.taught={
+        close()
+        game.lay_taught(value)
+      }
+    />
+  </Modal>
+}
+
 view LessonForm(typed: Str, on.taught: Word) {
+  // On a touch screen, the field's keyboard would cover the rest of the dialog.
+  var starts_in_field = typed.is_empty() and not Window.matches_media("(pointer: coarse)")
   var lesson = Lesson(typed)
   var remark: Remark? = none
   live routine = @lesson.routine()
@@ -61,12 +82,12 @@ view LessonForm(typed: Str, on.taught: Word) {
     if @routine is some(routine) { player.perform(score.of_steps(routine), routine, 1) }
   }
 
-  <form on.submit={keep()}>
+  <form tabindex="-1" autofocus={not @starts_in_field} on.submit={keep()}>
     <label>
       "Word to teach"
       <input
         id="new-word"
-        autofocus={typed.is_empty()}
+        autofocus={@starts_in_field}
         autocomplete="off"
         autocapitalize="none"
         spellcheck="false"

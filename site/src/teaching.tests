@@ -1,5 +1,5 @@
 import test_tabs { BrowserTab, css, open_tab, wait }
-import ./helpers { SilentSpeaker, enter, laid, mark, my_words, prompt, teach }
+import ./helpers { SilentSpeaker, enter, laid, mark, marked_on_sheet, my_words, prompt, teach }
 import ./player { taps }
 import ./speaker { Speaker }
 
@@ -93,4 +93,60 @@ test "teaching a word ends the message that it isn't listed" {
   expect prompt(tab) == "“yurt” isn’t in the word list."
   teach(tab, "YURT")
   expect prompt(tab).starts_with("Pick any word") and laid(tab) == ""
+}
+
+test "Teach it keeps a word that doesn't fit, which is then laid like any other and saved" {
+  tab = open_tab("/")
+  enter(tab, "Siobhán")
+  expect laid(tab) == ""
+  tab.click("Teach it")
+  expect tab.value("Word to teach") == "Siobhán"
+  mark(tab, "sio-BHAN")
+  tab.click("Keep it")
+  expect prompt(tab)
+    == "sio-BHAN doesn’t fit: “sio” is unstressed, but its step is heavy. It’s kept in My words."
+  expect laid(tab) == "" and tab.is_focused("Next word") and not tab.is_visible("Teach it")
+  expect my_words(tab) == "sio-BHAN"
+  enter(tab, "circus Siobhán")
+  for _ in 0..2 {
+    expect laid(tab) == "CIR cus sio BHAN" and marked_on_sheet(tab) == ["sio mine"]
+    expect my_words(tab) == "sio-BHAN"
+    tab.reload()
+  }
+}
+
+test "Teach it lays a word that fits, and the dancer dances it" {
+  tab = open_tab("/")
+  enter(tab, "butterfly yesterday yodeler Ruth")
+  tab.click("Teach it")
+  mark(tab, "RUTH")
+  tab.click("Keep it")
+  expect laid(tab).ends_with("er RUTH") and tab.count(css("dialog")) == 0
+  expect tab.texts(css(".finale h3")) == ["Silver medal"] and tab.is_focused(css(".finale h3"))
+  expect taps() == "XxxXxxXxxX".repeat(2) and tab.is_enabled("Stop")
+}
+
+test "Teach it is offered for just the typing that isn't a listed word" {
+  (typed, is_offered) = each(
+    ("", false),
+    ("’", false),
+    ("Rain", false),
+    ("banana", false),
+    ("ratt", true),
+    ("R2D2", true),
+  )
+  tab = open_tab("/")
+  tab.type("Next word", typed)
+  expect tab.is_visible("Teach it") == is_offered
+}
+
+test "closing Teach it teaches nothing, and leaves the typing" {
+  tab = open_tab("/")
+  enter(tab, "bren-dan")
+  tab.click("Teach it")
+  expect tab.texts(css("dialog .parts strong")) == ["bren", "dan"]
+  tab.press("escape")
+  expect tab.value("Next word") == "bren-dan"
+    and tab.is_focused("Next word")
+    and my_words(tab) == ""
 }
