@@ -19,6 +19,7 @@
 h3 { margin: 0; outline: none; font-size: 30px; line-height: 1.1 }
 
 .verse { margin: 0; font: italic 19px/1.35 var(--font-heading); text-transform: capitalize }
+.note { margin: 0; color: var(--taught) }
 
 ul { display: grid; gap: 3px; margin: 0; padding: 0; list-style: none }
 li { display: flex; gap: 8px; margin: 0; color: #14573f }

@@ -4,45 +4,72 @@ import ./piece { Piece }
 import ./play { Play }
 import ./word { Word, marks }
 
-pub data Link { dance: Text, words: Text }
+// `taught` gives those of the words that the sender taught, and none of their others.
+pub data Link { dance: Text, words: Text, taught: Text = "" }
 
-// Whether the link has just these words, in these pronunciations.
-spec fn Link.carries(self, words: [Word]) -> Bool {
-  @words.parts('.').size == words.size and @begins_with(words)
+// Whether this text has just these words between its dots, in these pronunciations.
+spec fn lists(text: Str, words: [Word]) -> Bool {
+  if text.is_empty() { return words.is_empty() }
+  text.parts('.').size == words.size and begins_with(text, words)
 }
 
-spec fn Link.begins_with(self, words: [Word]) -> Bool {
-  words.size <= @words.parts('.').size
-    and (every i, word in words { marks(@words.parts('.')[i], word) })
+spec fn begins_with(text: Str, words: [Word]) -> Bool {
+  words.size <= text.parts('.').size
+    and (every i, word in words { marks(text.parts('.')[i], word) })
 }
 
 pub fn Link.to(play: Play) -> Link {
   claim result.dance == play.piece.key()
-  claim play.chain.words.is_empty() or result.carries(play.chain.words)
+  claim lists(result.words, play.chain.words) and lists(result.taught, play.taught_words())
 
-  Link { dance: play.piece.key(), words: play.chain.marked_words().join(".") }
+  Link {
+    dance: play.piece.key(),
+    words: dotted(play.chain.words),
+    taught: dotted(play.taught_words()),
+  }
 }
 
-pub fn Link.query(self) -> Text { "?dance={@dance}&words={@words}" }
+fn dotted(words: [Word]) -> Text {
+  claim lists(result, words)
 
-// The dance that was sent. It's none if the link doesn't hold a finished one.
+  words.map(word => word.marked()).join(".")
+}
+
+fn between_dots(text: Str) -> List<Text> {
+  if text.is_empty() { [] } else { text.split('.').list().map(marked => Text(marked)) }
+}
+
+// The words come last, since whatever follows their last step is ignored.
+pub fn Link.query(self) -> Text {
+  taught = if @taught.is_empty() { "" } else { "&taught={@taught}" }
+  "?dance={@dance}{taught}&words={@words}"
+}
+
+// The dance that was sent. It's none if the link doesn't hold a finished one. It isn't given the
+// visitor's taught words, so those make no difference.
 pub fn Link.opened(self, built_in: Frozen<List<Word>>) -> Play? {
   claim if result is some(play) { play.is_watching and play.lexicon.built_in == built_in }
 
   // Even a damaged link shows no dance but the one that it names, and no words but its own.
   claim if result is some(play) {
-    Piece.from_key(@dance) == play.piece and @begins_with(play.chain.words)
+    Piece.from_key(@dance) == play.piece
+      and begins_with(@words, play.chain.words)
+      and lists(@taught, play.lexicon.taught)
   }
 
+  // A dance arrives as it was sent, with the same words marked as taught.
   claim every sent: Play {
-    if sent.lexicon == Lexicon(built_in)
+    if sent.lexicon.built_in == built_in
         and sent.chain.is_complete()
         and Piece.from_key(@dance) == sent.piece
-        and @carries(sent.chain.words) {
-      result?.chain == sent.chain
+        and lists(@words, sent.chain.words)
+        and lists(@taught, sent.taught_words()) {
+      result is some(play)
+        and play.chain == sent.chain
+        and play.lexicon.taught == sent.taught_words()
     }
   }
 
-  marked_words = @words.split('.').list().map(marked => Text(marked))
-  Play.watched(Lexicon(built_in), try Piece.from_key(@dance), marked_words)
+  lexicon = try Lexicon.read(built_in, between_dots(@taught))
+  Play.watched(lexicon, try Piece.from_key(@dance), between_dots(@words))
 }

@@ -1,5 +1,7 @@
 import ./dances { Dance }
+import ./play { short_list }
 import ./progress { Attempt }
+import ./routine { jig }
 import ./solver { Solver }
 import ./word_list
 
@@ -11,4 +13,12 @@ test "a link carries each of the dances" {
   for word in ending { _ = sent.lay(word) }
   seen = Link.to(sent).opened(list)
   expect seen?.piece == sent.piece and seen?.chain == sent.chain
+}
+
+test "a link gives each taught word that's laid once, and no other" {
+  lexicon = short_list(taught: "BREN-dan HAH RUTH door")
+  attempt = Attempt { words: ["DOOR", "RUTH", "HAH", "HAH"] }
+  sent = Play.resumed(lexicon, :homemade(jig("XXXX--")), attempt)
+  expect Link.to(sent).query() == "?dance=jig.XXXX--&taught=HAH.RUTH&words=DOOR.RUTH.HAH.HAH"
+  expect Link.to(sent).opened(lexicon.built_in)?.chain == sent.chain
 }

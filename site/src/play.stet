@@ -42,7 +42,7 @@ pub fn Play.resumed(lexicon: Lexicon, piece: Piece, attempt: Attempt) -> Play {
   claim result.is_hinted == attempt.is_hinted and not result.is_watching
   claim result.erased is none
   claim every earlier: Play {
-    if earlier.lexicon == lexicon and earlier.piece == piece and attempt.is_of(earlier) {
+    if earlier.chain.is_from(lexicon.list) and earlier.piece == piece and attempt.is_of(earlier) {
       result.chain == earlier.chain
     }
   }
@@ -60,7 +60,7 @@ pub fn Play.watched(lexicon: Lexicon, piece: Piece, marked_words: [Text]) -> Pla
   claim if result is some(play) { begins_with(marked_words, play.chain.words) }
 
   claim every sent: Play {
-    if sent.lexicon == lexicon
+    if sent.chain.is_from(lexicon.list)
         and sent.piece == piece
         and sent.chain.is_complete()
         and are_marked(marked_words, sent.chain.words) {

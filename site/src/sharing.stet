@@ -19,7 +19,13 @@ pub action copy_link() {
 
 task start {
   dance = router.query("dance") else return game.resume()
-  if game.watch(Link { dance, words: router.query("words") else "" }) {
+  link = Link {
+    dance,
+    words: router.query("words") else "",
+    taught: router.query("taught") else "",
+  }
+
+  if game.watch(link) {
     // Once the visitor has moved on, a reload shouldn't bring the link's dance back.
     await until not game.is_watching
   } else {

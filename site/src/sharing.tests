@@ -1,10 +1,12 @@
 import test_tabs { css, open_tab, wait }
-import ./helpers { SilentSpeaker, enter, laid }
+import ./helpers { SilentSpeaker, enter, laid, marked_on_sheet, my_words, prompt, teach }
+import ./player { taps }
 import ./speaker { Speaker }
 
 with test_tabs, Speaker = SilentSpeaker {}
 
 pub const kesh_link = "/?dance=kesh&words=BUT-ter-fly.YES-ter-day.YO-del-er.RAIN"
+const ruth_words = "words=BUT-ter-fly.YES-ter-day.YO-del-er.RUTH"
 
 test "a finished dance's link carries its words" {
   tab = open_tab("/")
@@ -66,4 +68,62 @@ test "nothing that can be pressed beside a friend's dance changes the saved prog
     tab.click(button)
     expect tab.stored(:local, "progress") == saved
   }
+}
+
+test "a friend sees and hears a taught word as it was sent, and isn't taught it" {
+  set_time_limit(2m)
+  sender = open_tab("/")
+  teach(sender, "BREN-dan RUTH")
+  enter(sender, "butterfly yesterday yodeler ruth")
+  sender.click("Copy a link")
+  query = (sender.copied() else "").cut('?').1 else panic("no link was copied")
+  expect query == "dance=kesh&taught=RUTH&{ruth_words}"
+
+  theirs = each("ruth", "RU-th ru-TH")
+  friend = open_tab("/", browser: "friend")
+  teach(friend, theirs)
+  saved = (friend.stored(:local, "taught"), friend.stored(:local, "progress"))
+  friend.visit("/?{query}{each("", ".")}")
+  expect laid(friend) == "BUT ter fly YES ter day YO del er RUTH"
+  expect marked_on_sheet(friend) == ["RUTH sender’s"] and my_words(friend) == theirs
+  friend.click("Watch it")
+  expect taps() == "XxxXxxXxxX".repeat(2)
+  expect (friend.stored(:local, "taught"), friend.stored(:local, "progress")) == saved
+
+  friend.click("Try it with my own words")
+  enter(friend, "butterfly yesterday yodeler ruth")
+  expect laid(friend) == "BUT ter fly YES ter day YO del er" and my_words(friend) == theirs
+}
+
+test "a link is refused for a word that it doesn't give as taught, or that couldn't be" {
+  set_time_limit(2m)
+  taught = each(
+    "",
+    "taught=&",
+    "taught=ruth&",
+    "taught=RUTH.R2D2&",
+    "taught=RUTH.bren-dan&",
+    "taught=RUTH.A-a-a-a-a-a-a&",
+    "taught=RUTH.ABCDEFGHIJK&",
+    "taught=RUTH.BUTT-er&",
+    "taught=RUTH.AD-DRESS&",
+    "taught=RUTH.ruth.RU-th&",
+    "taught=RUTH.BUT-ter-fly&",
+  )
+
+  tab = open_tab("/")
+  if each(false, true) { teach(tab, "RUTH") }
+  tab.visit("/?dance=kesh&{taught}{ruth_words}")
+  expect tab.has_text(css(".toast"), "That link doesn’t hold a finished dance.") and laid(tab) == ""
+}
+
+test "teaching beside a friend's dance leaves it as it was, and counts afterward" {
+  tab = open_tab("/?dance=kesh&taught=RUTH&{ruth_words}")
+  teach(tab, "ruth")
+  teach(open_tab("/"), "BREN-dan")
+  expect laid(tab).ends_with("er RUTH") and marked_on_sheet(tab) == ["RUTH sender’s"]
+  tab.click("Try it with my own words")
+  enter(tab, "brendan nor ruth")
+  expect prompt(tab) == "ruth doesn’t fit: “ruth” is unstressed, but its step is heavy."
+  expect marked_on_sheet(tab) == ["BREN mine"]
 }
