@@ -27,11 +27,19 @@ pub view Help(on.close) {
         "A word with two pronunciations is listed twice, and you may use whichever fits."
         <Examples words="REC-ord re-CORD"/>
       </li>
+      <li>
+        <strong>"Teach your own. "</strong>
+        "If a word isn’t listed, type it and press Teach it. Press between its letters to divide it, "
+        "and press each stressed syllable. It can have up to six syllables of ten letters, and two "
+        "pronunciations with different beats. My words lists yours, and teaches more, up to 500. "
+        "They’re marked “mine”, travel in your links, and can’t be removed. If a built-in way of saying "
+        "a word fits too, type the syllables to choose yours."
+      </li>
     </ol>
     <p>
       "The fiddler joins in for each bar that you complete, and you’re warned as soon as no words can "
       "finish the dance. For gold, use no more words than par, none of them twice, and no hints. Two "
-      "of those three win silver."
+      "of those three win silver. A dance that has a taught word in it wins silver at most."
     </p>
   </Modal>
 }
