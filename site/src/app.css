@@ -52,9 +52,14 @@ main {
 .tally.over { color: var(--heel) }
 .facts { margin: 0; color: var(--faint-ink) }
 
-@media (width < 1100px) {
+@media (width < 1240px) {
   .tagline { display: none }
   h1 { flex: 1 }
+}
+
+@media (width < 980px) {
+  header button { padding-inline: 10px }
+  header button span { position: absolute; width: 1px; overflow: hidden; clip-path: inset(50%) }
 }
 
 /* On a small screen the stage sits above the paper, beside its buttons. */
@@ -67,11 +72,15 @@ main {
 
 @media (width < 700px) {
   header { gap: 4px }
-  h1 { font-size: clamp(18px, 5.8vw, 26px) }
-  header button { padding-inline: 10px }
-  header button span { position: absolute; width: 1px; overflow: hidden; clip-path: inset(50%) }
+  h1 { font-size: clamp(17px, 5vw, 26px); line-height: 1; white-space: normal }
+  h1 em { white-space: nowrap }
   .heading { justify-content: space-between }
   .heading h2 { font-size: 19px }
   .facts, .legend { display: none }
   .tally { font-size: 13px }
+}
+
+/* The messages take more lines here. */
+@media (width < 360px) {
+  .hall { min-height: 830px }
 }

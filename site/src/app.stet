@@ -62,7 +62,11 @@ view Page() {
           <Invitation/>
         } else {
           <Prompt/>
-          if game.verdict is some(verdict) { <Finale verdict={verdict}/> } else { <Picker on.teach={@dialog = :teach_it(value)}/> }
+          if game.verdict is some(verdict) {
+            <Finale verdict={verdict}/>
+          } else {
+            <Picker on.teach={@dialog = :teach_it(value)}/>
+          }
         }
       </section>
     </main>

@@ -1,6 +1,7 @@
 import random
-import test_tabs { BrowserTab, css, open_tab }
-import ./helpers { SilentSpeaker, choose, enter }
+import test_tabs { BrowserTab, css, open_blank_tab, open_tab }
+import ./helpers { SilentSpeaker, choose, enter, my_words, teach }
+import ./picker
 import ./sharing { kesh_link }
 import ./speaker { Speaker }
 
@@ -37,7 +38,8 @@ test "at a dead end on a narrow phone, the word list ends inside the paper" {
 
 // Each side of every width at which the layout changes, mostly at the least height.
 const screens = [
-  (320, 480), (320, 700), (360, 740), (699, 400), (700, 400), (899, 400), (900, 400), (1100, 720),
+  (320, 480), (320, 700), (360, 740), (699, 400), (700, 400), (899, 400), (900, 400), (980, 400),
+  (1100, 720), (1240, 720),
 ]
 
 fn expect_all_on_paper(tab: BrowserTab) {
@@ -69,7 +71,7 @@ test "whatever the screen and the messages, everything stays on the paper" {
   expect tab.count(css(".dead-end, .refusal")) == 2
   expect_all_on_paper(tab)
   tab.click("Start over")
-  enter(tab, "W".repeat(30))
+  enter(tab, "W".repeat(picker.longest_typing))
   expect_all_on_paper(tab)
 
   choose(tab, "The Kesh")
@@ -77,6 +79,48 @@ test "whatever the screen and the messages, everything stays on the paper" {
   expect_all_on_paper(tab)
   tab.visit(kesh_link)
   expect_all_on_paper(tab)
+}
+
+test "the longest word that can be taught fits every screen, and is taught by touch" {
+  set_time_limit(5m)
+  marked = List.filled(6, "W".repeat(10)).join("-")
+  steps = "jig.XXXXXX"
+  tab = open_blank_tab()
+  tab.add_touch_screen()
+  tab.visit("/")
+  tab.resize(320, 700)
+  tab.tap("Mute")
+  enter(tab, "butterfly yoke")
+  tab.type("Next word", marked.replace("-", ""))
+  tab.tap("Teach it")
+  for start in 0..60 by 10 {
+    if start > 0 { tab.tap(css("#gap-{start}")) }
+    tab.tap(css("#part-{start}"))
+  }
+
+  expect_dialog_fits(tab)
+  tab.tap("Keep it")
+  expect tab.count(css(".dead-end, .refusal")) == 2
+  expect not tab.overflows_horizontally(css(".shelf"))
+  expect_all_on_paper(tab)
+  tab.resize(320, 700)
+  tab.tap("My words")
+  expect_dialog_fits(tab)
+
+  tab.visit("/?dance={steps}&taught={marked}&words={marked}")
+  expect_all_on_paper(tab)
+  tab.tap("Try it with my own words")
+  enter(tab, marked)
+  tab.resize(320, 700)
+  expect tab.is_visible("Silver medal") and not tab.overflows_horizontally(css(".finale"))
+  expect_all_on_paper(tab)
+}
+
+fn expect_dialog_fits(tab: BrowserTab) {
+  expect not tab.overflows_horizontally(css("dialog"))
+  for part in tab.bounding_boxes(css("dialog, dialog button, dialog .word")) {
+    expect 0.0 <= part.x and part.x + part.width <= 320.0
+  }
 }
 
 test "the offer of Undo moves no other button under a second press" {
@@ -100,6 +144,7 @@ test "the page survives a visitor who presses things at random" {
 // What the page and its dialogs show of the player's work.
 fn work_in(tab: BrowserTab) -> List<Text> {
   var shown = tab.texts(css(".heading, .laid, .controls [aria-pressed=true]"))
+  shown.push(my_words(tab))
   for dialog in ["Dances", "Make your own"] {
     tab.click(dialog)
     shown.append(tab.texts(css("dialog li, dialog [aria-pressed=true]")))
@@ -136,6 +181,7 @@ test "whatever a player has made is still there after a reload" {
     if work is :shape_routine | :change_beat { tab.click("Close") }
   }
 
+  teach(tab, "BREN-dan")
   made = work_in(tab)
   tab.reload()
   expect work_in(tab) == made

@@ -1,7 +1,7 @@
 .picker { display: flex; flex: 1 1 250px; flex-direction: column; gap: 10px; min-height: 0 }
 
 .tools { display: flex; flex-wrap: wrap; align-items: center; gap: 8px 18px }
-.field { display: flex; flex: 1 1 250px; gap: 6px }
+.field { display: flex; flex: 1 1 150px; gap: 6px }
 #word { flex: 1; width: 0; font-size: 17px }
 .lengths, .fitting { display: flex; align-items: center; gap: 8px; font-size: 14px; font-weight: 400 }
 

@@ -13,7 +13,9 @@
 .messages { display: grid; flex: 1 1 380px; align-content: center; min-height: 46px; margin-right: 6px }
 .messages p { margin: 0; line-height: 1.25 }
 .line { display: flex; align-items: center; gap: 8px }
-.line p { flex: 1; overflow-wrap: anywhere }
+/* The longest word makes a message of many lines, which mustn't push the list off the paper. */
+.line p { flex: 1; max-height: 5lh; overflow: hidden auto; overflow-wrap: anywhere }
+.dead-end + .line p { max-height: 3lh }
 .refusal { color: var(--heel); font-weight: 600 }
 
 .dead-end {

@@ -6,8 +6,8 @@
   grid-template-columns: 1fr 1fr;
   gap: 8px 0;
   min-height: 66px;
-  margin: -4px 0 0;
-  padding: 4px 0 0;
+  margin: -4px 0 -2px;
+  padding: 4px 0 2px;
   overflow: hidden auto;
   list-style: none;
 }
@@ -79,14 +79,14 @@
 /* This hangs on the lower edge of a taught word's first syllable. */
 .whose {
   position: absolute;
-  bottom: -4px;
-  left: 2px;
+  bottom: -3px;
+  left: 3px;
   padding: 0 3px;
   border-radius: 5px;
   background: var(--paper);
   color: var(--taught);
   box-shadow: 0 0 0 1px var(--taught);
-  font: 700 min(var(--row) * 0.3, 11px) / 1.1 var(--font-sans);
+  font: 700 min(var(--row) * 0.3, 11px) / 1 var(--font-sans);
 }
 
 .beat :global(.mark) { transition: scale 0.2s, box-shadow 0.2s }

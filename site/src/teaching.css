@@ -6,13 +6,13 @@ form footer { margin: 0 }
 .refusal { color: var(--heel); font-weight: 600 }
 
 .letters, .parts, .taught { display: flex; flex-wrap: wrap; gap: 6px }
-.letters { gap: 6px 0; padding-right: 16px }
+.letters { gap: 6px 0; margin-right: -8px }
 
 .letter {
   position: relative;
   display: grid;
   place-items: center;
-  width: 32px;
+  width: 30px;
   height: 44px;
   background: #fffdf6;
   font-size: 22px;
@@ -45,6 +45,6 @@ form footer { margin: 0 }
 .part.lit { background: var(--gold) }
 .part small { color: var(--faint-ink); font-size: 12px }
 
-h3 { margin: 0; padding-top: 12px; border-top: 1px solid var(--rule); font-size: 18px }
+h3 { margin: 12px 0 8px; padding-top: 12px; border-top: 1px solid var(--rule); font-size: 18px }
 .taught { margin: 0; padding: 0; list-style: none }
 .taught li { max-width: 100%; margin: 0; border-radius: 9px; background: var(--paper-shade) }
