@@ -1,10 +1,14 @@
 import json
+import random
 import test_tabs { BrowserTab, css, open_blank_tab, open_tab, wait }
+import ./chain { chain_of }
 import ./dances { Dance }
 import ./helpers { SilentSpeaker, choose, enter, laid, mark, my_words, teach }
 import ./lexicon { invented }
 import ./sharing { kesh_link }
+import ./solver { Solver }
 import ./speaker { Speaker }
+import ./word { word }
 
 with test_tabs, Speaker = SilentSpeaker {}
 
@@ -141,4 +145,47 @@ test "if a taught word can't be saved, the player is told" {
   tab.set_storage_full(true)
   teach(tab, "BREN-dan")
   expect tab.is_visible("Your changes couldn't be saved on this device.")
+}
+
+// Any two of these that are spelled alike have different beats, and "eh" has one way too many.
+const teachable = ["eh", "EH", "E-h", "hah", "HE-he", "EE-e-e", "e-EZ"]
+
+type Move = teach_word | lay_word | take_back | reload | switch_tabs
+
+test "whatever two tabs teach and lay, both list it, and warn just when no words can finish" {
+  set_time_limit(5m)
+  var chance = random.new(each(1..=3))
+  var tabs = [open_tab("/"), open_tab("/")], taught = List<Word>()
+  var chain = chain_of("XxxXxxXxxX", "BUT-ter-fly YOKE")
+  enter(tabs[0], "butterfly yoke")
+  built_in_words = word_list.load()
+  for _ in 0..25 {
+    tab = tabs[0]
+    match Move.all[chance.below(Move.all.size)] {
+      :teach_word => {
+        new = word(teachable[chance.below(teachable.size)])
+        teach(tab, new.marked())
+        if not taught.has(new) and taught.count(way => way.spelling == new.spelling) < 2 {
+          taught.push(new)
+        }
+      }
+      :lay_word => if taught.first_where(way => chain.accepts(way)) is some(next) {
+        enter(tab, next.marked())
+        chain.add(next)
+      }
+      :take_back => if chain.words.size > 2 {
+        tab.click("Take back")
+        chain.take_back()
+      }
+      :reload => tab.reload()
+      :switch_tabs => tabs.reverse()
+    }
+
+    is_dead_end = Solver(built_in_words + taught, chain.steps).finish(chain) is none
+    listed = taught.sorted_by(way => way.spelling[..]).map(way => way.marked()).join(" ")
+    for shown in tabs {
+      expect laid(shown) == chain.marked_words().join(" ").replace("-", " ")
+      expect shown.is_visible(css(".dead-end")) == is_dead_end and my_words(shown) == listed
+    }
+  }
 }
