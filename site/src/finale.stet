@@ -46,7 +46,9 @@ pub view Invitation() {
       <h3>"Someone has sent you a dance"</h3>
       <Verse/>
       if not game.play.taught_words().is_empty() {
-        <p class="note">"The words marked “sender’s” are ones that they taught. Watching doesn’t add them to yours."</p>
+        <p class="note">
+          "The words marked “sender’s” are ones that they taught. Watching doesn’t add them to yours."
+        </p>
       }
       <div class="row">
         <button class="primary" on.click={game.dance_words()}>

@@ -49,7 +49,9 @@ pub fn my_words(tab: BrowserTab) -> Text {
 pub fn laid(tab: BrowserTab) -> Text { tab.texts(css(".sheet .laid")).join(" ") }
 
 // The marks on the sheet's taught words, each after its word's first syllable.
-pub fn marked_on_sheet(tab: BrowserTab) -> List<Text> { tab.texts(css(".step:has(.laid ~ .whose)")) }
+pub fn marked_on_sheet(tab: BrowserTab) -> List<Text> {
+  tab.texts(css(".step:has(.laid ~ .whose)"))
+}
 
 pub fn prompt(tab: BrowserTab) -> Text { tab.texts(css(".prompt [role=status]")).join(" ") }
 

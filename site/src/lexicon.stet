@@ -65,8 +65,24 @@ pub fn Lexicon.read(built_in: Frozen<List<Word>>, marked_words: [Text]) -> Lexic
   }
 
   var taught = List<Word>()
-  for marked in marked_words {
+  for count, marked in marked_words {
+    invariant are_marked(marked_words[..count], taught) and can_be_taught(taught, built_in)
+    invariant every words: List<Word> {
+      if are_marked(marked_words, words) { taught == words[..count] }
+    }
+
     word = try Word.read(marked)
+    prove every words: List<Word> {
+      if are_marked(marked_words, words) and can_be_taught(words, built_in) {
+        can_be_taught(taught + [word], built_in)
+      }
+    } by {
+      if are_marked(marked_words, words) and can_be_taught(words, built_in) {
+        start_can_be_taught(words, built_in, count + 1)
+        prove taught + [word] == words[..count + 1]
+      }
+    }
+
     if objection_to(word, taught, built_in) is not none { return none }
     taught.push(word)
   }
@@ -113,4 +129,10 @@ pub fn Lexicon.is_taught(self, word: Word) -> Bool {
   claim result == (@list.has(word) and not @built_in.has(word))
 
   @taught.has(word)
+}
+
+// The first of some taught words keep the rules by themselves.
+proof fn start_can_be_taught(taught: [Word], built_in: [Word], count: Int) {
+  require 0 <= count <= taught.size and can_be_taught(taught, built_in)
+  claim can_be_taught(taught[..count], built_in)
 }

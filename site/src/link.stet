@@ -2,7 +2,8 @@
 import ./lexicon { Lexicon }
 import ./piece { Piece }
 import ./play { Play }
-import ./word { Word, marks }
+import ./progress
+import ./word { Word, are_marked, marks }
 
 // `taught` gives those of the words that the sender taught, and none of their others.
 pub data Link { dance: Text, words: Text, taught: Text = "" }
@@ -36,6 +37,11 @@ fn dotted(words: [Word]) -> Text {
 }
 
 fn between_dots(text: Str) -> List<Text> {
+  claim every words: List<Word> { lists(text, words) == are_marked(result, words) }
+  claim every words: List<Word> {
+    if progress.begins_with(result, words) { begins_with(text, words) }
+  }
+
   if text.is_empty() { [] } else { text.split('.').list().map(marked => Text(marked)) }
 }
 

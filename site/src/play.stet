@@ -1,6 +1,6 @@
 // A piece with the words that are on it, and every move that can change them.
 import ./chain { Chain, Refusal, is_chain }
-import ./lexicon { Lexicon }
+import ./lexicon { Lexicon, can_be_taught }
 import ./piece { Piece }
 import ./progress { Attempt, begins_with }
 import ./word { Word, are_marked }
@@ -93,6 +93,12 @@ pub fn Play.relisted(self, lexicon: Lexicon) -> Play {
 
 // The taught pronunciations that are laid, once each.
 pub fn Play.taught_words(self) -> List<Word> {
+  claim every word: Word {
+    result.has(word) == (@chain.words.has(word) and @lexicon.taught.has(word))
+  }
+
+  claim can_be_taught(result, @lexicon.built_in)
+
   @lexicon.taught.filter(word => @chain.words.has(word))
 }
 

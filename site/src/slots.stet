@@ -6,7 +6,14 @@ import ./word { Word }
 // A syllable has been laid, or else it's only being tried on, and matches its step or clashes.
 pub type Standing = laid | matching | clashing
 
-pub data Syllable { text: Text, standing: Standing, word: Size, is_first: Bool, is_last: Bool, is_taught: Bool }
+pub data Syllable {
+  text: Text,
+  standing: Standing,
+  word: Size,
+  is_first: Bool,
+  is_last: Bool,
+  is_taught: Bool,
+}
 
 // The syllables under the first steps: the chain's, and then as many of `trial`'s as there's room
 // for.
