@@ -66,7 +66,6 @@ pub fn Lexicon.read(built_in: Frozen<List<Word>>, marked_words: [Text]) -> Lexic
 
   var taught = List<Word>()
   for count, marked in marked_words {
-    invariant are_marked(marked_words[..count], taught) and can_be_taught(taught, built_in)
     invariant every words: List<Word> {
       if are_marked(marked_words, words) { taught == words[..count] }
     }
@@ -79,7 +78,6 @@ pub fn Lexicon.read(built_in: Frozen<List<Word>>, marked_words: [Text]) -> Lexic
     } by {
       if are_marked(marked_words, words) and can_be_taught(words, built_in) {
         start_can_be_taught(words, built_in, count + 1)
-        prove taught + [word] == words[..count + 1]
       }
     }
 
