@@ -12,7 +12,7 @@ steps are kept in the browser.
 
     stet run --watch      # serves it at http://127.0.0.1:8080
     stet test             # runs the tests, a few of which need Chromium
-    stet test --scripts   # also records the built page's sound, and checks it
+    stet test --scripts   # also checks the built page's sound and speed
     stet prove            # proves the claims
     stet release          # writes the site to site/dist
 
@@ -40,6 +40,13 @@ you've taught, and teaches more without laying anything.
 - A link gives the taught words that its dance uses, and shows them as the sender's. Watching it
   teaches nothing. It's refused if it gives a word that couldn't be taught, or uses one that's
   neither built in nor given, even if you've taught that word yourself.
+- Teach it shows whenever what's typed isn't a whole listed word. Hyphens or spaces in the word to
+  teach divide it, and retyping it clears its marks. Enter there goes on to the marking.
+- Typing that isn't divided at all lays the built-in pronunciation. So if yours has one syllable and
+  both fit, pick it from the list.
+- If taught words are lost, a saved dance stops before the first of them, and keeps its best medal.
+  Undo isn't offered for words that include one. If they're taught again before that dance is
+  changed, it's whole the next time that it's loaded.
 
 ## The rules, and how they're checked
 
@@ -54,6 +61,16 @@ These are proved, for any words and any routine.
 - **A dead end is found exactly when no chain of listed words can fill the remaining steps.**
   Otherwise the solver gives an ending that keeps the rules, and no ending has fewer words. Its count
   for "Go back" is the fewest words that leave the dead end (solver.stet).
+- **A pronunciation is taught exactly when it keeps the limits on syllables, letters, stress, beats
+  and numbers that are given above.** It's added to those that were taught before, and a refusal
+  changes nothing. Words from storage or a link are accepted on just the same terms (lexicon.stet).
+  The listed words are the built-in ones and the taught ones, and no others.
+- **More taught words change no laid word, no hint and no offer of Undo** in the dance that's open,
+  and a saved dance comes back the same with any list that has its words (play.stet).
+- **The judge gives gold only if every word is a built-in pronunciation** (judge.stet). The rest of
+  the judging, and par, are only tested.
+- **There's an ending to hint whenever listed words can finish the dance, and it's all built-in words
+  whenever those can** (solver.stet).
 - **A routine's steps are in order, fill whole bars, and lie in the bars that they name.** They're
   just the beats that it was made from. Any one to eight whole bars make a routine, if each begins
   with a step (routine.stet).
@@ -68,7 +85,9 @@ These are proved, for any words and any routine.
   stops at the marked words. Their trip through JSON or the address bar, and finding the dance by its
   name, are only tested.
 - **A friend's link is only watched.** No move changes its words, and saving it changes none of your
-  words or medals (link.stet, play.stet, progress.stet).
+  words or medals (link.stet, play.stet, progress.stet). It gives just the taught words that are in
+  its dance, and opens with just those as taught. Opening it isn't given your own taught words, and
+  that it teaches you nothing is only tested.
 - **Undo gives back just the words that Start over took, in the same pronunciations, and the hint if
   there was one.** It's never offered once a word is laid or a hint is taken, nor on words that were
   just loaded or sent, so it can't replace newer work in its own tab (play.stet).
@@ -77,7 +96,8 @@ These are proved, for any words and any routine.
 
 A proof says nothing about a call that panics, or about what the page draws or which rule a button
 calls. The compiler checks that the page's code writes to storage only where it opens a dance, saves
-one, changes the routine that's being made up, or sets the pace or the muting (app.stet).
+one, teaches a word, sets aside unreadable taught words, changes the routine that's being made up, or
+sets the pace or the muting (app.stet).
 
 The proofs rest on two things that are checked on every call, at run time. One is that a tune is
 written in full bars of its routine's meter, which is also tested for all ten tunes. The other is
@@ -88,12 +108,18 @@ These are only tested.
 - The buttons make the moves that they name, and each move is saved. The page shows the chain and
   the warning, and takes its hints and par from the solver. Two tabs keep up with each other.
 - The medal after Undo is the one from before. The offer ends when another dance is opened or
-  another tab changes this one, and outlasts anything else that another tab does.
+  another tab changes this one, and outlasts any other move or teaching in another tab.
 - Enter lays no word but one that was hinted, typed whole or chosen, and lays it as it was marked.
   Every listed word is found with accents too.
 - The words, the pace and the routine that's being made up are all there after a reload. If the
   progress or that routine can't be read, it's set aside and the player is told.
-- The sheet, the messages and the word list stay on the paper, on screens from 320 px wide.
+- A word is taught as it was divided and stressed, by mouse, touch or keyboard, and a refusal gives
+  the right reason. Taught words are saved, shared by tabs, marked, and set aside if they're damaged.
+  The warning is worked out from them too, and par isn't.
+- With 500 of the longest words taught, test/full_list.mjs times the built page. Its slowest steps,
+  which draw all 500, take about a third of a second on a desktop computer.
+- The sheet, the messages and the word list stay on the paper, on screens from 320 px wide. The
+  teaching dialogs fit that width, even with the longest word.
 - The notation of routines and tunes is read rightly, and each note has its written pitch.
 - The score reaches the speaker at the right times. test/sound.mjs records the built page playing
   The Kesh, and finds each tap within a millisecond of its pulse, and the melody's pitch on every
@@ -153,7 +179,7 @@ down from memory, some with a new ending.
 - A homemade routine has no name, and no way to be removed, for now.
 - A taught word can't be removed, for now.
 - Saves needn't outlast a killed browser, which can lose the last minute of them. Two tabs that save
-  within a few milliseconds can lose one move.
+  within a few milliseconds can lose one move, or one taught word.
 
 ## The code
 
@@ -161,11 +187,11 @@ The page is all in site/src.
 
 | Part | Files |
 |-|-|
-| The rules | word, chain, play, solver, routine, score, judge |
-| The words, dances and tunes | words.txt, word_list, dances, tunebook, tune, piece |
-| Other plain logic | search, slots, advice, draft, progress, link, cues, synth, pose |
+| The rules | word, lexicon, chain, play, solver, routine, score, judge |
+| The words, dances and tunes | words.txt, later_words.txt, word_list, dances, tunebook, tune, piece |
+| Other plain logic | typing, search, lesson, slots, advice, draft, progress, link, cues, synth, pose |
 | A lemma | joining |
-| State | game, player, speaker, sharing |
+| State | game, vocabulary, player, speaker, sharing |
 | Views | app, sheet, prompt, picker, finale, stage, dancer, controls, and the dialogs |
 
 The page uses Stet's look, icons, dialog and toasts, and the word list is its combobox's list. Three

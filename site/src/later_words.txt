@@ -1,5 +1,8 @@
 # The words that were built in after players had begun to win medals, which don't count for par.
 # They're marked as in words.txt.
+#
+# Players may have taught any word that isn't here. Saved words and links that clash with a built-in
+# one are refused whole (Lexicon.read), so settle what becomes of those before adding more.
 
 # Second pronunciations of words that are there.
 fif-TEEN home-MADE ITS nine-TEEN north-EAST north-WEST PER six-TEEN THAN thir-TEEN up-STAIRS
