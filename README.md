@@ -65,8 +65,8 @@ These are proved, for any words and any routine.
   and numbers that are given above.** It's added to those that were taught before, and a refusal
   changes nothing. Words from storage or a link are accepted on just the same terms (lexicon.stet).
   The listed words are the built-in ones and the taught ones, and no others.
-- **More taught words change no laid word, no hint and no offer of Undo** in the dance that's open,
-  and a saved dance comes back the same with any list that has its words (play.stet).
+- **More taught words change no laid word, count as no hint and leave the offer of Undo,** in the
+  dance that's open. A saved dance comes back the same with any list that has its words (play.stet).
 - **The judge gives gold only if every word is a built-in pronunciation** (judge.stet). The rest of
   the judging, and par, are only tested.
 - **There's an ending to hint whenever listed words can finish the dance, and it's all built-in words
