@@ -23,7 +23,7 @@ It's written in Stet, whose pages are experimental. It has only been tried in Ch
 Type a word that isn't listed, and press **Teach it**. Press between its letters to divide it into
 syllables, and press each syllable that's stressed. **Hear it** taps it out. **Keep it** teaches it
 and tries it as the next word, and it stays taught even if it doesn't fit. **My words** lists what
-you've taught, and teaches more without laying anything.
+you've taught, teaches more without laying anything, and has a **Remove** button for each.
 
 - A taught word has only letters, read as in typing, and one to six syllables of one to ten letters
   each. With two or more, at least one is stressed.
@@ -44,9 +44,19 @@ you've taught, and teaches more without laying anything.
   teach divide it, and retyping it clears its marks. Enter there goes on to the marking.
 - Typing that isn't divided at all lays the built-in pronunciation. So if yours has one syllable and
   both fit, pick it from the list.
-- If taught words are lost, a saved dance stops before the first of them, and keeps its best medal.
-  Undo isn't offered for words that include one. If they're taught again before that dance is
-  changed, it's whole the next time that it's loaded.
+
+### Removing one
+
+- Remove takes one pronunciation, without asking, and the page says which. My words stays open, and
+  what you were entering there is left alone. Built-in words can't be removed.
+- A removed pronunciation is no longer listed. It's gone from My words, the list and typing, and
+  hints and dead ends stop counting it at once. It no longer counts toward the 500, or toward its
+  word's two.
+- It stays removed, in every tab and after a reload, until you teach it again. Every other
+  pronunciation stays listed, and no par changes.
+- Only listed words can be on a sheet. So if taught words are removed or lost, a dance of yours stops
+  before the first of them, and keeps its best medal. Undo isn't offered for words that include one.
+  If they're taught again before that dance is changed, it's whole the next time that it's loaded.
 
 ## The rules, and how they're checked
 
@@ -177,7 +187,6 @@ down from memory, some with a new ending.
 - A homemade routine needn't be able to win gold. A long run of light steps, with no heavy one, can't
   be filled without a repeat.
 - A homemade routine has no name, and no way to be removed, for now.
-- A taught word can't be removed, for now.
 - Saves needn't outlast a killed browser, which can lose the last minute of them. Two tabs that save
   within a few milliseconds can lose one move, or one taught word.
 
