@@ -98,6 +98,28 @@ pub fn Lexicon.teach(edit self, word: Word) {
   @list = Frozen.of(@built_in[..] + @taught)
 }
 
+// Takes out one taught pronunciation. Any other word, even a built-in one, changes nothing.
+pub fn Lexicon.remove(edit self, word: Word) {
+  claim @taught == (old @taught).filter(other => other != word) and @built_in == old @built_in
+  claim @list.has(word) == @built_in.has(word)
+
+  // No other pronunciation is lost, even of the same word.
+  claim every other: Word { other == word or @list.has(other) == (old @list).has(other) }
+
+  // It frees its place among the 500, and among its word's two, so it can be taught again.
+  claim if (old @taught).has(word) { can_be_taught(@taught + [word], @built_in) }
+
+  @taught.retain(other => other != word)
+  @list = Frozen.of(@built_in[..] + @taught)
+}
+
+// The taught words as they're saved, which `Lexicon.read` reads.
+pub fn Lexicon.marked_words(self) -> List<Text> {
+  claim are_marked(result, @taught)
+
+  @taught.map(word => word.marked())
+}
+
 fn objection_to(word: Word, taught: [Word], built_in: [Word]) -> Objection? {
   proved require can_be_taught(taught, built_in)
   claim (result is none) == can_be_taught(taught + [word], built_in)

@@ -62,3 +62,25 @@ test "marked words are read only if they could all be taught" {
   expect Lexicon.read(built_in, ["RUTH", "eh"]) == lexicon_of(few, "RUTH eh")
   expect Lexicon.read(built_in, ["RUTH", each("R2D2", "", "RUTH", "BUT-ter", "bren-dan")]) is none
 }
+
+test "removing takes just that pronunciation, and never a built-in one" {
+  (marked, left) = each(
+    ("RUTH", "but-TER ruth"),
+    ("ruth", "RUTH but-TER"),
+    ("but-TER", "RUTH ruth"),
+    ("BUT-ter", "RUTH but-TER ruth"),
+    ("BUTT-er", "RUTH but-TER ruth"),
+  )
+
+  var lexicon = lexicon_of(few, "RUTH but-TER ruth")
+  lexicon.remove(word(marked))
+  expect lexicon == lexicon_of(few, left) and lexicon.marked_words().join(" ") == left
+}
+
+test "a removed pronunciation leaves room for itself, or for another of its word" {
+  var lexicon = lexicon_of(few, "RUTH ruth")
+  lexicon.remove(word("ruth"))
+  marked = each("ruth", "RU-th")
+  lexicon.teach(word(marked))
+  expect lexicon == lexicon_of(few, "RUTH {marked}")
+}
