@@ -63,6 +63,8 @@ pub fn dead_end(chain: Chain) -> Text {
 
 pub fn taught(word: Word) -> Text { "{word.marked()} is now in My words." }
 
+pub fn removed(word: Word) -> Text { "{word.marked()} was removed from My words." }
+
 pub fn taught_anyway(why_not_laid: Str) -> Text { "{why_not_laid} It’s kept in My words." }
 
 pub fn why_not_taught(word: Word, objection: Objection) -> Text {

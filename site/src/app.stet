@@ -20,11 +20,12 @@ import ./vocabulary
 with Speaker = WebAudio {}
 
 // Words and medals are saved by just two functions, whose changes have claims in progress.stet.
-// Taught words are saved by two more.
+// Taught words are saved by three more.
 claim never uses Storage.set except [
   game.open,
   game.save,
   vocabulary.add,
+  vocabulary.remove,
   vocabulary.set_aside_unreadable,
   player.set_pace,
   player.set_muted,

@@ -1,9 +1,11 @@
 import random
 import test_tabs { BrowserTab, css, open_blank_tab, open_tab }
-import ./helpers { SilentSpeaker, choose, enter, my_words, teach }
+import ./helpers { SilentSpeaker, choose, enter, my_words, remove_button, teach }
+import ./lexicon { invented }
 import ./picker
 import ./sharing { kesh_link }
 import ./speaker { Speaker }
+import ./vocabulary { store_taught }
 
 with test_tabs, Speaker = SilentSpeaker {}
 
@@ -114,6 +116,48 @@ test "the longest word that can be taught fits every screen, and is taught by to
   tab.resize(320, 700)
   expect tab.is_visible("Silver medal") and not tab.overflows_horizontally(css(".finale"))
   expect_all_on_paper(tab)
+}
+
+test "the longest word and its Remove button fit a narrow phone, and work by keyboard or touch" {
+  set_time_limit(3m)
+  marked = List.filled(6, "W".repeat(10)).join("-")
+  is_by_touch = each(false, true)
+  tab = open_blank_tab()
+  if is_by_touch { tab.add_touch_screen() }
+  tab.visit("/")
+  tab.resize(320, 700)
+  teach(tab, marked)
+  tab.click("My words")
+  expect_dialog_fits(tab)
+  (chip, button) = (tab.bounding_box(css(".taught .word")), tab.bounding_box(remove_button(marked)))
+  expect not chip.overlaps(button)
+    and not tab.overflows_horizontally(css(".taught li, .taught .word"))
+  if is_by_touch {
+    tab.tap(remove_button(marked))
+  } else {
+    // From the field, Tab passes Keep it.
+    for key in "tab tab enter".words() { tab.press(key) }
+  }
+
+  expect tab.is_visible("{marked} was removed from My words.")
+  expect tab.is_visible("Taught so far: 0 of 500") and tab.is_focused(css("dialog #taught"))
+  expect_dialog_fits(tab)
+}
+
+test "in a long list, what was removed is said in sight, and doesn't cover the focus" {
+  set_time_limit(3m)
+  words = invented(40)
+  tab = open_blank_tab()
+  store_taught(tab, words)
+  tab.visit("/")
+  tab.resize(320, 480)
+  tab.click("My words")
+  for place in [0, 20, 39] {
+    tab.press_in(remove_button(words[place]), "enter")
+    (message, dialog) = (tab.bounding_box(css(".removal")), tab.bounding_box(css("dialog")))
+    expect dialog.y <= message.y and message.y + message.height <= dialog.y + dialog.height
+    expect not message.overlaps(tab.bounding_box(css(".taught :focus")))
+  }
 }
 
 fn expect_dialog_fits(tab: BrowserTab) {

@@ -109,6 +109,11 @@ pub fn teach(word: Word) {
   relist()
 }
 
+pub fn remove(word: Word) {
+  vocabulary.remove(word)
+  relist()
+}
+
 // Takes up a change to the player's taught words, after which a refusal may be untrue.
 pub fn relist() {
   relisted = @play.relisted(vocabulary.mine)

@@ -37,12 +37,26 @@ pub fn teach(tab: BrowserTab, words: Str) {
   tab.click("Close")
 }
 
+pub fn remove_button(marked: Str) -> Text { css("[aria-label^='Remove {marked} (']") }
+
+// Removes each of these marked words in My words.
+pub fn remove(tab: BrowserTab, words: Str) {
+  tab.click("My words")
+  for marked in words.words() { tab.click(remove_button(marked)) }
+  tab.click("Close")
+}
+
+// What My words lists, while it's open.
+pub fn listed_as_taught(tab: BrowserTab) -> Text {
+  tab.texts(css(".taught .word")).map(word => word.replace(" ", "-")).join(" ")
+}
+
 // What My words lists.
 pub fn my_words(tab: BrowserTab) -> Text {
   tab.click("My words")
-  listed = tab.texts(css(".taught li")).map(word => word.replace(" ", "-"))
+  listed = listed_as_taught(tab)
   tab.click("Close")
-  listed.join(" ")
+  listed
 }
 
 // The syllables that are laid on the sheet.

@@ -47,4 +47,10 @@ form footer { margin: 0 }
 
 h3 { margin: 12px 0 8px; padding-top: 12px; border-top: 1px solid var(--rule); font-size: 18px }
 .taught { margin: 0; padding: 0; list-style: none }
-.taught li { max-width: 100%; margin: 0; border-radius: 9px; background: var(--paper-shade) }
+#taught { outline: none }
+.taught li { display: flex; align-items: center; max-width: 100%; margin: 0; padding-right: 8px; border-radius: 9px; background: var(--paper-shade) }
+.taught button { flex: none; scroll-margin-bottom: 96px }
+
+/* It stays in sight however far the list is scrolled. A toast would cover a phone's last words. */
+.removal { position: sticky; bottom: 0; margin: 0; overflow-wrap: anywhere }
+.removal:not(:empty) { margin-top: 10px; padding: 8px 12px; border-radius: 9px; background: var(--ink); color: var(--paper) }

@@ -1,4 +1,4 @@
-// The dialogs in which a player teaches a word, and sees those that they've taught.
+// The dialogs in which a player teaches a word, and sees or removes those that they've taught.
 import icons { Icon }
 import ./advice
 import ./game { Remark }
@@ -13,8 +13,6 @@ import ./vocabulary
 import ./word { Word }
 
 pub view MyWords(on.close) {
-  live words = vocabulary.mine.taught.sorted_by(word => word.spelling[..])
-
   fn close() {
     player.stop()
     on.close()
@@ -22,15 +20,54 @@ pub view MyWords(on.close) {
 
   <Modal title="My words" on.close={close()}>
     <LessonForm typed="" on.taught={Window.focus("new-word")}/>
-    <h3>"Taught so far: {@words.size} of {lexicon.most_taught}"</h3>
+    <TaughtList/>
+  </Modal>
+}
+
+view TaughtList() {
+  live words = vocabulary.mine.taught.sorted_by(word => word.spelling[..])
+  var removed: Word? = none
+
+  // The focus goes to a neighbor, so that the player keeps their place in a long list.
+  fn remove(word: Word) {
+    place = @words.find(word) else return
+    game.remove(word)
+    @removed = word
+    if @words.is_empty() { return Window.focus("taught") }
+    Window.focus("remove-{@words[min(place, @words.size - 1)].marked()}")
+  }
+
+  // This also takes the focus if another tab removes the word that had it.
+  <section id="taught" tabindex="-1" aria-labelledby="taught-count">
+    <h3 id="taught-count">"Taught so far: {@words.size} of {lexicon.most_taught}"</h3>
     if @words.is_empty() {
       <p>"The words that you teach will be listed here."</p>
     } else {
       <ul class="taught">
-        for word in @words key word.marked() { <li><Chip word={word}/></li> }
+        for word in @words key word.marked() { <TaughtWord word={word} on.remove={remove(word)}/> }
       </ul>
     }
-  </Modal>
+    <p class="removal" role="status">
+      if @removed is some(word) and not @words.has(word) { {advice.removed(word)} }
+    </p>
+  </section>
+}
+
+view TaughtWord(word: Word, on.remove) {
+  // A screen reader says RUTH and ruth alike.
+  live beats = word.stresses.map(stress => stress.name).join(", ")
+
+  <li>
+    <Chip word={word}/>
+    <button
+      id="remove-{word.marked()}"
+      class="small"
+      aria-label="Remove {word.marked()} ({@beats})"
+      on.click={on.remove()}
+    >
+      "Remove"
+    </button>
+  </li>
 }
 
 // Teaches a word that was typed, and tries it as the next one.
@@ -95,7 +132,7 @@ view LessonForm(typed: Str, on.taught: Word) {
         maxlength={picker.longest_typing}
         value={@lesson.typed}
         on.input={revise(it => it = Lesson(value))}
-        // A taught word can't be removed, so Enter goes on to marking it, and doesn't keep it.
+        // The word isn't marked yet, so Enter goes on to that, and doesn't keep it.
         on.keydown.enter.prevent={
           if @lesson.letters.size == 1 { Window.focus("part-0") }
           if @lesson.letters.size > 1 { Window.focus("gap-1") }

@@ -1,11 +1,14 @@
 import test_tabs { BrowserTab, css, open_tab, wait }
-import ./helpers { SilentSpeaker, enter, laid, mark, marked_on_sheet, my_words, prompt, teach }
+import ./helpers {
+  SilentSpeaker, chip, enter, laid, listed_as_taught, mark, marked_on_sheet, my_words, prompt,
+  remove, remove_button, teach,
+}
 import ./player { taps }
 import ./speaker { Speaker }
 
 with test_tabs, Speaker = SilentSpeaker {}
 
-fn said(tab: BrowserTab) -> Text { tab.texts(css("dialog [role=status]")).join(" ") }
+fn said(tab: BrowserTab) -> Text { tab.texts(css("form [role=status]")).join(" ") }
 
 test "My words teaches without laying, lists the words in order, and keeps them" {
   tab = open_tab("/")
@@ -149,4 +152,111 @@ test "closing Teach it teaches nothing, and leaves the typing" {
   expect tab.value("Next word") == "bren-dan"
     and tab.is_focused("Next word")
     and my_words(tab) == ""
+}
+
+test "a removed word is gone from My words, the word list and typing, also after a reload" {
+  tab = open_tab("/")
+  teach(tab, "bren-DAN RUTH")
+  tab.click("B")
+  expect tab.count(chip("bren-DAN, mine")) == 1
+  tab.click("My words")
+  tab.click(remove_button("bren-DAN"))
+  expect tab.texts(css("#taught [role=status]")) == ["bren-DAN was removed from My words."]
+  expect listed_as_taught(tab) == "RUTH" and tab.is_visible("Taught so far: 1 of 500")
+  tab.click("Close")
+  expect tab.count(chip("bren-DAN, mine")) == 0 and tab.count(chip("bren-DAN")) == 0
+  enter(tab, "brendan")
+  expect prompt(tab) == "“brendan” isn’t in the word list." and tab.is_visible("Teach it")
+  tab.reload()
+  expect my_words(tab) == "RUTH"
+}
+
+test "removing leaves the word that's being entered, which can then be kept" {
+  tab = open_tab("/")
+  teach(tab, "bren-DAN")
+  tab.click("My words")
+  tab.type("Word to teach", "Brendan")
+  mark(tab, "BREN-dan")
+  tab.click(remove_button("bren-DAN"))
+  expect tab.value("Word to teach") == "Brendan"
+  tab.click("Keep it")
+  expect listed_as_taught(tab) == "BREN-dan"
+  tab.click("Close")
+  enter(tab, "brendan")
+  expect laid(tab) == "BREN dan"
+}
+
+test "removing one of a word's two pronunciations leaves the other, and makes room" {
+  tab = open_tab("/")
+  teach(tab, "RUTH ruth")
+  tab.click("My words")
+  tab.type("Word to teach", "Ruth")
+  mark(tab, "RU-th")
+  tab.click("Keep it")
+  expect said(tab) == "“ruth” has two pronunciations already, RUTH and ruth."
+  expect tab.name_of(remove_button("RUTH")) == "Remove RUTH (heavy)"
+  tab.click("Remove ruth (light)")
+  expect listed_as_taught(tab) == "RUTH"
+  tab.click("Keep it")
+  expect listed_as_taught(tab) == "RUTH RU-th"
+}
+
+test "removing a built-in word's taught pronunciation leaves the built-in one, which wins gold" {
+  tab = open_tab("/")
+  teach(tab, "YODE-ler")
+  remove(tab, "YODE-ler")
+  enter(tab, "butterfly yesterday yode-ler rain")
+  expect laid(tab) == "BUT ter fly YES ter day YO del er RAIN"
+  expect tab.is_visible("Gold medal") and tab.texts(css(".tally")) == ["4 words · par 4"]
+}
+
+test "a dead end is back as soon as the word that led out of it is removed" {
+  tab = open_tab("/")
+  enter(tab, "butterfly yoke")
+  teach(tab, "eh")
+  expect not tab.is_visible(css(".dead-end")) and tab.is_enabled("Hint")
+  remove(tab, "eh")
+  expect tab.is_visible(css(".dead-end")) and tab.is_visible("Go back 1 word")
+  expect tab.is_disabled("Hint") and laid(tab) == "BUT ter fly YOKE"
+}
+
+test "the focus goes to the next word's Remove, or else the one before, or else the empty list" {
+  tab = open_tab("/")
+  teach(tab, "RUTH BREN-dan mc-CAR-thy")
+  tab.click("My words")
+  tab.press_in(remove_button("mc-CAR-thy"), "enter")
+  expect tab.is_focused("Remove RUTH (heavy)")
+  tab.press("space")
+  expect tab.is_focused("Remove BREN-dan (heavy, light)")
+  tab.press("enter")
+  expect tab.is_focused(css("dialog #taught")) and tab.is_visible("Taught so far: 0 of 500")
+}
+
+test "a removed word can be taught again, which ends the message that it was removed" {
+  tab = open_tab("/")
+  teach(tab, "RUTH")
+  tab.click("My words")
+  tab.click(remove_button("RUTH"))
+  expect tab.is_visible("RUTH was removed from My words.")
+  tab.type("Word to teach", "Ruth")
+  mark(tab, "RUTH")
+  tab.click("Keep it")
+  expect listed_as_taught(tab) == "RUTH" and not tab.is_visible("RUTH was removed from My words.")
+}
+
+test "a double click or a held key removes just one word" {
+  set_time_limit(2m)
+  tab = open_tab("/")
+  teach(tab, "BAZ CAZ DAZ")
+  tab.click("My words")
+  if each(true, false) {
+    tab.double_click(remove_button("BAZ"))
+  } else {
+    tab.focus(remove_button("BAZ"))
+    tab.key_down("enter")
+    tab.key_repeat("enter")
+    tab.key_up("enter")
+  }
+
+  expect listed_as_taught(tab) == "CAZ DAZ"
 }

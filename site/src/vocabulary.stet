@@ -43,6 +43,17 @@ pub fn add(word: Word) {
   })
 }
 
+// It's taken from the newest words, so this undoes nothing that another tab has taught or removed.
+pub fn remove(word: Word) {
+  set_aside_unreadable()
+  built_in_words = @built_in
+  @saved.change(it => {
+    var lexicon = lexicon_from(built_in_words, it)
+    lexicon.remove(word)
+    it.words = lexicon.marked_words()
+  })
+}
+
 // Takes up any words that this tab hasn't yet heard of.
 pub fn read_again() { @saved.read_again() }
 
