@@ -40,7 +40,7 @@ pub fn teach(tab: BrowserTab, words: Str) {
 pub fn remove_button(marked: Str) -> Text { css("[aria-label^='Remove {marked} (']") }
 
 // Removes each of these marked words in My words.
-pub fn remove(tab: BrowserTab, words: Str) {
+pub fn remove_words(tab: BrowserTab, words: Str) {
   tab.click("My words")
   for marked in words.words() { tab.click(remove_button(marked)) }
   tab.click("Close")

@@ -1,5 +1,7 @@
 import test_tabs { css, open_tab, wait }
-import ./helpers { SilentSpeaker, enter, laid, marked_on_sheet, my_words, prompt, teach }
+import ./helpers {
+  SilentSpeaker, enter, laid, marked_on_sheet, my_words, prompt, remove_words, teach,
+}
 import ./player { taps }
 import ./speaker { Speaker }
 
@@ -115,6 +117,18 @@ test "a link is refused for a word that it doesn't give as taught, or that could
   if each(false, true) { teach(tab, "RUTH") }
   tab.visit("/?dance=kesh&{taught}{ruth_words}")
   expect tab.has_text(css(".toast"), "That link doesn’t hold a finished dance.") and laid(tab) == ""
+}
+
+test "a link that was sent still has a word that's removed, even while it's being watched" {
+  tab = open_tab("/")
+  teach(tab, "RUTH")
+  tab.visit("/?dance=kesh&taught=RUTH&{ruth_words}")
+  remove_words(tab, "RUTH")
+  for _ in 0..2 {
+    expect laid(tab).ends_with("er RUTH") and marked_on_sheet(tab) == ["RUTH sender’s"]
+    expect my_words(tab) == ""
+    tab.reload()
+  }
 }
 
 test "teaching beside a friend's dance leaves it as it was, and counts afterward" {

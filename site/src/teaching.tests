@@ -1,7 +1,7 @@
 import test_tabs { BrowserTab, css, open_tab, wait }
 import ./helpers {
   SilentSpeaker, chip, enter, laid, listed_as_taught, mark, marked_on_sheet, my_words, prompt,
-  remove, remove_button, teach,
+  remove_button, remove_words, teach,
 }
 import ./player { taps }
 import ./speaker { Speaker }
@@ -204,7 +204,7 @@ test "removing one of a word's two pronunciations leaves the other, and makes ro
 test "removing a built-in word's taught pronunciation leaves the built-in one, which wins gold" {
   tab = open_tab("/")
   teach(tab, "YODE-ler")
-  remove(tab, "YODE-ler")
+  remove_words(tab, "YODE-ler")
   enter(tab, "butterfly yesterday yode-ler rain")
   expect laid(tab) == "BUT ter fly YES ter day YO del er RAIN"
   expect tab.is_visible("Gold medal") and tab.texts(css(".tally")) == ["4 words · par 4"]
@@ -215,7 +215,7 @@ test "a dead end is back as soon as the word that led out of it is removed" {
   enter(tab, "butterfly yoke")
   teach(tab, "eh")
   expect not tab.is_visible(css(".dead-end")) and tab.is_enabled("Hint")
-  remove(tab, "eh")
+  remove_words(tab, "eh")
   expect tab.is_visible(css(".dead-end")) and tab.is_visible("Go back 1 word")
   expect tab.is_disabled("Hint") and laid(tab) == "BUT ter fly YOKE"
 }

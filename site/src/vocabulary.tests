@@ -3,7 +3,10 @@ import random
 import test_tabs { BrowserTab, css, open_blank_tab, open_tab, wait }
 import ./chain { chain_of }
 import ./dances { Dance }
-import ./helpers { SilentSpeaker, choose, enter, laid, mark, my_words, teach }
+import ./helpers {
+  SilentSpeaker, choose, enter, laid, listed_as_taught, mark, my_words, remove_button, remove_words,
+  teach,
+}
 import ./lexicon { invented }
 import ./sharing { kesh_link }
 import ./solver { Solver }
@@ -56,6 +59,69 @@ test "another tab's dance isn't cut short at a word that this tab hasn't yet hea
   expect laid(tab) == "BREN dan"
 }
 
+test "a word that one tab removes stays removed when another teaches, and after a reload" {
+  (first, second) = (open_tab("/"), open_tab("/"))
+  teach(first, "BREN-dan RUTH")
+  remove_words(second, "RUTH")
+  teach(first, "mc-CAR-thy")
+  for tab in [first, second] {
+    expect my_words(tab) == "BREN-dan mc-CAR-thy"
+    tab.reload()
+    expect my_words(tab) == "BREN-dan mc-CAR-thy"
+  }
+}
+
+test "another tab's open list follows, down to the last word, and keeps the focus" {
+  (first, second) = (open_tab("/"), open_tab("/"))
+  teach(first, "RUTH")
+  first.click("My words")
+  first.focus(remove_button("RUTH"))
+  remove_words(second, "RUTH")
+  expect listed_as_taught(first) == "" and first.is_focused(css("dialog #taught"))
+}
+
+test "removing undoes nothing that this tab hasn't yet heard of" {
+  left = each("", "BREN-dan", "mc-CAR-thy")
+  tab = open_tab("/")
+  teach(tab, "BREN-dan RUTH")
+  tab.click("My words")
+  store_taught(tab, "{left} {each("", "RUTH")}".words().list().map(it => Text(it)), is_heard: false)
+  tab.click(remove_button("RUTH"))
+  expect listed_as_taught(tab) == left and tab.is_visible("RUTH was removed from My words.")
+  tab.reload()
+  expect my_words(tab) == left
+}
+
+test "a tab that hasn't yet heard of a removal doesn't bring the word back" {
+  tab = open_tab("/")
+  teach(tab, "BREN-dan RUTH")
+  store_taught(tab, ["RUTH"], is_heard: false)
+  is_teaching = each(true, false)
+  if is_teaching { teach(tab, "eh") } else { enter(tab, "brendan") }
+  for _ in 0..2 {
+    expect my_words(tab) == (if is_teaching { "eh RUTH" } else { "RUTH" }) and laid(tab) == ""
+    tab.reload()
+  }
+}
+
+test "with 500 taught, removing one makes room for just one more" {
+  set_time_limit(3m)
+  tab = open_blank_tab()
+  store_taught(tab, invented(500))
+  tab.visit("/")
+  tab.click("My words")
+  tab.click(remove_button("QAA-zo"))
+  expect tab.is_visible("Taught so far: 499 of 500")
+  for (typed, said) in [
+    ("eh", "eh is now in My words."),
+    ("ruth", "You’ve taught 500 pronunciations, and there’s no room for more."),
+  ] {
+    tab.type("Word to teach", typed)
+    tab.click("Keep it")
+    expect tab.is_visible(said) and tab.count(css(".taught li")) == 500
+  }
+}
+
 test "with 500 taught, one more is refused, and each par is what it was" {
   set_time_limit(3m)
   tab = open_blank_tab()
@@ -83,6 +149,8 @@ test "a taught word that fills a homemade routine by itself doesn't change its p
   teach(tab, "la-la-la-la-la-LA")
   tab.reload()
   expect tab.texts(css(".tally")) == before and before != ["0 words · par 2"]
+  remove_words(tab, "la-la-la-la-la-LA")
+  expect tab.texts(css(".tally")) == before
 }
 
 const afresh = "Your taught words couldn’t be read, so My words is starting afresh."
@@ -127,6 +195,26 @@ test "a tab that had read them before they were damaged goes on from what it had
   expect laid(tab) == if is_teaching { "" } else { "BREN dan" }
 }
 
+test "a word can be removed from what a tab had before the saved words were damaged" {
+  tab = open_tab("/")
+  teach(tab, "BREN-dan RUTH")
+  tab.store(:local, "taught", "[", is_heard: each(true, false))
+  remove_words(tab, "RUTH")
+  expect tab.is_visible(going_on) and tab.stored(:local, "taught.unread") == "["
+  tab.reload()
+  expect my_words(tab) == "BREN-dan"
+}
+
+test "a removed word doesn't come back when the saved words are later damaged" {
+  (first, second) = (open_tab("/"), open_tab("/"))
+  teach(first, "BREN-dan RUTH")
+  remove_words(second, "RUTH")
+  first.store(:local, "taught", "[")
+  enter(first, "butterfly")
+  second.reload()
+  expect my_words(first) == "BREN-dan" and my_words(second) == "BREN-dan"
+}
+
 test "a dance stops before a word that was lost, in every tab, and keeps its medal" {
   tab = open_tab("/")
   teach(tab, "RUTH")
@@ -144,6 +232,14 @@ test "if a taught word can't be saved, the player is told" {
   tab = open_tab("/")
   tab.set_storage_full(true)
   teach(tab, "BREN-dan")
+  expect tab.is_visible("Your changes couldn't be saved on this device.")
+}
+
+test "if a removal can't be saved, the player is told" {
+  tab = open_tab("/")
+  teach(tab, "BREN-dan")
+  tab.set_storage_full(true)
+  remove_words(tab, "BREN-dan")
   expect tab.is_visible("Your changes couldn't be saved on this device.")
 }
 
