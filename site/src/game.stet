@@ -16,7 +16,7 @@ import ./word { Word }
 import ./word_list
 
 // Something that's said about the last move, until the next.
-pub data Remark { text: Text, is_refusal: Bool = false }
+pub data Remark { text: Text, is_refusal: Bool = false, hinted: Word? = none }
 
 const first_piece = Piece.listed(:kesh)
 
@@ -114,12 +114,20 @@ pub fn remove(word: Word) {
   relist()
 }
 
-// Takes up a change to the player's taught words, after which a refusal may be untrue.
+// Takes up a change to the player's taught words, after which a refusal or a hint may be untrue.
 pub fn relist() {
   relisted = @play.relisted(vocabulary.mine)
   if relisted.chain != @chain or relisted.erased != @play.erased { return show(relisted) }
   @play = relisted
   if @remark?.is_refusal == true { @remark = none }
+  if @remark?.hinted is some(word) and not leads_on(word) { @remark = none }
+}
+
+// Whether this is a listed word that can come next, and the dance can be finished from there.
+pub fn leads_on(word: Word) -> Bool {
+  var longer = copy @chain
+  longer.add(word) catch _ { return false }
+  @list.has(word) and @solver.finish(longer) is not none
 }
 
 fn show(play: Play) {
@@ -184,7 +192,7 @@ pub fn refuse(text: Str) { @remark = Remark { text, is_refusal: true } }
 pub fn hint() -> Word? {
   word = try (try solver.ending_to_hint(@chain, @play.lexicon)).first()
   @play.count_hint()
-  @remark = Remark { text: advice.hint(word) }
+  @remark = Remark { text: advice.hint(word), hinted: word }
   save()
   word
 }

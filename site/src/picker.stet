@@ -29,6 +29,15 @@ task clear_typing {
   @search.hinted = none
 }
 
+// A hint may have counted on a word that has since been removed.
+task withdraw_hint {
+  restart on game.list
+
+  if @search.hinted is some(word) and @search.typed == word.marked() and not game.leads_on(word) {
+    @search = Search { ..@search, typed: "", hinted: none }
+  }
+}
+
 pub fn show_hint() {
   if game.hint() is some(word) {
     @search = Search { ..@search, typed: word.marked(), hinted: word }

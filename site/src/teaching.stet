@@ -97,6 +97,15 @@ view LessonForm(typed: Str, on.taught: Word) {
   live routine = @lesson.routine()
   live step = if @routine is some(routine) { player.step_in(routine) } else { none }
 
+  // What was said may be untrue once a word is removed, here or in another tab.
+  task forget_remark {
+    loop {
+      count = vocabulary.mine.taught.size
+      await until vocabulary.mine.taught.size != count
+      if vocabulary.mine.taught.size < count { @remark = none }
+    }
+  }
+
   // What was being danced, or said, was about the word as it was.
   fn revise(change: fn(edit Lesson)) {
     player.stop()

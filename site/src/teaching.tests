@@ -196,9 +196,11 @@ test "removing one of a word's two pronunciations leaves the other, and makes ro
   expect said(tab) == "“ruth” has two pronunciations already, RUTH and ruth."
   expect tab.name_of(remove_button("RUTH")) == "Remove RUTH (heavy)"
   tab.click("Remove ruth (light)")
-  expect listed_as_taught(tab) == "RUTH"
+  expect listed_as_taught(tab) == "RUTH" and said(tab) == ""
   tab.click("Keep it")
-  expect listed_as_taught(tab) == "RUTH RU-th"
+  expect listed_as_taught(tab) == "RUTH RU-th" and said(tab) == "RU-th is now in My words."
+  remove_words(open_tab("/"), "RU-th")
+  expect said(tab) == ""
 }
 
 test "removing a built-in word's taught pronunciation leaves the built-in one, which wins gold" {
@@ -218,6 +220,19 @@ test "a dead end is back as soon as the word that led out of it is removed" {
   remove_words(tab, "eh")
   expect tab.is_visible(css(".dead-end")) and tab.is_visible("Go back 1 word")
   expect tab.is_disabled("Hint") and laid(tab) == "BUT ter fly YOKE"
+}
+
+test "a hint is withdrawn if it counted on the word that's removed, and only then" {
+  set_time_limit(2m)
+  (removed, is_withdrawn) = each(("ex", true), ("xa-XA-xa-xa-XA", true), ("RUTH", false))
+  tab = open_tab("/")
+  enter(tab, "butterfly yoke")
+  teach(tab, "ex xa-XA-xa-xa-XA RUTH")
+  tab.click("Hint")
+  hint = ("Try ex. The dance can be finished from there.", "ex")
+  expect (prompt(tab), tab.value("Next word")) == hint
+  remove_words(if each(false, true) { tab } else { open_tab("/") }, removed)
+  expect (prompt(tab), tab.value("Next word")) == if is_withdrawn { ("", "") } else { hint }
 }
 
 test "the focus goes to the next word's Remove, or else the one before, or else the empty list" {
