@@ -49,6 +49,8 @@ pub live verdict = if @chain.is_complete() {
   none
 }
 
+pub live why_cut_short = advice.why_cut_short(@play, @saved.value.attempt(@piece.key()).words)
+
 // The word that the player is considering, which the sheet holds up against the next steps.
 pub var trial: Word? = none
 
@@ -142,6 +144,10 @@ fn save() {
 }
 
 pub fn best_medal(piece: Piece) -> Medal? { @saved.value.attempt(piece.key()).best }
+
+pub fn dances_with(word: Word) -> Size {
+  @saved.value.attempts.count((_, attempt) => attempt.words.has(word.marked()))
+}
 
 pub fn homemade_pieces() -> List<Piece> {
   @saved.value.attempts.keys().filter_map(Piece.from_key).filter(piece => piece is :homemade(_))

@@ -109,6 +109,7 @@ pub fn Lexicon.remove(edit self, word: Word) {
   // It frees its place among the 500, and among its word's two, so it can be taught again.
   claim if (old @taught).has(word) { can_be_taught(@taught + [word], @built_in) }
 
+  proof can_be_taught_again(@taught, @built_in, word)
   @taught.retain(other => other != word)
   @list = Frozen.of(@built_in[..] + @taught)
 }
@@ -155,4 +156,32 @@ pub fn Lexicon.is_taught(self, word: Word) -> Bool {
 proof fn start_can_be_taught(taught: [Word], built_in: [Word], count: Int) {
   require 0 <= count <= taught.size and can_be_taught(taught, built_in)
   claim can_be_taught(taught[..count], built_in)
+}
+
+// A word that's removed and taught again keeps the rules as it did before.
+proof fn can_be_taught_again(taught: [Word], built_in: [Word], word: Word) {
+  require can_be_taught(taught, built_in)
+  claim if taught.has(word) { can_be_taught(taught_again(taught, word), built_in) }
+
+  if not taught.has(word) { return }
+  prove every like in taught { counts_no_more(taught_again(taught, word), taught, like) } by {
+    taught_again_counts_no_more(taught, word, like)
+  }
+}
+
+spec fn taught_again(taught: [Word], word: Word) -> [Word] {
+  taught.filter(other => other != word) + [word]
+}
+
+spec fn counts_no_more(words: [Word], others: [Word], like: Word) -> Bool {
+  spelled_like(like, words) <= spelled_like(like, others)
+    and beaten_like(like, words) <= beaten_like(like, others)
+}
+
+proof fn taught_again_counts_no_more(taught: [Word], word: Word, like: Word) {
+  require taught.has(word)
+  claim counts_no_more(taught_again(taught, word), taught, like)
+  decreases taught.size
+
+  if taught[0] != word { taught_again_counts_no_more(taught[1..], word, like) }
 }

@@ -73,8 +73,8 @@ pub fn Play.watched(lexicon: Lexicon, piece: Piece, marked_words: [Text]) -> Pla
   Play { lexicon, piece, chain, is_hinted: false, is_watching: true }
 }
 
-// The same play, after the player's taught words have changed. There are fewer only if they were
-// lost, and then the chain stops before the first that's missing.
+// The same play, after the player's taught words have changed. If some were removed or lost, the
+// chain stops before the first that's missing.
 pub fn Play.relisted(self, lexicon: Lexicon) -> Play {
   claim if @is_watching { result == self } else { result.lexicon == lexicon }
   claim result.piece == @piece and result.is_watching == @is_watching
@@ -83,6 +83,14 @@ pub fn Play.relisted(self, lexicon: Lexicon) -> Play {
   // Teaching changes no laid word, and doesn't end the offer of Undo.
   claim if lexicon.built_in == @lexicon.built_in and @lexicon.taught.is_prefix_of(lexicon.taught) {
     result.chain == @chain and result.erased == @erased
+  }
+
+  // Removing takes no word but the first that's missing and those after it.
+  claim result.chain == @chain or not lexicon.list.has(@chain.words[result.chain.words.size])
+
+  // It ends the offer of Undo only if that would bring back a missing word.
+  claim if @erased is some(erased) and erased.chain.is_from(lexicon.list) {
+    result.erased == @erased
   }
 
   if @is_watching { return self }

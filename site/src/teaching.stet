@@ -48,7 +48,9 @@ view TaughtList() {
       </ul>
     }
     <p class="removal" role="status">
-      if @removed is some(word) and not @words.has(word) { {advice.removed(word)} }
+      if @removed is some(word) and not @words.has(word) {
+        {advice.removed(word, game.dances_with(word))}
+      }
     </p>
   </section>
 }

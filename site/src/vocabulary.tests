@@ -4,8 +4,8 @@ import test_tabs { BrowserTab, css, open_blank_tab, open_tab, wait }
 import ./chain { chain_of }
 import ./dances { Dance }
 import ./helpers {
-  SilentSpeaker, choose, enter, laid, listed_as_taught, mark, my_words, remove_button, remove_words,
-  teach,
+  SilentSpeaker, choose, enter, laid, listed_as_taught, mark, my_words, prompt, remove_button,
+  remove_words, teach,
 }
 import ./lexicon { invented }
 import ./sharing { kesh_link }
@@ -102,6 +102,71 @@ test "a tab that hasn't yet heard of a removal doesn't bring the word back" {
     expect my_words(tab) == (if is_teaching { "eh RUTH" } else { "RUTH" }) and laid(tab) == ""
     tab.reload()
   }
+}
+
+const before_ruth = "BUT ter fly YES ter day YO del er"
+const stops = "This dance stops before RUTH, which is no longer in My words."
+
+test "a dance stops before a removed word, says so in every tab, and keeps its medal" {
+  set_time_limit(2m)
+  (tab, other) = (open_tab("/"), open_tab("/"))
+  teach(tab, "RUTH")
+  enter(tab, "butterfly yesterday yodeler ruth")
+  tab.click("My words")
+  tab.click(remove_button("RUTH"))
+  expect tab.is_visible(
+    "RUTH was removed from My words. It was laid in 1 dance, which now stops before it."
+  )
+
+  expect tab.is_focused(css("dialog #taught")) and tab.is_disabled("Stop")
+  tab.click("Close")
+  for _ in 0..2 {
+    for shown in [tab, other] { expect laid(shown) == before_ruth and prompt(shown) == stops }
+    tab.reload()
+  }
+
+  tab.click("Dances")
+  expect tab.attribute(css("dialog li:first-child .rosette"), "data-medal") == "silver"
+  enter(other, "rain")
+  expect other.is_visible("Gold medal") and prompt(other) == "Every step has its syllable."
+}
+
+test "dances that a removal cut short come back whole, unless they've been changed since" {
+  set_time_limit(2m)
+  tab = open_tab("/")
+  teach(tab, "RUTH")
+  enter(tab, "ruth his")
+  kesh = laid(tab)
+  choose(tab, "Soldier’s Joy")
+  enter(tab, "ruth hotel")
+  expect kesh == "RUTH his" and laid(tab) == "RUTH ho TEL"
+  tab.click("My words")
+  tab.click(remove_button("RUTH"))
+  expect tab.has_text(css(".removal"), "It was laid in 2 dances, which now stop before it.")
+  tab.click("Close")
+  enter(tab, "alligator")
+  choose(tab, "The Kesh")
+  expect laid(tab) == "" and prompt(tab) == stops
+
+  // Teaching changes no laid word, so they're back only once the dance is loaded.
+  teach(tab, "RUTH")
+  expect laid(tab) == ""
+  expect prompt(tab) == "RUTH is in My words again. Choose this dance in Dances to bring it back."
+  choose(tab, "The Kesh")
+  expect laid(tab) == kesh and prompt(tab).starts_with("Now a word")
+  choose(tab, "Soldier’s Joy")
+  expect laid(tab) == "AL li GA tor"
+}
+
+test "removing ends the offer of Undo only if that would bring the word back" {
+  set_time_limit(2m)
+  removed = each("BREN-dan", "RUTH")
+  tab = open_tab("/")
+  teach(tab, "BREN-dan RUTH")
+  enter(tab, "brendan")
+  tab.click("Start over")
+  remove_words(if each(false, true) { tab } else { open_tab("/") }, removed)
+  expect tab.is_visible("Undo") == (removed == "RUTH")
 }
 
 test "with 500 taught, removing one makes room for just one more" {
