@@ -60,7 +60,13 @@ var has_reported_unreadable = false
 fn change_progress(change: pure fn(edit Progress)) {
   vocabulary.set_aside_unreadable()
   report_unreadable()
-  @saved.change(change)
+
+  // A word that was removed and taught again is still saved, but other tabs stop before it.
+  may_be_ahead = not @is_watching and not @play.taught_words().is_empty()
+  @saved.change(it => {
+    change(edit it)
+    if may_be_ahead { it.nudge() }
+  })
 }
 
 fn report_unreadable() {

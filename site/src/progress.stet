@@ -16,6 +16,7 @@ pub spec fn Attempt.is_of(self, play: Play) -> Bool {
 pub type Progress {
   pub readonly current: Text = "",
   pub readonly attempts: Map<Text, Attempt> = Map(),
+  nudges: Int = 0,
 }
   // A medal is never lost, or replaced by a lesser one.
   claim every method {
@@ -63,6 +64,13 @@ pub fn Progress.keep(edit self, play: Play, medal: Medal?) {
   if play.is_watching { return }
   attempt = Attempt { words: play.chain.marked_words(), is_hinted: play.is_hinted, best: medal }
   @record(play.piece.key(), attempt)
+}
+
+// Other tabs only hear of a save that changes something, which is all that this is for.
+pub fn Progress.nudge(edit self) {
+  claim @current == old @current and identical(@attempts, old @attempts)
+
+  @nudges += 1
 }
 
 fn Progress.record(edit self, key: Str, attempt: Attempt) {

@@ -158,6 +158,17 @@ test "dances that a removal cut short come back whole, unless they've been chang
   expect laid(tab) == "AL li GA tor"
 }
 
+test "when one tab gets back a word that was removed and taught again, the others follow" {
+  set_time_limit(2m)
+  (tab, other) = (open_tab("/"), open_tab("/"))
+  teach(tab, "RUTH")
+  enter(tab, "butterfly yesterday yodeler ruth")
+  remove_words(tab, "RUTH")
+  teach(tab, "RUTH")
+  if each(false, true) { tab.reload() } else { enter(tab, "ruth") }
+  expect laid(tab) == "{before_ruth} RUTH" and laid(other) == laid(tab)
+}
+
 test "removing ends the offer of Undo only if that would bring the word back" {
   set_time_limit(2m)
   removed = each("BREN-dan", "RUTH")
@@ -342,6 +353,50 @@ test "whatever two tabs teach and lay, both list it, and warn just when no words
       :switch_tabs => tabs.reverse()
     }
 
+    is_dead_end = Solver(built_in_words + taught, chain.steps).finish(chain) is none
+    listed = taught.sorted_by(way => way.spelling[..]).map(way => way.marked()).join(" ")
+    for shown in tabs {
+      expect laid(shown) == chain.marked_words().join(" ").replace("-", " ")
+      expect shown.is_visible(css(".dead-end")) == is_dead_end and my_words(shown) == listed
+    }
+  }
+}
+
+type Change = teach_one | remove_one | lay_one | reload_tab | other_tab
+
+test "whatever two tabs teach, remove and lay, both show just the words that are still listed" {
+  set_time_limit(5m)
+  var chance = random.new(each(1..=2))
+  var tabs = [open_tab("/"), open_tab("/")], taught = ["eh", "hah", "HE-he"].map(word)
+  var chain = chain_of("XxxXxxXxxX", "BUT-ter-fly YOKE eh hah"), kept = copy chain
+  teach(tabs[0], "eh hah HE-he")
+  enter(tabs[0], "butterfly yoke eh hah")
+  built_in_words = word_list.load()
+  for _ in 0..20 {
+    tab = tabs[0]
+    picked = word(["eh", "hah", "HE-he"][chance.below(3)])
+    match Change.all[chance.below(Change.all.size)] {
+      :teach_one => if not taught.has(picked) {
+        teach(tab, picked.marked())
+        taught.push(picked)
+      }
+      :remove_one => if taught.has(picked) {
+        remove_words(tab, picked.marked())
+        taught.retain(way => way != picked)
+      }
+      :lay_one => if taught.first_where(way => chain.accepts(way)) is some(next) {
+        enter(tab, next.marked())
+        chain.add(next)
+        kept = chain
+      }
+      :reload_tab => {
+        tab.reload()
+        chain = kept
+      }
+      :other_tab => tabs.reverse()
+    }
+
+    while chain.words[2..].any(way => not taught.has(way)) { chain.take_back() }
     is_dead_end = Solver(built_in_words + taught, chain.steps).finish(chain) is none
     listed = taught.sorted_by(way => way.spelling[..]).map(way => way.marked()).join(" ")
     for shown in tabs {
