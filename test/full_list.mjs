@@ -50,13 +50,17 @@ async function play() {
   await time("list", () => click("My words"));
   await time("type a new word", () => type("new-word", "eh"));
   await time("teach", () => click("Keep it"));
-  return { times, shown, laid: all(".laid.first").length, taught: all(".taught li").length };
+  const taught = all(".taught li").length;
+  await time("remove", () => all(".taught button")[250].click());
+  await time("remove another", () => all(".taught button")[0].click());
+  const left = all(".taught li").length;
+  return { times, shown, laid: all(".laid.first").length, taught, left };
 }
 
 test("the page stays quick with 500 pronunciations taught", async () => {
   const { times, ...counts } = await browser.run("/", play);
   console.log(times);
-  assert.deepEqual(counts, { shown: 499, laid: 1, taught: 500 });
+  assert.deepEqual(counts, { shown: 499, laid: 1, taught: 500, left: 498 });
   for (const [step, time] of Object.entries(times)) {
     assert.ok(time < slowestMilliseconds, `${step} took ${time} ms`);
   }
