@@ -32,8 +32,13 @@ pub view Help(on.close) {
         "If a word isn’t listed, type it and press Teach it. Press between its letters to divide it, "
         "and press each stressed syllable. It can have up to six syllables of ten letters, and two "
         "pronunciations with different beats. My words lists yours, and teaches more, up to 500. "
-        "They’re marked “mine”, travel in your links, and can’t be removed. If a built-in way of saying "
-        "a word fits too, type the syllables to choose yours."
+        "They’re marked “mine”, and travel in your links. If a built-in way of saying a word fits too, "
+        "type the syllables to choose yours."
+      </li>
+      <li>
+        <strong>"Change your mind. "</strong>
+        "Press Remove beside a word in My words, and that pronunciation is no longer listed. A dance "
+        "that has it then stops before it, and keeps its best medal. You can teach it again."
       </li>
     </ol>
     <p>
