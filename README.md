@@ -57,6 +57,12 @@ you've taught, teaches more without laying anything, and has a **Remove** button
 - Only listed words can be on a sheet. So if taught words are removed or lost, a dance of yours stops
   before the first of them, and keeps its best medal. Undo isn't offered for words that include one.
   If they're taught again before that dance is changed, it's whole the next time that it's loaded.
+- Remove says how many dances it has cut short. The sheet says which word a dance stops before, and
+  how to get it back once it's taught again. When one tab gets it back, the others follow.
+- A hint that counted on the removed word is withdrawn, but still counts as a hint.
+- A link that you've sent still has the word, since it gives its own taught words.
+- The focus goes on to the next word's Remove, or else the one before's, or else the empty list. A
+  screen reader hears each button's word and its beats, since RUTH and ruth sound alike.
 
 ## The rules, and how they're checked
 
@@ -75,6 +81,11 @@ These are proved, for any words and any routine.
   and numbers that are given above.** It's added to those that were taught before, and a refusal
   changes nothing. Words from storage or a link are accepted on just the same terms (lexicon.stet).
   The listed words are the built-in ones and the taught ones, and no others.
+- **Removing takes just that taught pronunciation.** Every other one stays listed, no built-in one is
+  ever taken, and the removed one can be taught again. What's left is written as marked words that
+  read back the same (lexicon.stet). Their trip through storage is only tested.
+- **Removing takes no laid word but the first that's missing and those after it,** in the dance that's
+  open. It ends the offer of Undo just if that would bring back a missing word (play.stet).
 - **More taught words change no laid word, count as no hint and leave the offer of Undo,** in the
   dance that's open. A saved dance comes back the same with any list that has its words (play.stet).
 - **The judge gives gold only if every word is a built-in pronunciation** (judge.stet). The rest of
@@ -106,8 +117,8 @@ These are proved, for any words and any routine.
 
 A proof says nothing about a call that panics, or about what the page draws or which rule a button
 calls. The compiler checks that the page's code writes to storage only where it opens a dance, saves
-one, teaches a word, sets aside unreadable taught words, changes the routine that's being made up, or
-sets the pace or the muting (app.stet).
+one, teaches or removes a word, sets aside unreadable taught words, changes the routine that's being
+made up, or sets the pace or the muting (app.stet).
 
 The proofs rest on two things that are checked on every call, at run time. One is that a tune is
 written in full bars of its routine's meter, which is also tested for all ten tunes. The other is
@@ -126,10 +137,13 @@ These are only tested.
 - A word is taught as it was divided and stressed, by mouse, touch or keyboard, and a refusal gives
   the right reason. Taught words are saved, shared by tabs, marked, and set aside if they're damaged.
   The warning is worked out from them too, and par isn't.
+- Remove takes the word that it names, by mouse, touch or keyboard, and a double press takes only one.
+  The word stays removed in every tab and after a reload, and par and medals stay as they were. The
+  messages, the focus and the withdrawing of a hint are as they're described here.
 - With 500 of the longest words taught, test/full_list.mjs times the built page. Its slowest steps,
-  which draw all 500, take about a third of a second on a desktop computer.
+  which draw all 500, take up to about 0.7 s on a desktop computer, and a removal about 0.3 s.
 - The sheet, the messages and the word list stay on the paper, on screens from 320 px wide. The
-  teaching dialogs fit that width, even with the longest word.
+  teaching dialogs and their Remove buttons fit that width, even with the longest word.
 - The notation of routines and tunes is read rightly, and each note has its written pitch.
 - The score reaches the speaker at the right times. test/sound.mjs records the built page playing
   The Kesh, and finds each tap within a millisecond of its pulse, and the melody's pitch on every
@@ -171,8 +185,8 @@ down from memory, some with a new ending.
   win just bronze.
 - Start over can be undone. Undo brings back the same words, in the same pronunciations, and a hint
   that counted before counts again. It's saved like any move. It's offered until a word is laid, a
-  hint is taken, another dance or a link is opened, the page is reloaded, or another tab changes
-  this dance.
+  hint is taken, another dance or a link is opened, the page is reloaded, another tab changes this
+  dance, or one of its words is removed.
 - A friend's link is only watched. It changes none of your words or medals. Its words after the last
   step are ignored, so it still works with a sentence's full stop after it.
 - Saved progress that can't be read is set aside, under "progress.unread", and the player is told on
@@ -188,7 +202,7 @@ down from memory, some with a new ending.
   be filled without a repeat.
 - A homemade routine has no name, and no way to be removed, for now.
 - Saves needn't outlast a killed browser, which can lose the last minute of them. Two tabs that save
-  within a few milliseconds can lose one move, or one taught word.
+  within a few milliseconds can lose one move, one taught word or one removal.
 
 ## The code
 
@@ -207,4 +221,5 @@ The page uses Stet's look, icons, dialog and toasts, and the word list is its co
 parts were left. Tabs show panels, and the length filter and the alphabet only narrow one list.
 Shortcuts would have no work, since the keys belong to the word field. And extra/undo keeps a
 history of every change, where only the last Start over is undone, under claims in play.stet. Its
-button isn't in a toast, since the offer ends with a move and not with time.
+button isn't in a toast, since the offer ends with a move and not with time. Nor is the message that
+a word was removed, since on a phone toasts covered the last words' Remove buttons.
