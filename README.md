@@ -82,12 +82,12 @@ These are proved, for any words and any routine.
   changes nothing. Words from storage or a link are accepted on just the same terms (lexicon.stet).
   The listed words are the built-in ones and the taught ones, and no others.
 - **Removing takes just that taught pronunciation.** Every other one stays listed, no built-in one is
-  ever taken, and the removed one can be taught again. What's left is written as marked words that
-  read back the same (lexicon.stet). Their trip through storage is only tested.
-- **Removing takes no laid word but the first that's missing and those after it,** in the dance that's
-  open. It ends the offer of Undo just if that would bring back a missing word (play.stet).
-- **More taught words change no laid word, count as no hint and leave the offer of Undo,** in the
-  dance that's open. A saved dance comes back the same with any list that has its words (play.stet).
+  ever taken, and the removed one can be taught again (lexicon.stet).
+- **After a removal, the open dance keeps every word before the removed one.** Undo never brings back
+  a removed word, and is still offered if none of its words was removed (play.stet). That the offer
+  ends if one was is only tested.
+- **Teaching changes no word in the open dance, isn't a hint, and leaves the offer of Undo**
+  (play.stet).
 - **The judge gives gold only if every word is a built-in pronunciation** (judge.stet). The rest of
   the judging, and par, are only tested.
 - **There's an ending to hint whenever listed words can finish the dance, and it's all built-in words
@@ -100,20 +100,27 @@ These are proved, for any words and any routine.
 - **That score has the tune for just the completed bars.** They have all of their notes, the fiddle
   sounds on every pulse of them, and no note runs past them (score.stet). Every note lies in the bar
   that it names (tune.stet).
-- **Words that come from a link or from storage are listed ones, and keep the same rules.** None is
-  dropped before the first bad one, so a good chain comes back as it was saved or sent, in the same
-  pronunciations. No word is shown that wasn't there (progress.stet, play.stet, link.stet). The proof
-  stops at the marked words. Their trip through JSON or the address bar, and finding the dance by its
-  name, are only tested.
-- **A friend's link is only watched.** No move changes its words, and saving it changes none of your
-  words or medals (link.stet, play.stet, progress.stet). It gives just the taught words that are in
-  its dance, and opens with just those as taught. Opening it isn't given your own taught words, and
-  that it teaches you nothing is only tested.
-- **Undo gives back just the words that Start over took, in the same pronunciations, and the hint if
-  there was one.** It's never offered once a word is laid or a hint is taken, nor on words that were
-  just loaded or sent, so it can't replace newer work in its own tab (play.stet).
-- **Saving a dance leaves what's under other names alone, and never loses or lowers a medal.**
-  Opening one changes no words or medals, and neither drops a homemade routine (progress.stet).
+- **A dance comes back as it was saved or sent, in the same pronunciations, if all its words are
+  still listed.** Whatever is loaded keeps the rules, and has no word that wasn't saved or sent
+  (progress.stet, play.stet, link.stet). If a saved word has been removed or damaged, keeping the
+  words before it is only tested.
+- **A friend's link is only watched.** No move changes its words, and it's never saved over your own
+  words or medals. A link that you make gives just the taught words that are in its dance, and your
+  friend sees just those as taught (link.stet, play.stet, progress.stet). That watching teaches
+  nothing is only tested.
+- **Undo gives back just the words that Start over took off the sheet, in the same pronunciations,
+  and the hint if there was one.** It's never offered once a word is laid or a hint is taken, nor
+  on words that were just loaded or sent, so it can't replace newer work in its own tab (play.stet).
+- **Saving a dance leaves the other dances alone, and never loses or lowers a medal.** Opening one
+  changes no saved words or medals. Neither loses a homemade routine (progress.stet).
+
+Two gaps are shared by the rules about saving, links and Undo.
+
+- The proofs stop at words as they're marked, such as BUT-ter-fly. Their trip through the browser's
+  storage or the address bar, and finding a dance by its name, are only tested.
+- Saving and Undo cover only the words on the sheet. If a dance stops before a removed word, nothing
+  proves that its later words are kept. Any move or hint saves over them, and Undo doesn't bring them
+  back.
 
 A proof says nothing about a call that panics, or about what the page draws or which rule a button
 calls. The compiler checks that the page's code writes to storage only where it opens a dance, saves
