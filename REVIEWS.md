@@ -70,3 +70,85 @@ two-syllable words at 4 times slower. I had no real phone.
 
 Two tabs that removed a word in the same millisecond lost one removal each time, and none at 100 ms
 apart. The owner has accepted that limit. I didn't try a killed browser, the sound or a screen reader.
+
+## 2027-01-09, second review, of cdfa5e8
+
+The code is the same as above, so those two bugs are still open. I looked at what that review left: the
+sound, homemade routines, par, display settings, short screens, the other buttons and a killed browser.
+I drove the release build in Chromium, and found two more bugs.
+
+### 1. In a high-contrast theme, the heavy steps can't be seen
+
+**Input.** Turn on forced colors, as a Windows contrast theme does. I used Chromium's emulation
+(`Emulation.setEmulatedMedia`, with `forced-colors: active`), both dark and light. Open the page, and
+then Morrison's and Make your own.
+
+**Right answer.** Every step is drawn. SPEC.md says that a routine "appears as heavy and light beats",
+and README.md that "a big disc is a heavy step". They're what the player has to match.
+
+**What it did.** No disc is drawn on the sheet, in the legend, in Make your own, or on any listed word
+but the active one. The empty places for syllables are gone too, so a heavy step is just a gap. The
+Kesh shows six rings for its ten steps, and Morrison's first bar has only two dotted lines. The chosen
+pace's label can't be read either. In the dark theme, a division in the word to teach is almost black
+on black, while the places that aren't divided have white lines.
+
+### 2. On a slow phone, a double tap also makes a move that the player never chose
+
+This is like the earlier double tap on Remove, but it needs no taught words, and a cure for Remove
+alone would leave it. Use a touch screen, slow the CPU, and send the second tap on time, as there.
+
+**Input.**
+
+1. At 360 by 740 px and 6 times slower, have VEG-e-TAR-i-an, NONE-the-LESS saved on Out on the Ocean,
+   and be on The Kesh. In Dances, tap Out on the Ocean twice, 150 ms apart, at (162, 468).
+2. The same, at (55, 468).
+3. At 390 by 844 px and 4 times slower, have BUT-ter-fly on The Kesh. Tap YES-ter-year in the list
+   twice, 180 ms apart.
+
+**Right answer.** In 1 and 2 the dance opens as it was saved, and in 3 only YES-ter-year is laid. That's
+what happens at full speed. The player never saw what the second tap landed on, and README.md says that
+opening a dance "changes no saved words or medals".
+
+**What it did.**
+
+1. The second tap pressed Take back. NONE-the-LESS was gone from the saved dance, which Undo doesn't
+   cover (3 tries of 3).
+2. It pressed Hint, so the dance can't win gold without starting over (3 of 3).
+3. RAIN was laid too (5 of 5). With the taps 120 ms apart, it happened from 2 times slower (3 of 5).
+
+The first two didn't happen at 4 times slower, or on Drowsy Maggie at 390 by 844 px. I had no real phone.
+
+### For the owner to decide
+
+- **Should a screen reader hear a listed word's beats?** Only capitals and hyphens tell REC-ord from
+  re-CORD, or RUTH from ruth, in the list's labels. Remove gives the beats for just that reason.
+- **Should the dancer be in sight when a dance is finished?** At 375 by 553 px, picking the last word
+  plays the whole dance with the stage scrolled off the screen. So does Watch it at 740 by 360 px.
+- **Should a syllable have a least size?** On one pulse of a reel, STRAIGHT is written 4.8 px high on a
+  screen 320 px wide, and 7 px on one of 1280.
+- **Should homemade routines be told apart in Dances?** Lay words on one of four bars, change a beat
+  in its last bar, and press Fill it with words. The sheet is blank, and the words are under the first
+  of two entries that look the same.
+- **Should a reload stay on its own tab's dance?** It goes to the one that any tab opened last, even if
+  this tab has played since. No words are lost.
+- **Should a double click on a word lay it twice?** It does with YES-ter-day, whose last letter leaves
+  the list as it was. A double tap lays it once.
+
+### Tried, and found right
+
+- All ten dances, finished and played on the real audio clock. Every heel and toe was scheduled within
+  a millisecond of its pulse, and no sound was scheduled late. Each syllable lit within 40 ms of its
+  tap, or 100 ms in the three that I also ran 6 times slower.
+- 24 random homemade routines of 2, 4 and 8 bars, with held steps. The fewest words, par and the medal
+  matched a separate solver, and the words were the same after a reload and through a link.
+- At full speed, double clicks and taps on Next, Go back, Undo, Start over, Close, a dance, Fill it with
+  words and Try it with my own words. Enter held on Take back took one word.
+- A whole eight-bar reel typed at 30 ms a key, 6 times slower. Enter with the pointer on another word,
+  150 presses of Down, and picking a word while an input method was composing.
+- Dark mode, and keeping the next step in sight in seven short windows, down to 320 px high.
+- Copy a link over plain http. With copying blocked, the link is shown.
+- A browser that was killed 8 s after the last move kept everything. After 1 s it lost that visit's
+  words, which the owner has accepted.
+
+I read both word lists, with no dictionary, and saw no wrong stress. I read the accessibility tree but
+used no screen reader, and I didn't listen to the sound.
