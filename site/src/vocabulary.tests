@@ -169,6 +169,68 @@ test "when one tab gets back a word that was removed and taught again, the other
   expect laid(tab) == "{before_ruth} RUTH" and laid(other) == laid(tab)
 }
 
+const kennedy_dance = "KEN ne dy YES ter day YO del er RAIN"
+const yarborough_dance = "BUT ter fly YAR bor ough HOL i day YOKE"
+
+// Types a word, and teaches it by Teach it.
+fn teach_it(tab: BrowserTab, marked: Str) {
+  enter(tab, marked.replace("-", "").lower_ascii())
+  tab.click("Teach it")
+  mark(tab, marked)
+  tab.click("Keep it")
+}
+
+test "Teach it brings back the words that waited for a removed one, and lays nothing more" {
+  set_time_limit(2m)
+  tab = open_tab("/")
+  teach(tab, "KEN-ne-dy")
+  enter(tab, "kennedy yesterday yodeler rain")
+  remove_words(tab, "KEN-ne-dy")
+  expect laid(tab) == ""
+  teach_it(tab, "KEN-ne-dy")
+  for _ in 0..2 {
+    expect laid(tab) == kennedy_dance and tab.is_visible("Silver medal")
+    expect prompt(tab) == "Every step has its syllable."
+    tab.reload()
+  }
+}
+
+test "words wait through a hint, a refusal, Start over with Undo and a reload, until one is laid" {
+  set_time_limit(2m)
+  lays_another = each(false, true)
+  tab = open_tab("/")
+  teach(tab, "YAR-bor-ough")
+  enter(tab, "butterfly yarborough holiday yoke")
+  remove_words(tab, "YAR-bor-ough")
+  tab.click("Hint")
+  enter(tab, "rain")
+  expect prompt(tab) == "RAIN doesn’t start with Y."
+  tab.click("Start over")
+  tab.click("Undo")
+  tab.reload()
+  expect laid(tab) == "BUT ter fly"
+  if lays_another { enter(tab, "yesterday") }
+  teach(tab, "YAR-bor-ough")
+  for _ in 0..2 {
+    expect laid(tab) == if lays_another { "BUT ter fly YES ter day" } else { yarborough_dance }
+    expect tab.has_text(css(".missed"), "No hints") != lays_another
+    tab.reload()
+  }
+}
+
+test "waiting words come back in every tab, as far as they're listed" {
+  set_time_limit(2m)
+  first = open_tab("/")
+  teach(first, "KEN-ne-dy RUTH")
+  enter(first, "kennedy yesterday yodeler ruth")
+  remove_words(first, "KEN-ne-dy RUTH")
+  second = open_tab("/")
+  teach(second, "KEN-ne-dy")
+  for tab in [first, second] { expect laid(tab) == "KEN ne dy YES ter day YO del er" }
+  teach(first, "RUTH")
+  for tab in [first, second] { expect laid(tab) == "KEN ne dy YES ter day YO del er RUTH" }
+}
+
 test "removing ends the offer of Undo only if that would bring the word back" {
   set_time_limit(2m)
   removed = each("BREN-dan", "RUTH")
