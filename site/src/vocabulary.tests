@@ -231,6 +231,20 @@ test "waiting words come back in every tab, as far as they're listed" {
   for tab in [first, second] { expect laid(tab) == "KEN ne dy YES ter day YO del er RUTH" }
 }
 
+test "Undo outlasts a removal, and stops before the removed word with the rest waiting" {
+  set_time_limit(2m)
+  tab = open_tab("/")
+  teach(tab, "YAR-bor-ough")
+  enter(tab, "butterfly yarborough holiday yoke")
+  tab.click("Start over")
+  remove_words(if each(false, true) { open_tab("/") } else { tab }, "YAR-bor-ough")
+  expect tab.is_visible("Undo")
+  tab.click("Undo")
+  expect laid(tab) == "BUT ter fly"
+  teach(tab, "YAR-bor-ough")
+  expect laid(tab) == yarborough_dance
+}
+
 test "removing ends the offer of Undo only if that would bring the word back" {
   set_time_limit(2m)
   removed = each("BREN-dan", "RUTH")
