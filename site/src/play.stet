@@ -99,6 +99,12 @@ pub fn Play.relisted(self, lexicon: Lexicon) -> Play {
   Play { ..self, lexicon, chain, erased: if can_undo { @erased } else { none } }
 }
 
+// Removing and teaching never cost a dance its words. Whatever was listed in between, the dance and
+// its Undo are just as they were once the same words are listed again.
+pub proof fn relisting_costs_no_words(play: Play, meanwhile: Lexicon) {
+  claim play.relisted(meanwhile).relisted(play.lexicon) == play
+}
+
 // The taught pronunciations that are laid, once each.
 pub fn Play.taught_words(self) -> List<Word> {
   claim every word: Word {

@@ -1,7 +1,7 @@
 import json
 import random
 import test_tabs { BrowserTab, css, open_blank_tab, open_tab, wait }
-import ./chain { chain_of }
+import ./chain { Chain, chain_of }
 import ./dances { Dance }
 import ./helpers {
   SilentSpeaker, choose, enter, laid, listed_as_taught, mark, my_words, prompt, remove_button,
@@ -438,25 +438,41 @@ test "whatever two tabs teach and lay, both list it, and warn just when no words
   }
 }
 
-type Change = teach_one | remove_one | lay_one | reload_tab | other_tab
+type Change =
+  | teach_one
+  | remove_one
+  | lay_one
+  | take_one_back
+  | take_hint
+  | start_over
+  | undo
+  | reload_tab
+  | other_tab
 
-test "whatever two tabs teach, remove and lay, both show just the words that are still listed" {
+test "whatever two tabs do, both show the player's words as far as they're listed" {
   set_time_limit(5m)
-  var chance = random.new(each(1..=2))
+  var chance = random.new(each(1..=4))
   var tabs = [open_tab("/"), open_tab("/")], taught = ["eh", "hah", "HE-he"].map(word)
-  var chain = chain_of("XxxXxxXxxX", "BUT-ter-fly YOKE eh hah"), kept = copy chain
   teach(tabs[0], "eh hah HE-he")
   enter(tabs[0], "butterfly yoke eh hah")
   built_in_words = word_list.load()
+
+  // `kept` has all that the player has laid and not given up, and `chain` what's on the sheet.
+  var chain = chain_of("XxxXxxXxxX", "BUT-ter-fly YOKE eh hah"), kept = copy chain
+  var erased = Map<Int, Chain>()
+
+  // Teaching and removing come up most, or the words would be given up before they could return.
+  changes = Change.all + List.filled(3, Change.teach_one) + List.filled(3, Change.remove_one)
   for _ in 0..20 {
     tab = tabs[0]
-    picked = word(["eh", "hah", "HE-he"][chance.below(3)])
-    match Change.all[chance.below(Change.all.size)] {
-      :teach_one => if not taught.has(picked) {
+    var words = ["eh", "hah", "HE-he"].map(word)
+    chance.shuffle(edit words)
+    match changes[chance.below(changes.size)] {
+      :teach_one => if words.first_where(way => not taught.has(way)) is some(picked) {
         teach(tab, picked.marked())
         taught.push(picked)
       }
-      :remove_one => if taught.has(picked) {
+      :remove_one => if words.first_where(way => taught.has(way)) is some(picked) {
         remove_words(tab, picked.marked())
         taught.retain(way => way != picked)
       }
@@ -464,20 +480,93 @@ test "whatever two tabs teach, remove and lay, both show just the words that are
         enter(tab, next.marked())
         chain.add(next)
         kept = chain
+        erased.clear()
+      }
+      :take_one_back => if not chain.words.is_empty() {
+        tab.click("Take back")
+        chain.take_back()
+        kept = chain
+      }
+      :take_hint => if tab.is_enabled("Hint") {
+        tab.click("Hint")
+        erased.clear()
+      }
+      :start_over => if not kept.words.is_empty() {
+        tab.click("Start over")
+        erased[tab.number] = replace(edit kept, Chain(chain.steps))
+      }
+      :undo => if erased.swap_remove(tab.number) is some(taken) {
+        tab.click("Undo")
+        kept = taken
       }
       :reload_tab => {
         tab.reload()
-        chain = kept
+        _ = erased.swap_remove(tab.number)
       }
       :other_tab => tabs.reverse()
     }
 
-    while chain.words[2..].any(way => not taught.has(way)) { chain.take_back() }
-    is_dead_end = Solver(built_in_words + taught, chain.steps).finish(chain) is none
+    list = built_in_words + taught
+    chain = kept
+    while chain.words.any(way => not list.has(way)) { chain.take_back() }
+    is_dead_end = Solver(list, chain.steps).finish(chain) is none
     listed = taught.sorted_by(way => way.spelling[..]).map(way => way.marked()).join(" ")
     for shown in tabs {
       expect laid(shown) == chain.marked_words().join(" ").replace("-", " ")
       expect shown.is_visible(css(".dead-end")) == is_dead_end and my_words(shown) == listed
+      expect shown.is_visible("Undo") == erased.has(shown.number)
     }
   }
+}
+
+// All that a player can do to a dance without laying a word, taking one back or starting afresh.
+type Meanwhile =
+  | nothing
+  | hint
+  | refusal
+  | undone_start
+  | reload
+  | other_dance
+  | link
+  | other_word
+  | hint_in_other_tab
+
+type Teacher = my_words | teach_it | other_tab
+
+test "whatever else is done meanwhile, and however it's taught again, a removal costs no words" {
+  set_time_limit(5m)
+  (meanwhile, teacher) = (each(Meanwhile.all), each(Teacher.all))
+  tab = open_blank_tab()
+  store_taught(tab, ["KEN-ne-dy"])
+  tab.visit("/")
+  enter(tab, "kennedy yesterday yodeler rain")
+  remove_words(tab, "KEN-ne-dy")
+  match meanwhile {
+    :nothing => {}
+    :hint => tab.click("Hint")
+    :refusal => enter(tab, "banana")
+    :undone_start => for button in ["Start over", "Undo"] { tab.click(button) }
+    :reload => tab.reload()
+    :other_dance => for title in ["Soldier’s Joy", "The Kesh"] { choose(tab, title) }
+    :link => {
+      tab.visit(kesh_link)
+      tab.click("Try it with my own words")
+    }
+    :other_word => {
+      teach(tab, "RUTH")
+      remove_words(tab, "RUTH")
+    }
+    :hint_in_other_tab => open_tab("/").click("Hint")
+  }
+
+  expect laid(tab) == ""
+  match teacher {
+    :my_words => teach(tab, "KEN-ne-dy")
+    :teach_it => teach_it(tab, "KEN-ne-dy")
+    :other_tab => teach(open_tab("/"), "KEN-ne-dy")
+  }
+
+  expect laid(tab) == kennedy_dance
+  tab.reload()
+  expect laid(tab) == kennedy_dance
 }
