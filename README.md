@@ -34,7 +34,8 @@ you've taught, teaches more without laying anything, and has a **Remove** button
 - If a typed word's built-in and taught pronunciations both fit, the built-in one is laid, unless the
   typed syllables choose yours, as in yode-ler.
 - A dance that has a taught pronunciation in it wins silver at most, and the page says why. Teaching
-  changes no par, no laid word and no medal. It isn't a hint, and doesn't end the offer of Undo.
+  changes no par or medal, and no dance except to bring back waiting words, as below. It isn't a
+  hint, and doesn't end the offer of Undo.
 - They're saved, and open tabs share them. If they can't be read, they're set aside and you're told,
   as with progress.
 - A link gives the taught words that its dance uses, and shows them as the sender's. Watching it
@@ -55,10 +56,15 @@ you've taught, teaches more without laying anything, and has a **Remove** button
 - It stays removed, in every tab and after a reload, until you teach it again. Every other
   pronunciation stays listed, and no par changes.
 - Only listed words can be on a sheet. So if taught words are removed or lost, a dance of yours stops
-  before the first of them, and keeps its best medal. Undo isn't offered for words that include one.
-  If they're taught again before that dance is changed, it's whole the next time that it's loaded.
-- Remove says how many dances it has cut short. The sheet says which word a dance stops before, and
-  how to get it back once it's taught again. When one tab gets it back, the others follow.
+  before the first of them, and keeps its best medal. That word and those after it wait, and are saved.
+- When it's taught again, by either dialog and in any tab, they come back at once, as far as they're
+  listed. Keep it doesn't also lay a word that the open dance was waiting for, even one that waits
+  behind another, since that would give up the rest.
+- A hint or a refused word leaves them waiting. Laying a word, taking one back or starting over gives
+  them up.
+- Removing doesn't end the offer of Undo. Undo gives back the waiting words too, and stops before a
+  word that has been removed since.
+- Remove says how many dances it has cut short. The sheet says which word a dance stops before.
 - A hint that counted on the removed word is withdrawn, but still counts as a hint.
 - A link that you've sent still has the word, since it gives its own taught words.
 - The focus goes on to the next word's Remove, or else the one before's, or else the empty list. A
@@ -83,11 +89,12 @@ These are proved, for any words and any routine.
   The listed words are the built-in ones and the taught ones, and no others.
 - **Removing takes just that taught pronunciation.** Every other one stays listed, no built-in one is
   ever taken, and the removed one can be taught again (lexicon.stet).
-- **After a removal, the open dance keeps every word before the removed one.** Undo never brings back
-  a removed word, and is still offered if none of its words was removed (play.stet). That the offer
-  ends if one was is only tested.
-- **Teaching changes no word in the open dance, isn't a hint, and leaves the offer of Undo**
-  (play.stet).
+- **Only listed words are ever on the sheet, also after Undo.** It has all of the dance's words up to
+  the first that isn't listed, and the rest wait (play.stet).
+- **Removing and teaching never cost the open dance a word.** They leave the hint and the offer of
+  Undo alone, and once the same words are listed again, the dance is just as it was. Teaching adds to
+  the sheet only words that were waiting. No move but laying, taking back and starting over gives up
+  a word (play.stet). That Keep it lays nothing more is only tested.
 - **The judge gives gold only if every word is a built-in pronunciation** (judge.stet). The rest of
   the judging, and par, are only tested.
 - **There's an ending to hint whenever listed words can finish the dance, and it's all built-in words
@@ -100,27 +107,22 @@ These are proved, for any words and any routine.
 - **That score has the tune for just the completed bars.** They have all of their notes, the fiddle
   sounds on every pulse of them, and no note runs past them (score.stet). Every note lies in the bar
   that it names (tune.stet).
-- **A dance comes back as it was saved or sent, in the same pronunciations, if all its words are
-  still listed.** Whatever is loaded keeps the rules, and has no word that wasn't saved or sent
-  (progress.stet, play.stet, link.stet). If a saved word has been removed or damaged, keeping the
-  words before it is only tested.
+- **A dance comes back as it was saved, with its waiting words, in the same pronunciations.** So does
+  one that was sent, if all its words are listed. Whatever is loaded keeps the rules, and has no word
+  that wasn't saved or sent (progress.stet, play.stet, link.stet). If a saved word has been damaged,
+  keeping the words before it is only tested.
 - **A friend's link is only watched.** No move changes its words, and it's never saved over your own
   words or medals. A link that you make gives just the taught words that are in its dance, and your
   friend sees just those as taught (link.stet, play.stet, progress.stet). That watching teaches
   nothing is only tested.
-- **Undo gives back just the words that Start over took off the sheet, in the same pronunciations,
+- **Undo gives back just the words that Start over took, waiting or not, in the same pronunciations,
   and the hint if there was one.** It's never offered once a word is laid or a hint is taken, nor
   on words that were just loaded or sent, so it can't replace newer work in its own tab (play.stet).
 - **Saving a dance leaves the other dances alone, and never loses or lowers a medal.** Opening one
   changes no saved words or medals. Neither loses a homemade routine (progress.stet).
 
-Two gaps are shared by the rules about saving, links and Undo.
-
-- The proofs stop at words as they're marked, such as BUT-ter-fly. Their trip through the browser's
-  storage or the address bar, and finding a dance by its name, are only tested.
-- Saving and Undo cover only the words on the sheet. If a dance stops before a removed word, nothing
-  proves that its later words are kept. Any move or hint saves over them, and Undo doesn't bring them
-  back.
+The proofs about saving and links stop at words as they're marked, such as BUT-ter-fly. Their trip
+through the browser's storage or the address bar, and finding a dance by its name, are only tested.
 
 A proof says nothing about a call that panics, or about what the page draws or which rule a button
 calls. The compiler checks that the page's code writes to storage only where it opens a dance, saves
@@ -136,7 +138,7 @@ These are only tested.
 - The buttons make the moves that they name, and each move is saved. The page shows the chain and
   the warning, and takes its hints and par from the solver. Two tabs keep up with each other.
 - The medal after Undo is the one from before. The offer ends when another dance is opened or
-  another tab changes this one, and outlasts any other move or teaching in another tab.
+  another tab changes this one, and outlasts any other move, teaching or removing in another tab.
 - Enter lays no word but one that was hinted, typed whole or chosen, and lays it as it was marked.
   Every listed word is found with accents too.
 - The words, the pace and the routine that's being made up are all there after a reload. If the
@@ -192,8 +194,8 @@ down from memory, some with a new ending.
   win just bronze.
 - Start over can be undone. Undo brings back the same words, in the same pronunciations, and a hint
   that counted before counts again. It's saved like any move. It's offered until a word is laid, a
-  hint is taken, another dance or a link is opened, the page is reloaded, another tab changes this
-  dance, or one of its words is removed.
+  hint is taken, another dance or a link is opened, the page is reloaded, or another tab changes this
+  dance.
 - A friend's link is only watched. It changes none of your words or medals. Its words after the last
   step are ignored, so it still works with a sentence's full stop after it.
 - Saved progress that can't be read is set aside, under "progress.unread", and the player is told on

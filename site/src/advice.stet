@@ -2,7 +2,6 @@
 import ./chain { Chain, Refusal }
 import ./lexicon { Objection }
 import ./marks { capital }
-import ./play { Play }
 import ./word { Word }
 
 pub const started_over = "You’ve started over. That can be undone."
@@ -73,15 +72,8 @@ pub fn removed(word: Word, dances: Size) -> Text {
   }
 }
 
-// It's none unless the play stops before a saved word that was removed or lost.
-pub fn why_cut_short(play: Play, saved_words: [Text]) -> Text? {
-  word = try Word.read(try saved_words.get(play.chain.words.size))
-  if not play.lexicon.list.has(word) {
-    return "This dance stops before {word.marked()}, which is no longer in My words."
-  }
-
-  if not play.lexicon.is_taught(word) or not play.chain.accepts(word) { return none }
-  "{word.marked()} is in My words again. Choose this dance in Dances to bring it back."
+pub fn stops_before(word: Word) -> Text {
+  "This dance stops before {word.marked()}, which is no longer in My words."
 }
 
 pub fn taught_anyway(why_not_laid: Str) -> Text { "{why_not_laid} It’s kept in My words." }

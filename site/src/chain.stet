@@ -54,6 +54,23 @@ pub spec fn Chain.is_from(self, list: [Word]) -> Bool {
   every word in @words { list.has(word) }
 }
 
+// Whether it has all of the other chain's words before the first that isn't listed, and no more.
+pub spec fn Chain.is_listed_start_of(self, whole: Chain, list: [Word]) -> Bool {
+  @steps == whole.steps
+    and @is_from(list)
+    and @words.is_prefix_of(whole.words)
+    and (@words.size == whole.words.size or not list.has(whole.words[@words.size]))
+}
+
+pub fn Chain.listed_start(self, list: [Word]) -> Chain {
+  claim result.is_listed_start_of(self, list)
+
+  count = @words.find_where(word => not list.has(word)) else return self
+  var start = copy self
+  while start.words.size > count { start.take_back() }
+  start
+}
+
 // Its words as they're saved, or written in a link.
 pub fn Chain.marked_words(self) -> List<Text> {
   claim are_marked(result, @words)

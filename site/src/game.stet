@@ -49,8 +49,6 @@ pub live verdict = if @chain.is_complete() {
   none
 }
 
-pub live why_cut_short = advice.why_cut_short(@play, @saved.value.attempt(@piece.key()).words)
-
 // The word that the player is considering, which the sheet holds up against the next steps.
 pub var trial: Word? = none
 
@@ -60,13 +58,7 @@ var has_reported_unreadable = false
 fn change_progress(change: pure fn(edit Progress)) {
   vocabulary.set_aside_unreadable()
   report_unreadable()
-
-  // A word that was removed and taught again is still saved, but other tabs stop before it.
-  may_be_ahead = not @is_watching and not @play.taught_words().is_empty()
-  @saved.change(it => {
-    change(edit it)
-    if may_be_ahead { it.nudge() }
-  })
+  @saved.change(change)
 }
 
 fn report_unreadable() {
@@ -108,13 +100,16 @@ fn newest(piece: Piece) -> Play {
   // It may have a word that another tab has only just taught.
   vocabulary.read_again()
   stored = Play.resumed(vocabulary.mine, piece, @saved.value.attempt(piece.key()))
-  is_same = piece == @piece and stored.chain == @chain and stored.is_hinted == @is_hinted
+  is_same = piece == @piece and stored.kept == @play.kept and stored.is_hinted == @is_hinted
   if is_same and not @is_watching { @play } else { stored }
 }
 
-pub fn teach(word: Word) {
+// Returns whether this dance was waiting for the word.
+pub fn teach(word: Word) -> Bool {
+  was_waiting = @play.waiting().has(word)
   vocabulary.add(word)
   relist()
+  was_waiting
 }
 
 pub fn remove(word: Word) {
@@ -125,7 +120,7 @@ pub fn remove(word: Word) {
 // Takes up a change to the player's taught words, after which a refusal or a hint may be untrue.
 pub fn relist() {
   relisted = @play.relisted(vocabulary.mine)
-  if relisted.chain != @chain or relisted.erased != @play.erased { return show(relisted) }
+  if relisted.chain != @chain { return show(relisted) }
   @play = relisted
   if @remark?.is_refusal == true { @remark = none }
   if @remark?.hinted is some(word) and not leads_on(word) { @remark = none }

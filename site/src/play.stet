@@ -5,13 +5,16 @@ import ./piece { Piece }
 import ./progress { Attempt, begins_with }
 import ./word { Word, are_marked }
 
-// What Start over took.
+// What Start over took, with any words that were waiting.
 pub data Erased { chain: Chain, is_hinted: Bool }
 
 pub type Play {
   // For someone else's dance, the taught words in this are theirs.
   pub readonly lexicon: Lexicon,
   pub readonly piece: Piece,
+  // All the words that have been laid and not given up, even if some are no longer listed.
+  pub readonly kept: Chain,
+  // Those that are on the sheet. The rest are waiting.
   pub readonly chain: Chain,
   pub readonly is_hinted: Bool,
   // The words are someone else's, and came by a link.
@@ -20,13 +23,16 @@ pub type Play {
   pub readonly erased: Erased? = none,
 }
   claim @chain.is_from(@lexicon.list)
+  claim @chain.is_listed_start_of(@kept, @lexicon.list)
   claim @chain.steps == @piece.routine().stresses()
   claim if @is_watching { @chain.is_complete() }
-  claim if @erased is some(erased) {
-    erased.chain.is_from(@lexicon.list) and erased.chain.steps == @chain.steps
-  }
+  claim if @erased is some(erased) { erased.chain.steps == @chain.steps }
   // Undo is never offered where it would replace a word, or wipe out a hint.
-  claim @erased is none or (@chain.words.is_empty() and not @is_hinted and not @is_watching)
+  claim @erased is none or (@kept.words.is_empty() and not @is_hinted and not @is_watching)
+  // Only laying, taking back and starting over give up a word.
+  claim every method except [lay, take_back, start_over] {
+    (old @kept.words).is_prefix_of(@kept.words)
+  }
   // No move changes a friend's words, or makes them the player's own.
   claim every method {
     if old @is_watching { identical(self, old self) }
@@ -38,17 +44,19 @@ pub type Play {
 // The player's own words, as they were left.
 pub fn Play.resumed(lexicon: Lexicon, piece: Piece, attempt: Attempt) -> Play {
   claim result.lexicon == lexicon and result.piece == piece
-  claim begins_with(attempt.words, result.chain.words)
+  claim begins_with(attempt.words, result.kept.words)
   claim result.is_hinted == attempt.is_hinted and not result.is_watching
   claim result.erased is none
   claim every earlier: Play {
-    if earlier.chain.is_from(lexicon.list) and earlier.piece == piece and attempt.is_of(earlier) {
-      result.chain == earlier.chain
+    if earlier.piece == piece and attempt.is_of(earlier) {
+      result.kept == earlier.kept
+        and (if earlier.kept.is_from(lexicon.list) { result.chain == earlier.kept })
     }
   }
 
-  chain = progress.replay(attempt.words, piece.routine().stresses(), lexicon.list)
-  Play { lexicon, piece, chain, is_hinted: attempt.is_hinted, is_watching: false }
+  kept = progress.replay(attempt.words, piece.routine().stresses())
+  chain = kept.listed_start(lexicon.list)
+  Play { lexicon, piece, kept, chain, is_hinted: attempt.is_hinted, is_watching: false }
 }
 
 // Someone else's words. It's none if they don't finish the piece by the rules.
@@ -68,35 +76,25 @@ pub fn Play.watched(lexicon: Lexicon, piece: Piece, marked_words: [Text]) -> Pla
     }
   }
 
-  chain = progress.replay(marked_words, piece.routine().stresses(), lexicon.list)
+  chain = progress.replay(marked_words, piece.routine().stresses()).listed_start(lexicon.list)
   if not chain.is_complete() { return none }
-  Play { lexicon, piece, chain, is_hinted: false, is_watching: true }
+  Play { lexicon, piece, kept: chain, chain, is_hinted: false, is_watching: true }
 }
 
-// The same play, after the player's taught words have changed. If some were removed or lost, the
-// chain stops before the first that's missing.
+// The same play, after the player's taught words have changed. The sheet stops before the first
+// word that's now missing, and any that waited before it come back.
 pub fn Play.relisted(self, lexicon: Lexicon) -> Play {
   claim if @is_watching { result == self } else { result.lexicon == lexicon }
   claim result.piece == @piece and result.is_watching == @is_watching
-  claim result.is_hinted == @is_hinted and result.chain.words.is_prefix_of(@chain.words)
+  claim result.kept == @kept and result.is_hinted == @is_hinted and result.erased == @erased
 
-  // Teaching changes no laid word, and doesn't end the offer of Undo.
+  // Teaching takes no word off the sheet, and adds none unless some were waiting.
   claim if lexicon.built_in == @lexicon.built_in and @lexicon.taught.is_prefix_of(lexicon.taught) {
-    result.chain == @chain and result.erased == @erased
-  }
-
-  // Removing takes no word but the first that's missing and those after it.
-  claim result.chain == @chain or not lexicon.list.has(@chain.words[result.chain.words.size])
-
-  // It ends the offer of Undo only if that would bring back a missing word.
-  claim if @erased is some(erased) and erased.chain.is_from(lexicon.list) {
-    result.erased == @erased
+    @chain.words.is_prefix_of(result.chain.words) and (@chain != @kept or result.chain == @chain)
   }
 
   if @is_watching { return self }
-  chain = progress.replay(@chain.marked_words(), @chain.steps, lexicon.list)
-  can_undo = @erased is some(erased) and erased.chain.words.all(word => lexicon.list.has(word))
-  Play { ..self, lexicon, chain, erased: if can_undo { @erased } else { none } }
+  Play { ..self, lexicon, chain: @kept.listed_start(lexicon.list) }
 }
 
 // Removing and teaching never cost a dance its words. Whatever was listed in between, the dance and
@@ -116,8 +114,15 @@ pub fn Play.taught_words(self) -> List<Word> {
   @lexicon.taught.filter(word => @chain.words.has(word))
 }
 
+// The first word that's no longer listed, and those after it.
+pub fn Play.waiting(self) -> List<Word> {
+  claim @chain.words + result == @kept.words
+
+  @kept.words[@chain.words.size..]
+}
+
 // Whether there's nothing for Start over to take.
-pub fn Play.is_blank(self) -> Bool { @chain.words.is_empty() and not @is_hinted }
+pub fn Play.is_blank(self) -> Bool { @kept.words.is_empty() and not @is_hinted }
 
 // Whether this pronunciation is listed, and keeps the rules if it comes next.
 spec fn Play.allows(self, way: Word) -> Bool {
@@ -135,27 +140,31 @@ pub fn Play.lay(edit self, picked: Word) -> Word {
 
   claim if succeeds and (old self).allows(picked) { result == picked }
   claim if fails { identical(self, old self) } else { @chain.words == old @chain.words + [result] }
+  claim fails or @kept == @chain
   claim @is_hinted == old @is_hinted
 
   fitting = @lexicon.list.filter(way => way.spelling == picked.spelling and @chain.accepts(way))
   if fitting.is_empty() { fail @chain.refusal(picked) else Refusal.unlisted }
   word = if fitting.has(picked) { picked } else { fitting[0] }
   @chain.add(word)
+  @kept = @chain
   @erased = none
   word
 }
 
 pub fn Play.take_back(edit self, count: Size) {
   claim @is_watching or @chain.words == (old @chain.words)[..max(old @chain.words.size - count, 0)]
+  claim @is_watching or @kept == @chain
   claim @is_hinted == old @is_hinted and @erased == old @erased
 
   if @is_watching { return }
   for _ in 0..count { @chain.take_back() }
+  @kept = @chain
 }
 
 pub fn Play.count_hint(edit self) {
   claim @is_watching or @is_hinted
-  claim @chain == old @chain
+  claim @chain == old @chain and @kept == old @kept
 
   if @is_watching { return }
   @is_hinted = true
@@ -163,28 +172,30 @@ pub fn Play.count_hint(edit self) {
 }
 
 pub fn Play.start_over(edit self) {
-  claim @is_watching or (@chain.words.is_empty() and not @is_hinted)
-  claim if @is_watching or (old @chain.words.is_empty() and not old @is_hinted) {
+  claim @is_watching or (@kept.words.is_empty() and not @is_hinted)
+  claim if @is_watching or (old @kept.words.is_empty() and not old @is_hinted) {
     identical(self, old self)
   } else {
-    @erased == Erased { chain: old @chain, is_hinted: old @is_hinted }
+    @erased == Erased { chain: old @kept, is_hinted: old @is_hinted }
   }
 
   if @is_watching or @is_blank() { return }
-  @erased = Erased { chain: @chain, is_hinted: @is_hinted }
-  @chain = Chain(@chain.steps)
+  @erased = Erased { chain: @kept, is_hinted: @is_hinted }
+  @kept = Chain(@kept.steps)
+  @chain = @kept
   @is_hinted = false
 }
 
 // Brings back what Start over took, if that's still offered.
 pub fn Play.undo(edit self) {
   claim if old @erased is some(erased) {
-    @chain == erased.chain and @is_hinted == erased.is_hinted and @erased is none
+    @kept == erased.chain and @is_hinted == erased.is_hinted and @erased is none
   } else {
     identical(self, old self)
   }
 
   erased = @erased.take() else return
-  @chain = erased.chain
+  @kept = erased.chain
+  @chain = @kept.listed_start(@lexicon.list)
   @is_hinted = erased.is_hinted
 }

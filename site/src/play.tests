@@ -85,10 +85,13 @@ test "a word can be laid once it's taught, and teaching leaves the words and Und
   expect play.lay(word("RUTH")) == word("RUTH") and play.chain.marked_words() == ["OT-ter", "RUTH"]
 }
 
-test "if a taught word is lost, the chain stops before it, and Undo can't bring it back" {
+test "if a taught word is lost, the chain stops before it, and so does Undo" {
   var play = own_play("XxXxxx", "OT-ter").relisted(short_list(taught: "RUTH"))
   _ = play.lay(word("RUTH"))
-  expect play.relisted(short_list()) == own_play("XxXxxx", "OT-ter")
+  cut_short = play.relisted(short_list())
+  expect cut_short.chain.marked_words() == ["OT-ter"] and cut_short.waiting() == [word("RUTH")]
   play.start_over()
-  expect play.relisted(short_list()) == own_play("XxXxxx")
+  play = play.relisted(short_list())
+  play.undo()
+  expect play == cut_short
 }

@@ -5,18 +5,17 @@ import ./judge { Medal }
 import ./play { Play }
 import ./word { Stress, Word, are_marked }
 
-// The words are kept as they're marked. `best` outlasts starting over.
+// The words are kept as they're marked, with any that are waiting. `best` outlasts starting over.
 pub data Attempt { words: List<Text> = [], is_hinted: Bool = false, best: Medal? = none }
 
 pub spec fn Attempt.is_of(self, play: Play) -> Bool {
-  are_marked(@words, play.chain.words) and @is_hinted == play.is_hinted
+  are_marked(@words, play.kept.words) and @is_hinted == play.is_hinted
 }
 
 // Pieces are kept by their keys. Only the methods here can change what's kept.
 pub type Progress {
   pub readonly current: Text = "",
   pub readonly attempts: Map<Text, Attempt> = Map(),
-  nudges: Int = 0,
 }
   // A medal is never lost, or replaced by a lesser one.
   claim every method {
@@ -27,7 +26,7 @@ pub type Progress {
     every key, _ in old @attempts { @attempts.has(key) }
   }
 
-pub Progress is Json
+pub Progress is Json { removed = ["nudges"] }
 
 spec fn is_as_good(medal: Medal?, other: Medal?) -> Bool {
   match other {
@@ -62,15 +61,8 @@ pub fn Progress.keep(edit self, play: Play, medal: Medal?) {
   claim @current == old @current
 
   if play.is_watching { return }
-  attempt = Attempt { words: play.chain.marked_words(), is_hinted: play.is_hinted, best: medal }
+  attempt = Attempt { words: play.kept.marked_words(), is_hinted: play.is_hinted, best: medal }
   @record(play.piece.key(), attempt)
-}
-
-// Other tabs only hear of a save that changes something, which is all that this is for.
-pub fn Progress.nudge(edit self) {
-  claim @current == old @current and identical(@attempts, old @attempts)
-
-  @nudges += 1
 }
 
 fn Progress.record(edit self, key: Str, attempt: Attempt) {
@@ -85,25 +77,22 @@ pub spec fn begins_with(marked_words: [Text], words: [Word]) -> Bool {
   words.size <= marked_words.size and are_marked(marked_words[..words.size], words)
 }
 
-// Lays marked words again by the rules, as far as they go. They may have been saved with another
-// word list, or written by hand.
-pub fn replay(marked_words: [Text], steps: [Stress], list: [Word]) -> Chain {
+// Lays marked words again by the rules, as far as they go. They may have been written by hand, and
+// needn't be listed.
+pub fn replay(marked_words: [Text], steps: [Stress]) -> Chain {
   claim result.steps == steps
-  claim result.is_from(list)
   claim begins_with(marked_words, result.words)
 
-  // No word is dropped unless it, or one before it, is badly marked, unlisted or against the rules.
+  // No word is dropped unless it, or one before it, is badly marked or against the rules.
   claim every good: Chain {
-    if good.steps == steps and good.is_from(list) and begins_with(marked_words, good.words) {
+    if good.steps == steps and begins_with(marked_words, good.words) {
       good.words.is_prefix_of(result.words)
     }
   }
 
   // So a chain comes back just as it was written down, in the same pronunciations.
   claim every good: Chain {
-    if good.steps == steps and good.is_from(list) and are_marked(marked_words, good.words) {
-      result == good
-    }
+    if good.steps == steps and are_marked(marked_words, good.words) { result == good }
   }
 
   var chain = Chain(steps)
@@ -116,7 +105,6 @@ pub fn replay(marked_words: [Text], steps: [Stress], list: [Word]) -> Chain {
     }
 
     word = Word.read(marked) else break
-    if not list.has(word) { break }
     prove every good: Chain {
       if good.steps == steps and begins_with(marked_words, good.words) and count < good.words.size {
         is_chain(chain.words + [word], steps)

@@ -14,13 +14,12 @@ test "a medal is only ever replaced by a better one" {
 test "a replay stops at a word that's badly marked, isn't listed or breaks a rule" {
   list = ["DRUM", "MOON", "NET", "MAG-ic"].map(word)
   saved: List<Text> = ["DRUM", each("Moon", "MAT", "NET", "MAG-ic"), "MOON"]
-  expect replay(saved, chain_of("XXX").steps, list) == chain_of("XXX", "DRUM")
+  expect replay(saved, chain_of("XXX").steps).listed_start(list) == chain_of("XXX", "DRUM")
 }
 
 test "a replay keeps the pronunciation that was saved, where the other would fit too" {
-  list = ["EV-er-y", "EV-ery"].map(word)
   chain = chain_of("Xxx", each("", "EV-er-y", "EV-ery"))
-  expect replay(chain.marked_words(), chain.steps, list) == chain
+  expect replay(chain.marked_words(), chain.steps) == chain
 }
 
 test "the player's own words are kept, and a friend's never replace them or win a medal" {

@@ -6,7 +6,7 @@ import ./picker
 
 // At a dead end there's no next move to suggest, and the warning speaks instead.
 live message = game.remark?.text
-  else game.why_cut_short
+  else game.play.waiting().first().map(advice.stops_before)
   else if game.ending is none { "" } else { advice.next_move(game.chain) }
 
 pub view Prompt() {

@@ -72,7 +72,7 @@ view TaughtWord(word: Word, on.remove) {
   </li>
 }
 
-// Teaches a word that was typed, and tries it as the next one.
+// Teaches a word that was typed, and tries it as the next one unless it has its place already.
 pub view TeachIt(typed: Str, on.close) {
   fn close() {
     player.stop()
@@ -85,13 +85,15 @@ pub view TeachIt(typed: Str, on.close) {
       typed={typed}
       on.taught={
         close()
-        game.lay_taught(value)
+        if not value.was_waiting { game.lay_taught(value.word) }
       }
     />
   </Modal>
 }
 
-view LessonForm(typed: Str, on.taught: Word) {
+data Taught { word: Word, was_waiting: Bool }
+
+view LessonForm(typed: Str, on.taught: Taught) {
   // On a touch screen, the field's keyboard would cover the rest of the dialog.
   var starts_in_field = typed.is_empty() and not Window.matches_media("(pointer: coarse)")
   var lesson = Lesson(typed)
@@ -120,10 +122,13 @@ view LessonForm(typed: Str, on.taught: Word) {
   fn keep() {
     if @lesson.letters.is_empty() { return refuse(advice.nothing_to_teach) }
     word = @lesson.word() else return refuse(advice.only_letters)
-    game.teach(word) catch objection { return refuse(advice.why_not_taught(word, objection)) }
+    was_waiting = game.teach(word) catch objection {
+      return refuse(advice.why_not_taught(word, objection))
+    }
+
     revise(it => it = Lesson(""))
     @remark = Remark { text: advice.taught(word) }
-    on.taught(word)
+    on.taught(Taught { word, was_waiting })
   }
 
   fn hear() {

@@ -147,12 +147,7 @@ test "dances that a removal cut short come back whole, unless they've been chang
   enter(tab, "alligator")
   choose(tab, "The Kesh")
   expect laid(tab) == "" and prompt(tab) == stops
-
-  // Teaching changes no laid word, so they're back only once the dance is loaded.
   teach(tab, "RUTH")
-  expect laid(tab) == ""
-  expect prompt(tab) == "RUTH is in My words again. Choose this dance in Dances to bring it back."
-  choose(tab, "The Kesh")
   expect laid(tab) == kesh and prompt(tab).starts_with("Now a word")
   choose(tab, "Soldier’s Joy")
   expect laid(tab) == "AL li GA tor"
@@ -164,8 +159,7 @@ test "when one tab gets back a word that was removed and taught again, the other
   teach(tab, "RUTH")
   enter(tab, "butterfly yesterday yodeler ruth")
   remove_words(tab, "RUTH")
-  teach(tab, "RUTH")
-  if each(false, true) { tab.reload() } else { enter(tab, "ruth") }
+  if each(false, true) { teach(tab, "RUTH") } else { teach_it(tab, "RUTH") }
   expect laid(tab) == "{before_ruth} RUTH" and laid(other) == laid(tab)
 }
 
@@ -213,7 +207,7 @@ test "words wait through a hint, a refusal, Start over with Undo and a reload, u
   teach(tab, "YAR-bor-ough")
   for _ in 0..2 {
     expect laid(tab) == if lays_another { "BUT ter fly YES ter day" } else { yarborough_dance }
-    expect tab.has_text(css(".missed"), "No hints") != lays_another
+    expect tab.texts(css(".missed")).has("No hints") != lays_another
     tab.reload()
   }
 }
@@ -231,6 +225,42 @@ test "waiting words come back in every tab, as far as they're listed" {
   for tab in [first, second] { expect laid(tab) == "KEN ne dy YES ter day YO del er RUTH" }
 }
 
+test "Teach it lays no word that's waiting further on, which would give up the others" {
+  set_time_limit(2m)
+  tab = open_tab("/")
+  teach(tab, "KEN-ne-dy RUTH")
+  enter(tab, "kennedy yesterday yodeler ruth")
+  remove_words(tab, "KEN-ne-dy RUTH")
+  teach_it(tab, "RUTH")
+  expect laid(tab) == "" and my_words(tab) == "RUTH"
+  teach_it(tab, "KEN-ne-dy")
+  expect laid(tab) == "KEN ne dy YES ter day YO del er RUTH"
+}
+
+test "a word that's laid, even by Teach it, or Take back or Start over gives up the waiting words" {
+  set_time_limit(2m)
+  (move, left) = each(("Teach it", "BUT ter fly YURT"), ("Take back", ""), ("Start over", ""))
+  tab = open_tab("/")
+  teach(tab, "YAR-bor-ough")
+  enter(tab, "butterfly yarborough holiday yoke")
+  remove_words(tab, "YAR-bor-ough")
+  if move == "Teach it" { teach_it(tab, "YURT") } else { tab.click(move) }
+  teach(tab, "YAR-bor-ough")
+  for _ in 0..2 {
+    expect laid(tab) == left
+    tab.reload()
+  }
+}
+
+test "words that an earlier version left after a removed one are waiting too" {
+  tab = open_blank_tab()
+  tab.store(:local, "progress", `{"attempts":{"kesh":{"words":["RUTH","his"]}},"nudges":3}`)
+  tab.visit("/")
+  tab.click("Hint")
+  teach(tab, "RUTH")
+  expect laid(tab) == "RUTH his" and tab.count(css(".toast")) == 0
+}
+
 test "Undo outlasts a removal, and stops before the removed word with the rest waiting" {
   set_time_limit(2m)
   tab = open_tab("/")
@@ -245,7 +275,7 @@ test "Undo outlasts a removal, and stops before the removed word with the rest w
   expect laid(tab) == yarborough_dance
 }
 
-test "removing ends the offer of Undo only if that would bring the word back" {
+test "removing leaves the offer of Undo, which brings back no removed word" {
   set_time_limit(2m)
   removed = each("BREN-dan", "RUTH")
   tab = open_tab("/")
@@ -253,7 +283,8 @@ test "removing ends the offer of Undo only if that would bring the word back" {
   enter(tab, "brendan")
   tab.click("Start over")
   remove_words(if each(false, true) { tab } else { open_tab("/") }, removed)
-  expect tab.is_visible("Undo") == (removed == "RUTH")
+  tab.click("Undo")
+  expect laid(tab) == if removed == "RUTH" { "BREN dan" } else { "" }
 }
 
 test "with 500 taught, removing one makes room for just one more" {
@@ -375,7 +406,7 @@ test "a dance stops before a word that was lost, in every tab, and keeps its med
   other = open_tab("/")
   expect laid(tab) == "BUT ter fly YES ter day YO del er" and laid(other) == laid(tab)
   teach(other, "RUTH")
-  expect laid(tab) == "BUT ter fly YES ter day YO del er" and laid(other) == laid(tab)
+  expect laid(tab) == "BUT ter fly YES ter day YO del er RUTH" and laid(other) == laid(tab)
   other.click("Dances")
   expect other.attribute(css("dialog li:first-child .rosette"), "data-medal") == "silver"
 }
