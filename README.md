@@ -64,7 +64,8 @@ you've taught, teaches more without laying anything, and has a **Remove** button
   them up.
 - Removing doesn't end the offer of Undo. Undo gives back the waiting words too, and stops before a
   word that has been removed since.
-- Remove says how many dances it has cut short. The sheet says which word a dance stops before.
+- Remove says how many dances it has cut short. The sheet says which word a dance stops before, and
+  what brings the words back or gives them up, for as long as they wait. So does Teach it.
 - A hint that counted on the removed word is withdrawn, but still counts as a hint.
 - A link that you've sent still has the word, since it gives its own taught words.
 - The focus goes on to the next word's Remove, or else the one before's, or else the empty list. A

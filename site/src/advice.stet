@@ -15,6 +15,9 @@ pub const taught_lost = "Your taught words couldn’t be read, so My words is st
 pub const taught_gone_back =
   "Your taught words couldn’t be read, so you’re going on from what this tab had."
 
+const how_to_get_back = "Teaching it again brings the waiting words back. "
+  + "Laying another word, taking one back or starting over gives them up."
+
 pub const nothing_to_teach = "Type the word first."
 
 pub const only_letters =
@@ -73,7 +76,7 @@ pub fn removed(word: Word, dances: Size) -> Text {
 }
 
 pub fn stops_before(word: Word) -> Text {
-  "This dance stops before {word.marked()}, which is no longer in My words."
+  "This dance stops before {word.marked()}, which is no longer in My words. {how_to_get_back}"
 }
 
 pub fn taught_anyway(why_not_laid: Str) -> Text { "{why_not_laid} It’s kept in My words." }

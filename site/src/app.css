@@ -5,12 +5,15 @@
   box-sizing: border-box;
   max-width: 1440px;
   height: 100dvh;
-  min-height: 600px;
+  min-height: calc(600px + var(--notice, 0px));
   margin: 0 auto;
   padding: 14px 24px 22px;
   background: none;
   color: var(--paper);
 }
+
+/* This makes room to say that words are waiting. */
+.hall:has(:global(.paper .waiting:not(:empty))) { --notice: 100px }
 
 header { display: flex; align-items: center; gap: 8px }
 
@@ -64,7 +67,7 @@ main {
 
 /* On a small screen the stage sits above the paper, beside its buttons. */
 @media (width < 900px) {
-  .hall { gap: 8px; min-height: 800px; padding: 8px }
+  .hall { gap: 8px; min-height: calc(800px + var(--notice, 0px)); padding: 8px }
   main { grid-template: clamp(168px, 22dvh, 280px) minmax(0, 1fr) / minmax(0, 1fr); gap: 8px }
   .wings { flex-direction: row; gap: 8px }
   .paper { gap: 8px; padding: 10px 12px }
@@ -82,5 +85,5 @@ main {
 
 /* The messages take more lines here. */
 @media (width < 360px) {
-  .hall { min-height: 830px }
+  .hall { min-height: calc(830px + var(--notice, 0px)) }
 }

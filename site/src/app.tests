@@ -1,3 +1,4 @@
+import json
 import random
 import test_tabs { BrowserTab, css, open_blank_tab, open_tab }
 import ./helpers { SilentSpeaker, choose, enter, my_words, remove_button, teach }
@@ -80,6 +81,18 @@ test "whatever the screen and the messages, everything stays on the paper" {
   enter(tab, "butterfly yesterday yodeler rain")
   expect_all_on_paper(tab)
   tab.visit(kesh_link)
+  expect_all_on_paper(tab)
+}
+
+test "the notice of waiting words stays on the paper, even above a dead end and a refusal" {
+  set_time_limit(5m)
+  missing = each("eh", "ewwwwwwwww-wwwwwwwwww" + "-WWWWWWWWWW-wwwwwwwwww-wwwwwwwwww-WWWWWWWWWW")
+  tab = open_blank_tab()
+  words = json.encode(["BUT-ter-fly", "YOKE", missing].map(it => Text(it)))
+  tab.store(:local, "progress", `{"attempts":{"kesh":{"words":` + words + "}}}")
+  tab.visit("/")
+  enter(tab, "W".repeat(picker.longest_typing))
+  expect tab.count(css(".waiting:not(:empty), .dead-end, .refusal")) == 3
   expect_all_on_paper(tab)
 }
 

@@ -109,6 +109,7 @@ pub fn teach(word: Word) -> Bool {
   was_waiting = @play.waiting().has(word)
   vocabulary.add(word)
   relist()
+  if @play.waiting().has(word) { @remark = Remark { text: advice.taught(word) } }
   was_waiting
 }
 

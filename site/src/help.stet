@@ -38,7 +38,9 @@ pub view Help(on.close) {
       <li>
         <strong>"Change your mind. "</strong>
         "Press Remove beside a word in My words, and that pronunciation is no longer listed. A dance "
-        "that has it then stops before it, and keeps its best medal. You can teach it again."
+        "that has it then stops before it, and keeps its best medal. The rest of its words wait, and "
+        "come back as soon as you teach it again. Laying another word, taking one back or starting over "
+        "gives them up, though Undo after Start over brings them back too."
       </li>
     </ol>
     <p>

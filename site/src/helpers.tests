@@ -67,7 +67,10 @@ pub fn marked_on_sheet(tab: BrowserTab) -> List<Text> {
   tab.texts(css(".step:has(.laid ~ .whose)"))
 }
 
-pub fn prompt(tab: BrowserTab) -> Text { tab.texts(css(".prompt [role=status]")).join(" ") }
+pub fn prompt(tab: BrowserTab) -> Text { tab.texts(css(".prompt .line [role=status]")).join(" ") }
+
+// What the sheet says of words that are waiting.
+pub fn waiting(tab: BrowserTab) -> Text { tab.texts(css(".prompt .waiting")).join(" ") }
 
 // A word in the list, by how it's marked.
 pub fn chip(marked: Str) -> Text { css("[role=option] [aria-label='{marked}']") }

@@ -18,6 +18,9 @@
 .dead-end + .line p { max-height: 3lh }
 .refusal { color: var(--heel); font-weight: 600 }
 
+.waiting { margin: 0; overflow: hidden auto; overflow-wrap: anywhere; color: var(--taught); font-size: 14px; line-height: 1.25 }
+.waiting:not(:empty) { max-height: 6lh; margin-bottom: 4px }
+
 .dead-end {
   display: flex;
   align-items: center;
@@ -36,6 +39,6 @@
 @media (width < 700px) {
   .prompt { justify-content: space-between; padding-bottom: 2px }
   .messages { margin: 0; font-size: 14px }
-  .dead-end { font-size: 13px }
+  .dead-end, .waiting { font-size: 13px }
   .dead-end :global(svg) { display: none }
 }

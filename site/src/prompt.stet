@@ -4,14 +4,16 @@ import ./advice
 import ./game
 import ./picker
 
-// At a dead end there's no next move to suggest, and the warning speaks instead.
+live missing = game.play.waiting().first()
+
+// At a dead end, or while words are waiting, a warning speaks in place of the next move.
 live message = game.remark?.text
-  else game.play.waiting().first().map(advice.stops_before)
-  else if game.ending is none { "" } else { advice.next_move(game.chain) }
+  else if game.ending is none or @missing is not none { "" } else { advice.next_move(game.chain) }
 
 pub view Prompt() {
   <div class="prompt">
     <div class="messages">
+      <Waiting/>
       if game.ending is none { <DeadEnd/> }
       <div class="line">
         <p role="status" class.refusal={game.remark?.is_refusal else false}>{@message}</p>
@@ -36,6 +38,13 @@ pub view Prompt() {
       "Start over"
     </button>
   </div>
+}
+
+// No other message takes its place, so it's there before any move that would give the words up.
+pub view Waiting() {
+  <p class="waiting" role="status">
+    if @missing is some(word) { {advice.stops_before(word)} }
+  </p>
 }
 
 view Undo() {

@@ -8,6 +8,7 @@ import ./marks { Mark }
 import ./modal { Modal }
 import ./picker { Chip }
 import ./player
+import ./prompt { Waiting }
 import ./score
 import ./vocabulary
 import ./word { Word }
@@ -81,6 +82,7 @@ pub view TeachIt(typed: Str, on.close) {
   }
 
   <Modal title="Teach it" on.close={close()}>
+    <Waiting/>
     <LessonForm
       typed={typed}
       on.taught={

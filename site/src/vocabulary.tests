@@ -5,7 +5,7 @@ import ./chain { Chain, chain_of }
 import ./dances { Dance }
 import ./helpers {
   SilentSpeaker, choose, enter, laid, listed_as_taught, mark, my_words, prompt, remove_button,
-  remove_words, teach,
+  remove_words, teach, waiting,
 }
 import ./lexicon { invented }
 import ./sharing { kesh_link }
@@ -105,7 +105,12 @@ test "a tab that hasn't yet heard of a removal doesn't bring the word back" {
 }
 
 const before_ruth = "BUT ter fly YES ter day YO del er"
-const stops = "This dance stops before RUTH, which is no longer in My words."
+
+fn stops_before(marked: Str) -> Text {
+  "This dance stops before {marked}, which is no longer in My words. "
+    + "Teaching it again brings the waiting words back. "
+    + "Laying another word, taking one back or starting over gives them up."
+}
 
 test "a dance stops before a removed word, says so in every tab, and keeps its medal" {
   set_time_limit(2m)
@@ -121,7 +126,10 @@ test "a dance stops before a removed word, says so in every tab, and keeps its m
   expect tab.is_focused(css("dialog #taught")) and tab.is_disabled("Stop")
   tab.click("Close")
   for _ in 0..2 {
-    for shown in [tab, other] { expect laid(shown) == before_ruth and prompt(shown) == stops }
+    for shown in [tab, other] {
+      expect laid(shown) == before_ruth and waiting(shown) == stops_before("RUTH")
+    }
+
     tab.reload()
   }
 
@@ -146,7 +154,7 @@ test "dances that a removal cut short come back whole, unless they've been chang
   tab.click("Close")
   enter(tab, "alligator")
   choose(tab, "The Kesh")
-  expect laid(tab) == "" and prompt(tab) == stops
+  expect laid(tab) == "" and waiting(tab) == stops_before("RUTH") and prompt(tab) == ""
   teach(tab, "RUTH")
   expect laid(tab) == kesh and prompt(tab).starts_with("Now a word")
   choose(tab, "Soldier’s Joy")
@@ -180,11 +188,11 @@ test "Teach it brings back the words that waited for a removed one, and lays not
   teach(tab, "KEN-ne-dy")
   enter(tab, "kennedy yesterday yodeler rain")
   remove_words(tab, "KEN-ne-dy")
-  expect laid(tab) == ""
+  expect laid(tab) == "" and waiting(tab) == stops_before("KEN-ne-dy")
   teach_it(tab, "KEN-ne-dy")
   for _ in 0..2 {
     expect laid(tab) == kennedy_dance and tab.is_visible("Silver medal")
-    expect prompt(tab) == "Every step has its syllable."
+    expect prompt(tab) == "Every step has its syllable." and waiting(tab) == ""
     tab.reload()
   }
 }
@@ -202,7 +210,7 @@ test "words wait through a hint, a refusal, Start over with Undo and a reload, u
   tab.click("Start over")
   tab.click("Undo")
   tab.reload()
-  expect laid(tab) == "BUT ter fly"
+  expect laid(tab) == "BUT ter fly" and waiting(tab) == stops_before("YAR-bor-ough")
   if lays_another { enter(tab, "yesterday") }
   teach(tab, "YAR-bor-ough")
   for _ in 0..2 {
@@ -220,9 +228,22 @@ test "waiting words come back in every tab, as far as they're listed" {
   remove_words(first, "KEN-ne-dy RUTH")
   second = open_tab("/")
   teach(second, "KEN-ne-dy")
-  for tab in [first, second] { expect laid(tab) == "KEN ne dy YES ter day YO del er" }
+  for tab in [first, second] {
+    expect laid(tab) == "KEN ne dy YES ter day YO del er" and waiting(tab) == stops_before("RUTH")
+  }
+
   teach(first, "RUTH")
   for tab in [first, second] { expect laid(tab) == "KEN ne dy YES ter day YO del er RUTH" }
+}
+
+test "Teach it says that words are waiting, since it covers the sheet and may lay another" {
+  tab = open_tab("/")
+  teach(tab, "KEN-ne-dy")
+  enter(tab, "kennedy yesterday")
+  remove_words(tab, "KEN-ne-dy")
+  enter(tab, "kennedy")
+  tab.click("Teach it")
+  expect tab.texts(css("dialog .waiting")) == [stops_before("KEN-ne-dy")]
 }
 
 test "Teach it lays no word that's waiting further on, which would give up the others" {
@@ -232,7 +253,7 @@ test "Teach it lays no word that's waiting further on, which would give up the o
   enter(tab, "kennedy yesterday yodeler ruth")
   remove_words(tab, "KEN-ne-dy RUTH")
   teach_it(tab, "RUTH")
-  expect laid(tab) == "" and my_words(tab) == "RUTH"
+  expect laid(tab) == "" and prompt(tab) == "RUTH is now in My words." and my_words(tab) == "RUTH"
   teach_it(tab, "KEN-ne-dy")
   expect laid(tab) == "KEN ne dy YES ter day YO del er RUTH"
 }
@@ -270,7 +291,7 @@ test "Undo outlasts a removal, and stops before the removed word with the rest w
   remove_words(if each(false, true) { open_tab("/") } else { tab }, "YAR-bor-ough")
   expect tab.is_visible("Undo")
   tab.click("Undo")
-  expect laid(tab) == "BUT ter fly"
+  expect laid(tab) == "BUT ter fly" and waiting(tab) == stops_before("YAR-bor-ough")
   teach(tab, "YAR-bor-ough")
   expect laid(tab) == yarborough_dance
 }
@@ -546,6 +567,8 @@ test "whatever two tabs do, both show the player's words as far as they're liste
       expect laid(shown) == chain.marked_words().join(" ").replace("-", " ")
       expect shown.is_visible(css(".dead-end")) == is_dead_end and my_words(shown) == listed
       expect shown.is_visible("Undo") == erased.has(shown.number)
+      missing = kept.words.get(chain.words.size)
+      expect waiting(shown) == (missing.map(way => stops_before(way.marked())) else "")
     }
   }
 }
@@ -590,7 +613,7 @@ test "whatever else is done meanwhile, and however it's taught again, a removal 
     :hint_in_other_tab => open_tab("/").click("Hint")
   }
 
-  expect laid(tab) == ""
+  expect laid(tab) == "" and waiting(tab) == stops_before("KEN-ne-dy")
   match teacher {
     :my_words => teach(tab, "KEN-ne-dy")
     :teach_it => teach_it(tab, "KEN-ne-dy")
