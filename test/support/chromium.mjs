@@ -46,7 +46,7 @@ function connect(chromium) {
 }
 
 // `preload` is a script that runs in each page before the page's own.
-export async function openBrowser(site, preload) {
+export async function openBrowser(site, preload = "") {
   const server = (await serve(site)).unref();
   const profile = await mkdtemp(join(tmpdir(), "hard-shoes-"));
   const flags = ["--headless", "--remote-debugging-pipe", "--disable-background-networking"];
@@ -60,26 +60,42 @@ export async function openBrowser(site, preload) {
   });
   const { send, messages } = connect(chromium);
 
+  // Opens the address with nothing saved. `prepare` can set up the device first.
+  async function open(address, prepare = () => {}) {
+    const { browserContextId } = await send("Target.createBrowserContext");
+    const target = await send("Target.createTarget", { url: "about:blank", browserContextId });
+    const { sessionId } = await send("Target.attachToTarget", { ...target, flatten: true });
+    const ask = (method, params) => send(method, params, sessionId);
+    await ask("Page.enable");
+    await ask("Page.addScriptToEvaluateOnNewDocument", { source: preload });
+    await prepare(ask);
+    const loaded = once(messages, "Page.loadEventFired");
+    await ask("Page.navigate", { url: `http://127.0.0.1:${server.address().port}${address}` });
+    await loaded;
+
+    return {
+      ask,
+      close: () => send("Target.disposeBrowserContext", { browserContextId }),
+
+      // Runs `steps` in the page, and returns their result.
+      async run(steps, ...args) {
+        const { result, exceptionDetails } = await ask("Runtime.evaluate", {
+          expression: `(${steps})(...${JSON.stringify(args)})`,
+          awaitPromise: true,
+          returnByValue: true,
+        });
+        if (exceptionDetails) throw new Error(exceptionDetails.exception.description);
+        return result.value;
+      },
+    };
+  }
+
   return {
-    // Opens the address with nothing saved, runs `steps` in the page, and returns their result.
+    open,
+
     async run(address, steps, ...args) {
-      const { browserContextId } = await send("Target.createBrowserContext");
-      const target = await send("Target.createTarget", { url: "about:blank", browserContextId });
-      const { sessionId } = await send("Target.attachToTarget", { ...target, flatten: true });
-      const ask = (method, params) => send(method, params, sessionId);
-      await ask("Page.enable");
-      await ask("Page.addScriptToEvaluateOnNewDocument", { source: preload });
-      const loaded = once(messages, "Page.loadEventFired");
-      await ask("Page.navigate", { url: `http://127.0.0.1:${server.address().port}${address}` });
-      await loaded;
-      const { result, exceptionDetails } = await ask("Runtime.evaluate", {
-        expression: `(${steps})(...${JSON.stringify(args)})`,
-        awaitPromise: true,
-        returnByValue: true,
-      });
-      await send("Target.disposeBrowserContext", { browserContextId });
-      if (exceptionDetails) throw new Error(exceptionDetails.exception.description);
-      return result.value;
+      const page = await open(address);
+      return page.run(steps, ...args).finally(page.close);
     },
 
     async close() {
