@@ -30,7 +30,7 @@ function connect(chromium) {
     const texts = (unread + chunk).split("\0");
     unread = texts.pop();
     for (const message of texts.map((text) => JSON.parse(text))) {
-      messages.emit(String(message.id ?? message.method), message);
+      messages.emit(String(message.id ?? `${message.method} ${message.sessionId}`), message);
     }
   });
 
@@ -69,7 +69,7 @@ export async function openBrowser(site, preload = "") {
     await ask("Page.enable");
     await ask("Page.addScriptToEvaluateOnNewDocument", { source: preload });
     await prepare(ask);
-    const loaded = once(messages, "Page.loadEventFired");
+    const loaded = once(messages, `Page.loadEventFired ${sessionId}`);
     await ask("Page.navigate", { url: `http://127.0.0.1:${server.address().port}${address}` });
     await loaded;
 

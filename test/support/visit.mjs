@@ -76,6 +76,15 @@ export async function visit(browser, options) {
     middleOf,
     pressAt,
 
+    // A press that was made `gap` ms after the last one, and that a very slow device is only now
+    // getting to.
+    async pressLate(point, gap) {
+      await sleep(600);
+      latest += gap;
+      await Promise.all(send(point, latest, 2));
+      await drawn();
+    },
+
     async press(target, { times = 1, ...timing } = {}) {
       await pressAt(Array(times).fill(await middleOf(target)), timing);
     },
