@@ -147,9 +147,12 @@ These are only tested.
 - A word is taught as it was divided and stressed, by mouse, touch or keyboard, and a refusal gives
   the right reason. Taught words are saved, shared by tabs, marked, and set aside if they're damaged.
   The warning is worked out from them too, and par isn't.
-- Remove takes the word that it names, by mouse, touch or keyboard, and a double press takes only one.
+- Remove takes the word that it names, by mouse, touch or keyboard, and a held key takes only one.
   The word stays removed in every tab and after a reload, and par and medals stay as they were. The
   messages, the focus and the withdrawing of a hint are as they're described here.
+- A double press makes one move. test/every_control.mjs tries each kind of control, with a second
+  press that reaches the page late, and test/double_press.mjs slows the processor six times. Both use
+  Chromium's emulated mouse and touch screen, and not a real phone.
 - With 500 of the longest words taught, test/full_list.mjs times the built page. Its slowest steps,
   which draw all 500, take up to about 0.7 s on a desktop computer, and a removal about 0.3 s.
 - The sheet, the messages and the word list stay on the paper, on screens from 320 px wide. The
@@ -185,6 +188,10 @@ down from memory, some with a new ending.
 - A typed vowel with an accent or a diaeresis, small or capital, counts as its plain letter. So do ç
   and ñ. Apostrophes, straight or curly, are ignored.
 - If both of a typed word's pronunciations fit, type the syllables to choose, as in fam-i-ly.
+- A click or tap is the second half of a double press if it's made within half a second of the one
+  before, and within 24 px of it. It does nothing, whatever has come under it and however slow the
+  device. Only quick presses on Take back, or on the beats in Make your own, each count. So does
+  every key.
 - A dead end is a warning, so words that fit can still be laid.
 - Gold takes no more words than par, no word twice and no hints. Any two of those win silver, and
   finishing wins bronze. Par is the fewest words that can fill the routine, plus one for every two
@@ -224,7 +231,7 @@ The page is all in site/src.
 | The words, dances and tunes | words.txt, later_words.txt, word_list, dances, tunebook, tune, piece |
 | Other plain logic | typing, search, lesson, slots, advice, draft, progress, link, cues, synth, pose |
 | A lemma | joining |
-| State | game, vocabulary, player, speaker, sharing |
+| State | game, vocabulary, player, speaker, sharing, presses |
 | Views | app, sheet, prompt, picker, finale, stage, dancer, controls, and the dialogs |
 
 The page uses Stet's look, icons, dialog and toasts, and the word list is its combobox's list. Three

@@ -55,3 +55,51 @@ test("a double click lays a word once, but a later click and quick ones on Take 
   await page.close();
   assert.deepEqual(laid, ["BUT ter fly YES ter day", "BUT ter fly YES ter day YES ter day", "BUT ter fly"]);
 });
+
+test("a double tap neither closes the dialog that it opens, nor goes through one that it closes", async () => {
+  const page = await visit(browser, { size: [740, 800], isTouch: true, saved: { progress: butterfly } });
+  const dialogs = () => page.run(() => all("dialog").length);
+  const outside = await page.middleOf("Make your own");
+  await page.pressAt([outside]);
+  await page.pressLate(outside, 200);
+  const counts = [await dialogs()];
+  await page.pressAt([outside]);
+  await page.pressLate(outside, 200);
+  counts.push(await dialogs());
+  await page.close();
+  assert.deepEqual(counts, [1, 0]);
+});
+
+test("a third quick tap is dropped too, even on Take back", async () => {
+  const saved = { progress: progress("kesh", { ocean: "VEG-e-TAR-i-an NONE-the-LESS" }) };
+  const page = await visit(browser, { size: [360, 740], isTouch: true, saved });
+  const point = { x: 162, y: 468 };
+  await page.press("Dances");
+  await page.pressAt([point]);
+  for (const gap of [300, 300]) await page.pressLate(point, gap);
+  const shown = [await page.run(({ x, y }) => document.elementFromPoint(x, y).textContent, point), await page.laid()];
+  await page.close();
+  assert.deepEqual(shown, ["Take back", "VEG e TAR i an NONE the LESS"]);
+});
+
+test("quick presses count on a beat, on neighboring gaps, and once on a switch's label", async () => {
+  const page = await visit(browser, { size: [390, 844], isTouch: true });
+  await page.press(".fitting");
+  const shown = [await page.run(() => the(".fitting input").checked)];
+  await page.press("Make your own");
+  await page.press("Bar 1, beat 2: light", { times: 2, gap: 150 });
+  shown.push(await page.run(() => the(".pad:nth-child(2)").ariaLabel));
+  await page.press("Close");
+  await page.press("My words");
+  await page.type("new-word", "idea");
+  await page.pressAt([await page.middleOf("#gap-2"), await page.middleOf("#gap-3")], { gap: 200 });
+  shown.push(await page.run(() => all(".parts strong").map((it) => it.textContent).join("-")));
+  await page.close();
+  assert.deepEqual(shown, [true, "Bar 1, beat 2: heavy", "id-e-a"]);
+});
+
+test("a double click on Hint leaves the focus in the field, where Enter lays the word", async () => {
+  const page = await visit(browser, {});
+  await page.press("Hint", { times: 2, gap: 150 });
+  assert.equal(await page.run(() => document.activeElement.id).finally(page.close), "word");
+});

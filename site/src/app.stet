@@ -10,6 +10,7 @@ import ./help { Help }
 import ./marks { Mark }
 import ./picker { Picker }
 import ./player
+import ./presses
 import ./prompt { Prompt }
 import ./sheet { Sheet }
 import ./speaker { Speaker, WebAudio }
@@ -37,7 +38,7 @@ type Dialog = dances | composer | my_words | teach_it(typed: Text) | help
 view Page() {
   var dialog: Dialog? = none
 
-  <div class="hall dark">
+  <div class="hall dark" on.mount={presses.drop_doubles()}>
     <header>
       <h1>"Words for " <em>"Hard Shoes"</em></h1>
       <p class="tagline">"Fill the steps with words, and hear them danced."</p>

@@ -140,7 +140,9 @@ test "the longest word and its Remove button fit a narrow phone, and work by key
   tab.visit("/")
   tab.resize(320, 700)
   teach(tab, marked)
-  tab.click("My words")
+
+  // Close was just where My words is, so a click on that now would be half of a double press.
+  tab.press_in("My words", "enter")
   expect_dialog_fits(tab)
   (chip, button) = (tab.bounding_box(css(".taught .word")), tab.bounding_box(remove_button(marked)))
   expect not chip.overlaps(button)

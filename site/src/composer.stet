@@ -98,6 +98,7 @@ view Pad(pulse: Size, beat: Beat, is_sounding: Bool) {
 
   <button
     class="plain pad"
+    data-repeats=""
     class.lit={is_sounding}
     class.opens-bar={pulse % @pulses == 0}
     aria-label="Bar {pulse / @pulses + 1}, beat {pulse % @pulses + 1}: {beat.name}"

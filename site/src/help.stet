@@ -48,6 +48,9 @@ pub view Help(on.close) {
       "finish the dance. For gold, use no more words than par, none of them twice, and no hints. Two "
       "of those three win silver. A dance that has a taught word in it wins silver at most."
     </p>
+    <p>
+      "A double click or tap counts as one press, except on Take back or a beat in Make your own."
+    </p>
   </Modal>
 }
 

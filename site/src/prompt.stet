@@ -29,7 +29,12 @@ pub view Prompt() {
       <Icon name={icons.lightbulb}/>
       "Hint"
     </button>
-    <button class="ghost small" disabled={game.chain.words.is_empty()} on.click={game.take_back()}>
+    <button
+      class="ghost small"
+      data-repeats=""
+      disabled={game.chain.words.is_empty()}
+      on.click={game.take_back()}
+    >
       <Icon name={icons.undo_2}/>
       "Take back"
     </button>
