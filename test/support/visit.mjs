@@ -9,10 +9,10 @@ export function progress(current, dances) {
 
 // `saved` has what's in storage at first, and `media` the device's media features.
 export async function visit(browser, options) {
-  const { address = "/", size: [width, height] = [1280, 800], isTouch = false } = options;
+  const { address = "/", size: [width, height] = [1280, 800], isTouch = false, scale = 1 } = options;
   const saved = { settings: { is_muted: true }, ...options.saved };
   const page = await browser.open(address, async (ask) => {
-    await ask("Emulation.setDeviceMetricsOverride", { width, height, deviceScaleFactor: 1, mobile: isTouch });
+    await ask("Emulation.setDeviceMetricsOverride", { width, height, deviceScaleFactor: scale, mobile: isTouch });
     await ask("Emulation.setTouchEmulationEnabled", { enabled: isTouch });
     const features = Object.entries(options.media ?? {}).map(([name, value]) => ({ name, value }));
     await ask("Emulation.setEmulatedMedia", { features });
