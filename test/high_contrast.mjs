@@ -49,3 +49,68 @@ for (const scheme of ["dark", "light"]) {
     });
   });
 }
+
+// Each screen has the steps that lead to it, and the states that have to show there. A state is
+// given as an element, and a class or an ARIA attribute to turn over on it.
+const screens = {
+  "the sheet": {
+    states: [
+      [".step", "sounding"], [".step .laid", "sounding"], [".step:nth-child(6)", "sounding"], [".next", "next"],
+      [".laid.last", "last"], [".controls .segmented button", "aria-pressed"], [".lengths button", "aria-pressed"],
+      ["[aria-label=Mute]", "aria-pressed"],
+    ],
+  },
+  "a word that's held up": { typed: ["word", "yellowhammer"], states: [[".picker", "choosing"]] },
+  "the alphabet": { opener: "Start over", states: [[".alphabet button:nth-child(2)", "aria-pressed"]] },
+  "Dances": { opener: "Dances", states: [["li:nth-child(2) button", "aria-current"]] },
+  "Make your own": {
+    opener: "Make your own",
+    states: [[".pad", "lit"], [".pad:nth-child(7)", "opens-bar"], ["dialog .segmented button", "aria-pressed"]],
+  },
+  "My words": {
+    opener: "My words",
+    typed: ["new-word", "bren-dan"],
+    pressed: "#part-0",
+    states: [["#part-0", "lit"], ["#part-4", "lit"], ["#part-4", "aria-pressed"], ["#gap-1", "aria-pressed"]],
+  },
+  "How to play": { opener: "How to play", states: [] },
+};
+
+// This runs in the page. A step, and not its syllable, has the class "sounding".
+function turnOver(selector, state) {
+  const element = globalThis.turned ?? the(selector);
+  globalThis.turned = globalThis.turned ? undefined : element;
+  element.dataset.watched = "";
+  if (state.startsWith("aria-")) element.setAttribute(state, element.getAttribute(state) !== "true");
+  else (state === "sounding" ? element.closest(".step") : element).classList.toggle(state);
+  if (!globalThis.turned) delete element.dataset.watched;
+}
+
+for (const scheme of ["dark", "light"]) {
+  for (const [name, { opener, typed, pressed, states }] of Object.entries(screens)) {
+    test(`in a ${scheme} theme, every mark, text and state can be seen on ${name}`, async () => {
+      const page = await show(scheme);
+      if (opener) await page.press(opener);
+      if (typed) await page.type(...typed);
+      if (pressed) await page.press(pressed);
+
+      async function expectClear() {
+        const eye = await look(page);
+        assert.match(await eye.meant(".mark"), /X.*x/);
+        assert.equal(await eye.marks(".mark"), await eye.meant(".mark"));
+        assert.deepEqual(await eye.unreadable("body"), []);
+        return eye;
+      }
+
+      await expectClear();
+      for (const [selector, state] of states) {
+        await look(page);
+        await page.run(turnOver, selector, state);
+        const eye = await expectClear();
+        assert.ok(await eye.changes("[data-watched]") >= 40, `${state} doesn't show on ${selector}`);
+        await page.run(turnOver, selector, state);
+      }
+      await page.close();
+    });
+  }
+}

@@ -32,7 +32,7 @@ async function develop(png, scale) {
   const inSight = (selector) => all(selector)
     .map((element) => ({ element, box: element.getBoundingClientRect() }))
     .filter(({ element, box }) => shows(element, box));
-  globalThis.eye = { light, lights, contrast, range, shows, inSight };
+  globalThis.eye = { earlier: globalThis.eye?.lights, light, lights, contrast, range, shows, inSight };
 }
 
 // The answers are about the latest picture that was taken of this page.
@@ -64,6 +64,18 @@ export async function look(page) {
       const ground = found.toSorted((a, b) => a - b)[found.length >> 1];
       return found.filter((light) => eye.contrast(light, ground) >= 3).length;
     })),
+
+    // How many pixels in and around an element are clearly unlike those in the picture before.
+    changes: asking((selector) => {
+      const { left, top, right, bottom } = the(selector).getBoundingClientRect();
+      const edges = [left - 4, top - 4, right + 4, bottom + 4];
+      const before = eye.earlier(...edges);
+      return eye.lights(...edges).filter((light, index) => eye.contrast(light, before[index]) >= 3).length;
+    }),
+
+    // The marks that are in sight, as they should be seen.
+    meant: asking((selector) => eye.inSight(selector)
+      .map(({ element }) => (element.dataset.stress === "heavy" ? "X" : "x")).join("")),
 
     // The texts that are too faint, apart from those on disabled buttons.
     unreadable: asking((selector) => {
