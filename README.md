@@ -157,6 +157,9 @@ These are only tested.
   which draw all 500, take up to about 0.7 s on a desktop computer, and a removal about 0.3 s.
 - The sheet, the messages and the word list stay on the paper, on screens from 320 px wide. The
   teaching dialogs and their Remove buttons fit that width, even with the longest word.
+- In a high-contrast theme, dark or light, the discs, the empty places, each word's ends, the syllable
+  that's being danced, the divisions and whatever is chosen can all be seen. test/high_contrast.mjs
+  reads the pixels in Chromium's emulation of forced colors. It hasn't been tried on Windows.
 - The notation of routines and tunes is read rightly, and each note has its written pitch.
 - The score reaches the speaker at the right times. test/sound.mjs records the built page playing
   The Kesh, and finds each tap within a millisecond of its pulse, and the melody's pitch on every

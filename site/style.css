@@ -42,6 +42,22 @@ dialog h2 { margin: 0; font-size: 26px }
 .mark[data-stress=heavy] { background: var(--heel) }
 .mark[data-stress=light] { border: 0.2em solid var(--toe); transform: scale(0.62) }
 
+/* A high-contrast theme drops shadows and backgrounds, unless they're in its own colors. It leaves
+   what's chosen as it's styled, so that has to be in the theme's colors too. */
+@media (forced-colors: active) {
+  .mark { --heel: CanvasText }
+
+  button:is([aria-pressed=true], [aria-current=true]):not(.gap) {
+    --faint-ink: HighlightText;
+    background: Highlight !important;
+    color: HighlightText !important;
+
+    .mark { --heel: HighlightText; --toe: HighlightText }
+  }
+
+  button.lit { outline: 3px solid CanvasText }
+}
+
 @media (prefers-reduced-motion: reduce) {
   * { animation: none !important; transition: none !important }
 }

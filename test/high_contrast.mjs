@@ -1,7 +1,7 @@
 #!/usr/bin/env node
 // Looks at the built page's pixels with forced colors, as in a high-contrast theme.
 import assert from "node:assert/strict";
-import { after, test } from "node:test";
+import { after, describe, test } from "node:test";
 import { openBrowser } from "./support/chromium.mjs";
 import { look, scale } from "./support/eye.mjs";
 import { chip, progress, visit } from "./support/visit.mjs";
@@ -9,9 +9,9 @@ import { chip, progress, visit } from "./support/visit.mjs";
 const browser = await openBrowser(process.env.SITE);
 after(() => browser.close());
 
-function show(scheme) {
+function show(scheme, words = "BUT-ter-fly") {
   const media = { "forced-colors": "active", "prefers-color-scheme": scheme, "prefers-reduced-motion": "reduce" };
-  const saved = { taught: { words: ["mc-CAR-thy"] }, progress: progress("kesh", { kesh: "BUT-ter-fly" }) };
+  const saved = { taught: { words: ["BREN-da", "mc-CAR-thy"] }, progress: progress("kesh", { kesh: words }) };
   return visit(browser, { media, saved, scale });
 }
 
@@ -61,6 +61,9 @@ const screens = {
     ],
   },
   "a word that's held up": { typed: ["word", "yellowhammer"], states: [[".picker", "choosing"]] },
+  "a dead end with words waiting": { words: "BUT-ter-fly YOKE eh", states: [] },
+  "a medal": { words: "BUT-ter-fly YES-ter-day YO-del-er RAIN", states: [] },
+  "a removal": { opener: "My words", pressed: ".taught button", states: [] },
   "the alphabet": { opener: "Start over", states: [[".alphabet button:nth-child(2)", "aria-pressed"]] },
   "Dances": { opener: "Dances", states: [["li:nth-child(2) button", "aria-current"]] },
   "Make your own": {
@@ -86,10 +89,10 @@ function turnOver(selector, state) {
   if (!globalThis.turned) delete element.dataset.watched;
 }
 
-for (const scheme of ["dark", "light"]) {
-  for (const [name, { opener, typed, pressed, states }] of Object.entries(screens)) {
-    test(`in a ${scheme} theme, every mark, text and state can be seen on ${name}`, async () => {
-      const page = await show(scheme);
+for (const scheme of ["dark", "light"]) describe(`a ${scheme} theme`, { concurrency: 4 }, () => {
+  for (const [name, { words, opener, typed, pressed, states }] of Object.entries(screens)) {
+    test(`every mark, text and state can be seen on ${name}`, async () => {
+      const page = await show(scheme, words);
       if (opener) await page.press(opener);
       if (typed) await page.type(...typed);
       if (pressed) await page.press(pressed);
@@ -113,4 +116,4 @@ for (const scheme of ["dark", "light"]) {
       await page.close();
     });
   }
-}
+});

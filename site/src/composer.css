@@ -18,3 +18,7 @@
 @media (width < 640px) {
   .bars { grid-template-columns: repeat(var(--pulses), minmax(0, 1fr)) }
 }
+
+@media (forced-colors: active) {
+  .pad.opens-bar { border-left: 4px solid }
+}

@@ -69,3 +69,10 @@
   .alphabet button { flex: 0 0 10.2% }
   .shelf { padding: 6px }
 }
+
+@media (forced-colors: active) {
+  .shelf :global([role=option]) { forced-color-adjust: auto; border: 1px solid CanvasText; background: Canvas; color: CanvasText }
+
+  .shelf :global([role=option]:hover),
+  .choosing .shelf :global([aria-selected=true]) { outline: 3px solid Highlight }
+}

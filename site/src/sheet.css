@@ -111,3 +111,15 @@
   .beat { font-size: 18px }
   .complete::after { top: -3px; right: 1px; font-size: 11px }
 }
+
+/* With no fills, an empty place is a dashed box, and a word is one outline round its syllables. */
+@media (forced-colors: active) {
+  .syllable { border: 1px dashed }
+  .next .syllable { border-width: 3px }
+  .step .laid, .step .matching, .step .clashing { border-width: 2px 0 }
+  .step .laid { border-style: solid }
+  .step .first { border-left-width: 2px }
+  .step .last { border-right-width: 2px }
+  .sounding .beat :global(.mark) { outline: 3px solid Highlight; outline-offset: 1px }
+  .step.sounding .laid { forced-color-adjust: none; background: Highlight; color: HighlightText }
+}

@@ -54,3 +54,11 @@ h3 { margin: 12px 0 8px; padding-top: 12px; border-top: 1px solid var(--rule); f
 /* It stays in sight however far the list is scrolled. A toast would cover a phone's last words. */
 .removal { position: sticky; bottom: 0; margin: 0; overflow-wrap: anywhere }
 .removal:not(:empty) { margin-top: 10px; padding: 8px 12px; border-radius: 9px; background: var(--ink); color: var(--paper) }
+
+/* A gap's own border or focus ring would run through the letters on each side. */
+@media (forced-colors: active) {
+  .gap { --ink: CanvasText; border: 0; outline: none }
+  .gap::after { border-left-width: 1px }
+  .gap:focus-visible::after { outline: 2px solid Highlight; outline-offset: 2px }
+  .taught li, .removal:not(:empty) { border: 1px solid }
+}
