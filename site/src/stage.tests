@@ -1,5 +1,6 @@
-import test_tabs { css, open_tab, wait }
-import ./helpers { SilentSpeaker, enter }
+import test_tabs { BrowserTab, css, open_blank_tab, open_tab, wait }
+import ./helpers { SilentSpeaker, chip, enter }
+import ./sharing { kesh_link }
 import ./speaker { Speaker }
 
 with test_tabs, Speaker = SilentSpeaker {}
@@ -39,4 +40,38 @@ test "a lamp lights for each full bar, and the fiddler plays only in those" {
   expect tab.count(css(".lit")) == 1 and tab.count(css(".fiddler.playing")) == 1
   wait(200ms)
   expect tab.texts(css(".sounding")) == ["GOON"] and tab.count(css(".fiddler.playing")) == 0
+}
+
+fn expect_dancing_in_sight(tab: BrowserTab, window_height: Int) {
+  stage = tab.bounding_box(css(".stage"))
+  expect tab.is_enabled("Stop")
+  expect stage.y.round() >= 0.0 and (stage.y + stage.height).round() <= F64(window_height)
+}
+
+test "on a short phone, the last word brings the stage into sight, and the medal has the focus" {
+  set_time_limit(2m)
+  tab = open_blank_tab()
+  tab.add_touch_screen()
+  tab.resize(375, 553)
+  tab.visit("/")
+  enter(tab, "butterfly yesterday yodeler")
+  tab.tap(chip("RAIN"))
+  for _ in 0..5 {
+    expect_dancing_in_sight(tab, 553)
+    wait(1s)
+  }
+
+  expect tab.is_focused(css(".finale h3", text: "Gold medal"))
+}
+
+test "on a phone that's on its side, Watch it brings the stage into sight" {
+  set_time_limit(2m)
+  tab = open_blank_tab()
+  tab.resize(740, 360)
+  tab.visit(kesh_link)
+  tab.click("Watch it")
+  for _ in 0..5 {
+    expect_dancing_in_sight(tab, 360)
+    wait(1s)
+  }
 }
