@@ -75,3 +75,50 @@ test "on a phone that's on its side, Watch it brings the stage into sight" {
     wait(1s)
   }
 }
+
+type Start = last_word | watch_it | dance_my_words | hear_the_steps
+
+// Eight bars, with one word to each.
+const long_link = "/?dance=jig.{"X-----".repeat(8)}&words=DRUM.MOON.NET.TEA.ARM.MAP.PIG.GOAT"
+
+test "whatever the screen and the start, the stage stays in sight while the sheet follows her" {
+  set_time_limit(5m)
+  (width, height) = each((320, 480), (740, 360), (932, 330))
+  start = each(Start.all)
+  tab = open_blank_tab()
+  tab.resize(width, height)
+  tab.set_frame_rate(4)
+  tab.visit(long_link)
+  if start != :watch_it {
+    tab.click("Try it with my own words")
+    enter(tab, "drum moon net tea arm map pig")
+  }
+
+  match start {
+    :last_word => enter(tab, "goat")
+    :watch_it => tab.click("Watch it")
+    :dance_my_words => tab.click("Dance my words")
+    :hear_the_steps => tab.click("Hear the steps")
+  }
+
+  expect_dancing_in_sight(tab, height)
+  for _ in 0..7 {
+    wait(1200ms)
+    expect_dancing_in_sight(tab, height)
+    (sheet, step) = (tab.bounding_box(css(".sheet")), tab.bounding_box(css(".sounding")))
+    expect sheet.y <= step.y and step.y + step.height <= sheet.y + sheet.height
+  }
+}
+
+test "a player who scrolls away from the dancer isn't pulled back" {
+  set_time_limit(2m)
+  tab = open_blank_tab()
+  tab.resize(740, 360)
+  tab.set_frame_rate(4)
+  tab.visit(long_link)
+  tab.click("Watch it")
+  tab.scroll_by(css(".stage"), 0.0, 1000.0)
+  place = tab.bounding_box(css(".finale"))
+  wait(8s)
+  expect place.y < 360.0 and tab.bounding_box(css(".finale")) == place
+}
