@@ -160,6 +160,7 @@ These are only tested.
 - In a high-contrast theme, dark or light, the discs, the empty places, each word's ends, the syllable
   that's being danced, the divisions and whatever is chosen can all be seen. test/high_contrast.mjs
   reads the pixels in Chromium's emulation of forced colors. It hasn't been tried on Windows.
+- The whole stage is in sight through a dance, in windows down to 330 px high.
 - The notation of routines and tunes is read rightly, and each note has its written pitch.
 - The score reaches the speaker at the right times. test/sound.mjs records the built page playing
   The Kesh, and finds each tap within a millisecond of its pulse, and the melody's pitch on every
@@ -195,6 +196,9 @@ down from memory, some with a new ending.
   before, and within 24 px of it. It does nothing, whatever has come under it and however slow the
   device. Only quick presses on Take back, or on the beats in Make your own, each count. So does
   every key.
+- The last word, Watch it, Dance my words and Hear the steps all scroll the whole stage into sight,
+  even if that leaves the medal below the window. The page then stays where the player puts it, and
+  only the sheet scrolls to follow her. The medal still takes the focus, for a screen reader.
 - A dead end is a warning, so words that fit can still be laid.
 - Gold takes no more words than par, no word twice and no hints. Any two of those win silver, and
   finishing wins bronze. Par is the fewest words that can fill the routine, plus one for every two

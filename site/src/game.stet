@@ -9,7 +9,7 @@ import ./piece { Piece }
 import ./play { Play }
 import ./player
 import ./progress { Attempt, Progress }
-import ./score
+import ./score { Score }
 import ./solver { Solver }
 import ./vocabulary
 import ./word { Word }
@@ -51,6 +51,11 @@ pub live verdict = if @chain.is_complete() {
 
 // The word that the player is considering, which the sheet holds up against the next steps.
 pub var trial: Word? = none
+
+// A show is a dance from the top, and not just the bar that's danced as a word is laid.
+pub var shows_begun = 0
+var is_latest_a_show = false
+pub live is_show_on = @is_latest_a_show and player.performance is not none
 
 var has_reported_unreadable = false
 
@@ -183,16 +188,23 @@ pub fn lay_taught(word: Word) {
 
 fn dance_from_bar(bar: Size) {
   passage = @piece.score(@chain).starting_at(bar * @routine.meter.pulses)
+  @is_latest_a_show = false
   player.perform(passage, @routine, 1)
 }
 
 // A short routine that's finished is danced twice, as it would be on the right foot and the left.
 pub fn dance_words() {
   rounds = if @chain.is_complete() and @routine.bars <= 4 { 2 } else { 1 }
-  player.perform(@piece.score(@chain), @routine, rounds)
+  put_on_show(@piece.score(@chain), rounds)
 }
 
-pub fn show_steps() { player.perform(score.of_steps(@routine), @routine, 1) }
+pub fn show_steps() { put_on_show(score.of_steps(@routine), 1) }
+
+fn put_on_show(danced: Score, rounds: Size) {
+  @shows_begun += 1
+  @is_latest_a_show = true
+  player.perform(danced, @routine, rounds)
+}
 
 pub fn refuse(text: Str) { @remark = Remark { text, is_refusal: true } }
 

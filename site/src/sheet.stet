@@ -1,4 +1,5 @@
 // The routine, written out in bars, with a place under each step for its syllable.
+import browser
 import ./game
 import ./marks { Mark, capital }
 import ./player
@@ -17,8 +18,14 @@ pub view Sheet() {
     restart on @bar_in_use, game.piece
 
     bar = @bar_in_use else return
-    Window.scroll_into_view("bar-{bar + 1}")
-    Window.scroll_into_view("bar-{bar}")
+    await next_draw()
+    page_top = window.scroll_y
+    for id in ["bar-{bar + 1}", "bar-{bar}"] {
+      document.get_element_by_id(id)?.scroll_into_view(block: :nearest)
+    }
+
+    // That may have scrolled the page too, and the dancer out of sight.
+    if game.is_show_on and window.scroll_y != page_top { window.scroll_to(window.scroll_x, page_top) }
   }
 
   <ol

@@ -2,6 +2,8 @@
   position: relative;
   flex: 1;
   min-height: 0;
+  max-height: calc(100dvh - 16px);
+  scroll-margin: 8px;
   overflow: hidden;
   border-radius: 16px;
 }

@@ -11,7 +11,14 @@ live pose = if player.performance is some(performance) {
 }
 
 pub view Stage() {
-  <div class="stage">
+  // This comes after the medal has taken the focus, which may have scrolled the stage away.
+  task come_into_sight {
+    restart on game.shows_begun
+
+    if game.shows_begun > 0 { Window.scroll_into_view("stage") }
+  }
+
+  <div id="stage" class="stage">
     <svg
       viewBox="-170 -480 340 540"
       preserveAspectRatio="xMidYMax meet"

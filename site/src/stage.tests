@@ -98,7 +98,12 @@ test "whatever the screen and the start, the stage stays in sight while the shee
     :last_word => enter(tab, "goat")
     :watch_it => tab.click("Watch it")
     :dance_my_words => tab.click("Dance my words")
-    :hear_the_steps => tab.click("Hear the steps")
+    :hear_the_steps => {
+      // This one interrupts a dance, so the sheet goes back to the free step before it begins.
+      tab.click("Dance my words")
+      wait(1s)
+      tab.click("Hear the steps")
+    }
   }
 
   expect_dancing_in_sight(tab, height)
