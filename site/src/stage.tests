@@ -42,6 +42,19 @@ test "a lamp lights for each full bar, and the fiddler plays only in those" {
   expect tab.texts(css(".sounding")) == ["GOON"] and tab.count(css(".fiddler.playing")) == 0
 }
 
+test "the fiddler has the end of his bow in his hand, at rest and all through a stroke" {
+  set_time_limit(2m)
+  tab = open_tab(kesh_link)
+  for moment in 0..8 {
+    (hand, bow) = (tab.bounding_box(css(".fiddler .hand")), tab.bounding_box(css(".bow")))
+    expect hand.x <= bow.x <= hand.x + hand.width
+    expect hand.y <= bow.y + bow.height <= hand.y + hand.height
+    expect tab.count(css(".fiddler.playing")) == min(moment, 1)
+    if moment == 0 { tab.click("Watch it") }
+    wait(170ms)
+  }
+}
+
 fn expect_dancing_in_sight(tab: BrowserTab, window_height: Int) {
   stage = tab.bounding_box(css(".stage"))
   expect tab.is_enabled("Stop")
