@@ -169,7 +169,8 @@ These are only tested.
   nothing about a real device's delays or dropouts.
 - The instruments are in tune, and a heel sounds louder and deeper than a toe. The sound has been
   measured, but nobody has listened to it yet.
-- The right end of a shoe meets the floor as each tap sounds, and the shoulders never move.
+- The right end of a shoe meets the floor as each tap sounds, and the shoulders never move. The
+  fiddler holds his bow.
 - Every built-in dance can be finished, and can win gold.
 - Medals are awarded, and homemade routines work, as they're described here.
 

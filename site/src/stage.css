@@ -23,9 +23,11 @@ svg { position: absolute; width: 100%; height: 100% }
 
 .fiddler { fill: #3d1a19; opacity: 0.55; transition: opacity 0.3s }
 .fiddler.playing { opacity: 1 }
-.limbs, .stool, .bow { fill: none; stroke: #3d1a19; stroke-linecap: round; stroke-linejoin: round }
+.limbs, .stool, .bow, .bow-arm { fill: none; stroke: #3d1a19; stroke-linecap: round; stroke-linejoin: round }
 .limbs { stroke-width: 11 }
 .stool { stroke-width: 4 }
+.bow-arm { stroke: #6b3028; stroke-width: 9 }
+.hand { fill: #d9a273 }
 .bow { stroke: #fbe6bb; stroke-width: 1.8 }
 .fiddle { fill: #7d2c0d }
 .fiddler text { fill: #fff3c2; font-size: 24px }

@@ -82,10 +82,19 @@ view Fiddler() {
       <path d="M 0 0 q 1 -9 9 -7 q 4 4 7 0 q 8 0 8 5 h 20 v 4 h -20 q 0 5 -8 5 q -3 -4 -7 0 q -8 2 -9 -7 Z"/>
     </g>
     if @bow is some(stroke) {
-      <path class="bow" d="M {-4.0 + 6.0 * stroke} {-84.0 - 9.0 * stroke} l 36 -54"/>
+      <BowArm x={-4.0 + 6.0 * stroke} y={-84.0 - 9.0 * stroke} tilt={-56}/>
       <text x="22" y={-150.0 - 6.0 * stroke}>"♫"</text>
     } else {
-      <path class="bow" d="M -6 -64 l 58 -8"/>
+      <BowArm x={16.0} y={-64.0} tilt={-14}/>
     }
+  </g>
+}
+
+// The hand is at x and y, and the bow goes wherever it does.
+view BowArm(x: F64, y: F64, tilt: Int) {
+  <path class="bow-arm" d="M -12 -102 L -16 -74 L {x} {y}"/>
+  <g transform="translate({x} {y})">
+    <path class="bow" d="M 0 0 h 65" transform="rotate({tilt})"/>
+    <circle class="hand" r="5.5"/>
   </g>
 }
