@@ -16,7 +16,7 @@ import ./word { Word }
 import ./word_list
 
 // Something that's said about the last move, until the next.
-pub data Remark { text: Text, is_refusal: Bool = false, hinted: Word? = none }
+pub data Remark { text: Text, is_refusal: Bool = false, hinted: Word? = none, taught: Word? = none }
 
 const first_piece = Piece.listed(:kesh)
 
@@ -114,7 +114,7 @@ pub fn teach(word: Word) -> Bool {
   was_waiting = @play.waiting().has(word)
   vocabulary.add(word)
   relist()
-  if @play.waiting().has(word) { @remark = Remark { text: advice.taught(word) } }
+  if @play.waiting().has(word) { @remark = Remark { text: advice.taught(word), taught: word } }
   was_waiting
 }
 
@@ -123,13 +123,14 @@ pub fn remove(word: Word) {
   relist()
 }
 
-// Takes up a change to the player's taught words, after which a refusal or a hint may be untrue.
+// Takes up a change to the player's taught words, after which a remark may be untrue.
 pub fn relist() {
   relisted = @play.relisted(vocabulary.mine)
   if relisted.chain != @chain { return show(relisted) }
   @play = relisted
   if @remark?.is_refusal == true { @remark = none }
   if @remark?.hinted is some(word) and not leads_on(word) { @remark = none }
+  if @remark?.taught is some(word) and not @list.has(word) { @remark = none }
 }
 
 // Whether this is a listed word that can come next, and the dance can be finished from there.

@@ -254,6 +254,9 @@ test "Teach it lays no word that's waiting further on, which would give up the o
   remove_words(tab, "KEN-ne-dy RUTH")
   teach_it(tab, "RUTH")
   expect laid(tab) == "" and prompt(tab) == "RUTH is now in My words." and my_words(tab) == "RUTH"
+  remove_words(tab, "RUTH")
+  expect prompt(tab) == ""
+  teach_it(tab, "RUTH")
   teach_it(tab, "KEN-ne-dy")
   expect laid(tab) == "KEN ne dy YES ter day YO del er RUTH"
 }
