@@ -12,7 +12,7 @@ steps are kept in the browser.
 
     stet run --watch      # serves it at http://127.0.0.1:8080
     stet test             # runs the tests, a few of which need Chromium
-    stet test --scripts   # also checks the built page's sound and speed
+    stet test --scripts   # also checks the built page's sound, speed, double presses and contrast
     stet prove            # proves the claims
     stet release          # writes the site to site/dist
 
@@ -226,6 +226,9 @@ down from memory, some with a new ending.
 - A homemade routine needn't be able to win gold. A long run of light steps, with no heavy one, can't
   be filled without a repeat.
 - A homemade routine has no name, and no way to be removed, for now.
+- A long syllable shrinks to fit its step, and on a narrow screen it can be very small.
+- The word list doesn't speak its beats. A screen reader gets only a word's capitals and hyphens.
+- One damaged taught word sets them all aside. The dances that used them wait until they're taught again.
 - Saves needn't outlast a killed browser, which can lose the last minute of them. Two tabs that save
   within a few milliseconds can lose one move, one taught word or one removal.
 
