@@ -25,7 +25,9 @@ pub view Sheet() {
     }
 
     // That may have scrolled the page too, and the dancer out of sight.
-    if game.is_show_on and window.scroll_y != page_top { window.scroll_to(window.scroll_x, page_top) }
+    if game.is_show_on and window.scroll_y != page_top {
+      window.scroll_to(window.scroll_x, page_top)
+    }
   }
 
   <ol
