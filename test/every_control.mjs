@@ -52,7 +52,7 @@ function outcome() {
 }
 
 for (const [name, screen] of Object.entries(screens)) {
-  test(`on ${name}, the second half of a double press changes nothing, however late it comes`, { concurrency: 4 }, async (t) => {
+  test(`on ${name}, the second half of a double press changes nothing, however late it comes`, { concurrency: 6 }, async (t) => {
     const survey = await show(screen);
     const labels = await survey.run(numberControls, screen.within);
     await survey.close();

@@ -12,7 +12,7 @@ after(() => browser.close());
 function show(scheme, words = "BUT-ter-fly") {
   const media = { "forced-colors": "active", "prefers-color-scheme": scheme, "prefers-reduced-motion": "reduce" };
   const saved = { taught: { words: ["BREN-da", "mc-CAR-thy"] }, progress: progress("kesh", { kesh: words }) };
-  return visit(browser, { media, saved, scale });
+  return visit(browser, { media, saved, scale, size: [1000, 620] });
 }
 
 for (const scheme of ["dark", "light"]) {
@@ -99,8 +99,9 @@ for (const scheme of ["dark", "light"]) describe(`a ${scheme} theme`, { concurre
 
       async function expectClear() {
         const eye = await look(page);
-        assert.match(await eye.meant(".mark"), /X.*x/);
-        assert.equal(await eye.marks(".mark"), await eye.meant(".mark"));
+        const meant = await eye.meant(".mark");
+        assert.match(meant, /X.*x/);
+        assert.equal(await eye.marks(".mark"), meant);
         assert.deepEqual(await eye.unreadable("body"), []);
         return eye;
       }

@@ -120,6 +120,6 @@
   .step .laid { border-style: solid }
   .step .first { border-left-width: 2px }
   .step .last { border-right-width: 2px }
-  .sounding .beat :global(.mark) { outline: 3px solid Highlight; outline-offset: 1px }
+  .sounding .beat :global(.mark) { outline: 2px solid Highlight; outline-offset: 1px }
   .step.sounding .laid { forced-color-adjust: none; background: Highlight; color: HighlightText }
 }

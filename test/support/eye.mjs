@@ -38,7 +38,7 @@ async function develop(png, scale) {
 // The answers are about the latest picture that was taken of this page.
 export async function look(page) {
   await page.drawn();
-  await page.run(develop, (await page.ask("Page.captureScreenshot")).data, scale);
+  await page.run(develop, (await page.ask("Page.captureScreenshot", { optimizeForSpeed: true })).data, scale);
   const asking = (question) => (selector) => page.run(question, selector);
 
   return {
