@@ -227,6 +227,7 @@ down from memory, some with a new ending.
   be filled without a repeat.
 - A homemade routine has no name, and no way to be removed, for now.
 - A long syllable shrinks to fit its step, and on a narrow screen it can be very small.
+- If Take back moves from under a quick second tap, as it can on a narrow phone, that tap may do nothing.
 - The word list doesn't speak its beats. A screen reader gets only a word's capitals and hyphens.
 - One damaged taught word sets them all aside. The dances that used them wait until they're taught again.
 - Saves needn't outlast a killed browser, which can lose the last minute of them. Two tabs that save
