@@ -56,6 +56,17 @@ test("a double click lays a word once, but a later click and quick ones on Take 
   assert.deepEqual(laid, ["BUT ter fly YES ter day", "BUT ter fly YES ter day YES ter day", "BUT ter fly"]);
 });
 
+for (const [gap, pixels, isDouble] of [[450, 0, true], [550, 0, false], [200, 20, true], [200, 28, false]]) {
+  test(`two clicks on Mute, ${gap} ms and ${pixels} px apart, count ${isDouble ? "once" : "twice"}`, async () => {
+    const page = await visit(browser, { saved: { settings: { is_muted: false } } });
+    const { x, y } = await page.middleOf("Mute");
+    await page.pressAt([{ x: x - pixels / 2, y }, { x: x + pixels / 2, y }], { gap });
+    const isMuted = await page.run(() => the("Mute").ariaPressed === "true");
+    await page.close();
+    assert.equal(isMuted, isDouble);
+  });
+}
+
 test("a double tap neither closes the dialog that it opens, nor goes through one that it closes", async () => {
   const page = await visit(browser, { size: [740, 800], isTouch: true, saved: { progress: butterfly } });
   const dialogs = () => page.run(() => all("dialog").length);

@@ -1,10 +1,10 @@
-import test_tabs { css, open_tab, wait }
+import test_tabs { css, open_blank_tab, open_tab, wait }
 import ./cues { Cue }
 import ./helpers { SilentSpeaker, enter }
 
 with test_tabs, Speaker = SilentSpeaker {}
 
-fn last_played() -> List<Cue> { Speaker.play.calls.last()?.args.cues else [] }
+pub fn last_played() -> List<Cue> { Speaker.play.calls.last()?.args.cues else [] }
 
 // The taps that were last played, with X for a heel and x for a toe.
 pub fn taps() -> Text {
@@ -108,6 +108,18 @@ test "the pace and the muting outlast a reload" {
   expect tab.attribute("Lively", "aria-pressed") == "true"
   tab.click("Hear the steps")
   expect Speaker.play.calls.size == 1 and last_played() == []
+}
+
+test "a pace and muting that can't be read go back to the usual ones, with no warning" {
+  tab = open_blank_tab()
+  tab.store(:local, "settings", each("[", `{"pace":"frantic","is_muted":true}`))
+  tab.visit("/")
+  expect tab.attribute("Steady", "aria-pressed") == "true"
+  expect tab.attribute("Mute", "aria-pressed") == "false"
+  expect tab.count(css(".toast, [role=alert]")) == 0
+  tab.click("Lively")
+  tab.reload()
+  expect tab.attribute("Lively", "aria-pressed") == "true"
 }
 
 test "eight bars are danced only once" {

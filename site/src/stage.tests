@@ -1,5 +1,5 @@
 import test_tabs { BrowserTab, css, open_blank_tab, open_tab, wait }
-import ./helpers { SilentSpeaker, chip, enter }
+import ./helpers { SilentSpeaker, chip, enter, laid }
 import ./sharing { kesh_link }
 import ./speaker { Speaker }
 
@@ -75,6 +75,25 @@ test "on a short phone, the last word brings the stage into sight, and the medal
   }
 
   expect tab.is_focused(css(".finale h3", text: "Gold medal"))
+}
+
+test "on a short phone, a word that isn't the last leaves the page where it was scrolled to" {
+  set_time_limit(2m)
+  tab = open_blank_tab()
+  tab.add_touch_screen()
+  tab.resize(375, 553)
+  tab.visit("/")
+  enter(tab, "butterfly")
+  wait(2s)
+  tab.scroll_by(css(".heading"), 0.0, 1000.0)
+  while tab.bounding_box(chip("YES-ter-day")).y > 480.0 { tab.scroll_by(css(".shelf"), 0.0, 40.0) }
+  stage = tab.bounding_box(css(".stage"))
+  expect stage.y < 0.0
+  tab.tap(chip("YES-ter-day"))
+  for _ in 0..3 {
+    expect laid(tab) == "BUT ter fly YES ter day" and tab.bounding_box(css(".stage")) == stage
+    wait(1s)
+  }
 }
 
 test "on a phone that's on its side, Watch it brings the stage into sight" {

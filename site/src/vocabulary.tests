@@ -8,6 +8,7 @@ import ./helpers {
   remove_words, teach, waiting,
 }
 import ./lexicon { invented }
+import ./player { last_played, taps }
 import ./sharing { kesh_link }
 import ./solver { Solver }
 import ./speaker { Speaker }
@@ -276,6 +277,81 @@ test "a word that's laid, even by Teach it, or Take back or Start over gives up 
   }
 }
 
+test "Go back gives up the waiting words too" {
+  set_time_limit(2m)
+  tab = open_tab("/")
+  teach(tab, "eh")
+  enter(tab, "butterfly yoke eh horizon")
+  expect laid(tab) == "BUT ter fly YOKE eh ho RI zon"
+  remove_words(tab, "eh")
+  expect laid(tab) == "BUT ter fly YOKE" and tab.is_visible(css(".dead-end"))
+  expect waiting(tab) == stops_before("eh")
+  tab.click("Go back 1 word")
+  expect waiting(tab) == ""
+  teach(tab, "eh")
+  tab.reload()
+  expect laid(tab) == "BUT ter fly"
+}
+
+test "another marking of a removed word gives up the waiting words only if it's laid" {
+  set_time_limit(2m)
+  (marked, fits) = each(("ken-NE-dy", false), ("KENN-edy", true))
+  tab = open_tab("/")
+  teach(tab, "KEN-ne-dy")
+  enter(tab, "kennedy yesterday")
+  remove_words(tab, "KEN-ne-dy")
+  teach_it(tab, marked)
+  if fits {
+    expect laid(tab) == "KENN edy" and waiting(tab) == ""
+  } else {
+    expect laid(tab) == "" and waiting(tab) == stops_before("KEN-ne-dy")
+    expect prompt(tab)
+      == "ken-NE-dy doesn’t fit: “ken” is unstressed, but its step is heavy. It’s kept in My words."
+  }
+
+  expect my_words(tab) == marked
+  teach(tab, "KEN-ne-dy")
+  expect my_words(tab) == "{marked} KEN-ne-dy"
+  expect laid(tab) == if fits { "KENN edy" } else { "KEN ne dy YES ter day" }
+}
+
+test "waiting words aren't counted, lit or danced, and coming back starts no dance" {
+  set_time_limit(2m)
+  tab = open_tab("/")
+  teach(tab, "YAR-bor-ough")
+  enter(tab, "butterfly yarborough holiday yoke")
+  remove_words(tab, "YAR-bor-ough")
+  expect tab.texts(css(".tally")) == ["1 word · par 4"] and tab.count(css(".lamp.lit")) == 0
+  tab.click("Dance my words")
+  expect taps() == "Xxx" and last_played().size == 3 and tab.is_enabled("Stop")
+  teach(tab, "YAR-bor-ough")
+  expect tab.texts(css(".tally, .finale h3")) == ["4 words · par 4", "Silver medal"]
+  expect tab.count(css(".lamp.lit")) == 2 and tab.is_disabled("Stop")
+}
+
+test "a homemade routine's words wait like any others, and Make your own counts only listed ones" {
+  set_time_limit(2m)
+  tab = open_tab("/")
+  teach(tab, "A-la-la-A-la-la")
+  tab.click("Make your own")
+  expect tab.is_visible("These steps can be filled in as few as 2 words.")
+  tab.click("Fill it with words")
+  expect tab.texts(css(".tally")) == ["0 words · par 4"]
+  enter(tab, "alalaalala alalaalala")
+  expect tab.is_visible("Silver medal") and tab.texts(css(".finale button")) == ["Copy a link"]
+
+  tab.click("My words")
+  tab.click(remove_button("A-la-la-A-la-la"))
+  expect tab.has_text(css(".removal"), "It was laid in 1 dance, which now stops before it.")
+  tab.click("Close")
+  expect laid(tab) == "" and tab.is_disabled("Take back") and tab.is_enabled("Start over")
+  tab.click("Make your own")
+  expect tab.is_visible("These steps can be filled in as few as 3 words.")
+  tab.click("Close")
+  teach(tab, "A-la-la-A-la-la")
+  expect laid(tab) == "A la la A la la A la la A la la"
+}
+
 test "words that an earlier version left after a removed one are waiting too" {
   tab = open_blank_tab()
   tab.store(:local, "progress", `{"attempts":{"kesh":{"words":["RUTH","his"]}},"nudges":3}`)
@@ -388,6 +464,20 @@ test "taught words that can't be read are set aside, and the player is told on t
   expect tab.stored(:local, "taught.unread") == damaged
   tab.reload()
   expect tab.count(css(".toast")) == 0
+}
+
+test "if progress and taught words are both damaged, each is set aside with its own warning" {
+  tab = open_blank_tab()
+  tab.store(:local, "progress", "damaged progress")
+  tab.store(:local, "taught", "damaged words")
+  tab.visit("/")
+  expect tab.count(css(".toast")) == 2 and tab.is_visible(afresh)
+  expect tab.is_visible("Your saved progress couldn’t be read, so you’re starting afresh.")
+  expect tab.stored(:local, "progress.unread") == "damaged progress"
+  expect tab.stored(:local, "taught.unread") == "damaged words"
+  enter(tab, "otter")
+  tab.reload()
+  expect laid(tab) == "OT ter" and tab.count(css(".toast")) == 0
 }
 
 test "a tab that had read them before they were damaged goes on from what it had, and says so" {
