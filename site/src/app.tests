@@ -1,12 +1,12 @@
-import json
 import random
 import test_tabs { BrowserTab, css, open_blank_tab, open_tab }
-import ./helpers { SilentSpeaker, choose, enter, my_words, remove_button, teach }
+import ./helpers {
+  SilentSpeaker, choose, enter, kesh_link, my_words, remove_button, saved_progress, store_taught,
+  teach,
+}
 import ./lexicon { invented }
 import ./picker
-import ./sharing { kesh_link }
 import ./speaker { Speaker }
-import ./vocabulary { store_taught }
 
 with test_tabs, Speaker = SilentSpeaker {}
 
@@ -88,8 +88,7 @@ test "the notice of waiting words stays on the paper, even above a dead end and 
   set_time_limit(5m)
   missing = each("eh", "ewwwwwwwww-wwwwwwwwww" + "-WWWWWWWWWW-wwwwwwwwww-wwwwwwwwww-WWWWWWWWWW")
   tab = open_blank_tab()
-  words = json.encode(["BUT-ter-fly", "YOKE", missing].map(it => Text(it)))
-  tab.store(:local, "progress", `{"attempts":{"kesh":{"words":` + words + "}}}")
+  tab.store(:local, "progress", saved_progress("kesh", "BUT-ter-fly YOKE {missing}"))
   tab.visit("/")
   enter(tab, "W".repeat(picker.longest_typing))
   expect tab.count(css(".waiting:not(:empty), .dead-end, .refusal")) == 3

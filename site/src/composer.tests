@@ -1,6 +1,5 @@
 import test_tabs { BrowserTab, css, open_tab, wait }
-import ./helpers { SilentSpeaker, choose, enter, laid }
-import ./sheet { steps_in }
+import ./helpers { SilentSpeaker, choose, enter, laid, steps_in }
 import ./speaker { Speaker }
 
 with test_tabs, Speaker = SilentSpeaker {}

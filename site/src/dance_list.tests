@@ -1,6 +1,5 @@
 import test_tabs { BrowserTab, css, open_blank_tab, open_tab, role }
-import ./helpers { SilentSpeaker, choose, enter, laid }
-import ./sheet { steps_in }
+import ./helpers { SilentSpeaker, choose, enter, laid, saved_progress, steps_in }
 import ./speaker { Speaker }
 
 with test_tabs, Speaker = SilentSpeaker {}
@@ -64,11 +63,7 @@ test "two tabs on different dances keep each other's words" {
 
 test "saved words that break the rules are dropped" {
   tab = open_blank_tab()
-  tab.store(
-    :local,
-    "progress",
-    `{"current":"gone","attempts":{"kesh":{"words":["OT-ter","RAB-bit"]}}}`,
-  )
+  tab.store(:local, "progress", saved_progress("kesh", "OT-ter RAB-bit", current: "gone"))
   tab.visit("/")
   expect title(tab) == "The Kesh, Jig · 2 bars" and laid(tab) == "OT ter"
 }

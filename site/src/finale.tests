@@ -1,7 +1,6 @@
-import json
 import test_tabs { css, open_blank_tab, open_tab }
 import ./dances { Dance }
-import ./helpers { SilentSpeaker, choose, enter, laid, marked_on_sheet, teach }
+import ./helpers { SilentSpeaker, choose, enter, laid, marked_on_sheet, saved_progress, teach }
 import ./speaker { Speaker }
 
 with test_tabs, Speaker = SilentSpeaker {}
@@ -53,13 +52,8 @@ test "each dance's par is what it has always been" {
 test "a homemade routine that was saved with gold, at par, still opens with gold" {
   key = "jig.XxXxXXXXXxXxXxxXXxxX----"
   words = "AC-ro-BAT-ic CAKE EACH HOME-MADE EA-sy-GO-ing GAL-ax-y YACHT TA-ble-cloth HAD"
-  attempt = `{"best":"gold","words":` + json.encode(words.words().list().map(it => Text(it))) + "}"
   tab = open_blank_tab()
-  tab.store(
-    :local,
-    "progress",
-    `{"current":"` + key + `","attempts":{"` + key + `":` + attempt + "}}",
-  )
+  tab.store(:local, "progress", saved_progress(key, words, best: "gold", current: key))
   tab.visit("/")
   expect tab.texts(css(".tally, .finale h3")) == ["9 words · par 9", "Gold medal"]
 }

@@ -1,7 +1,6 @@
 import random
 import test_tabs { css, open_blank_tab, open_tab, wait }
-import ./helpers { SilentSpeaker, choose, enter, laid, prompt }
-import ./sharing { kesh_link }
+import ./helpers { SilentSpeaker, choose, enter, kesh_link, laid, prompt, saved_progress }
 import ./speaker { Speaker }
 
 with test_tabs, Speaker = SilentSpeaker {}
@@ -139,7 +138,7 @@ test "Undo doesn't replace another tab's words, even before this tab has heard o
   tab = open_tab("/")
   enter(tab, "otter record")
   tab.click("Start over")
-  tab.store(:local, "progress", `{"attempts":{"kesh":{"words":["OAK"]}}}`, is_heard: false)
+  tab.store(:local, "progress", saved_progress("kesh", "OAK"), is_heard: false)
   tab.click("Undo")
   tab.reload()
   expect laid(tab) == "OAK"
@@ -230,12 +229,11 @@ type Arrival = plain_visit | by_link | by_broken_link | from_other_tab | unheard
 
 test "however it's found, progress is set aside just if it's unreadable, and the player is told once" {
   set_time_limit(3m)
-  (text, is_unreadable) = each(
-    (`{"attempts":{"kesh":{"words":["OT-ter"],"best":"gold"}}}`, false),
-    (`{"attempts":{"kesh":{"words":["OT-ter"],"be`, true),
-    (`{"attempts":{"spear":{"words":7}}}`, true),
-  )
-
+  good = saved_progress("kesh", "OT-ter", best: "gold")
+  cut_short = good.first_bytes(good.size - 13)
+  mistyped = saved_progress("spear", "").replace("[]", "7")
+  text = each(good, cut_short, mistyped)
+  is_unreadable = text != good
   arrival = each(Arrival.all)
   tab = open_blank_tab()
   was_open = arrival is :from_other_tab | :unheard

@@ -1,3 +1,4 @@
+import ./helpers { texts }
 import ./lexicon { lexicon_of }
 import ./routine { jig }
 import ./word { word }
@@ -5,8 +6,6 @@ import ./word { word }
 pub fn short_list(taught: Str = "") -> Lexicon {
   lexicon_of("DOOR EV-er-y EV-ery OT-ter RAB-bit REC-ord re-CORD", taught: taught)
 }
-
-fn texts(words: Str) -> List<Text> { words.words().list().map(marked => Text(marked)) }
 
 pub fn own_play(notation: Str, words: Str = "") -> Play {
   Play.resumed(short_list(), :homemade(jig(notation)), Attempt { words: texts(words) })

@@ -1,21 +1,8 @@
 import test_tabs { css, open_blank_tab, open_tab, wait }
 import ./cues { Cue }
-import ./helpers { SilentSpeaker, enter }
+import ./helpers { SilentSpeaker, enter, last_played, taps }
 
 with test_tabs, Speaker = SilentSpeaker {}
-
-pub fn last_played() -> List<Cue> { Speaker.play.calls.last()?.args.cues else [] }
-
-// The taps that were last played, with X for a heel and x for a toe.
-pub fn taps() -> Text {
-  signs = last_played().filter_map(cue => match cue.sound {
-    :tap(:heel) => some("X")
-    :tap(:toe) => some("x")
-    :note(_, _, _) => none
-  })
-
-  signs.join("")
-}
 
 fn melody() -> List<Int> {
   last_played()

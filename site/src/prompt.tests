@@ -1,4 +1,3 @@
-import json
 import test_tabs { css, open_tab, role }
 import ./chain { Chain }
 import ./dances { Dance }
@@ -6,7 +5,7 @@ import ./solver { Solver }
 import ./speaker { Speaker }
 import ./word { Word }
 import ./word_list
-import ./helpers { SilentSpeaker, choose, enter, laid, prompt, teach }
+import ./helpers { SilentSpeaker, choose, enter, laid, prompt, saved_progress, teach }
 
 with test_tabs, Speaker = SilentSpeaker {}
 
@@ -106,8 +105,7 @@ test "wherever a hinted word fits in both ways, Enter lays the one that leads on
     for chain in every_position(Chain(solver.steps), list) {
       hinted = solver.finish(chain)?.first() else continue
       if list.count(way => way.spelling == hinted.spelling and chain.accepts(way)) < 2 { continue }
-      words = json.encode(chain.marked_words())
-      tab.store(:local, "progress", `{"attempts":{"` + dance.name + `":{"words":` + words + "}}}")
+      tab.store(:local, "progress", saved_progress(dance.name, chain.marked_words().join(" ")))
       tab.click("Hint")
       tab.press("enter")
       expected = (chain.marked_words() + [hinted.marked()]).join(" ").replace("-", " ")

@@ -1,13 +1,12 @@
 import test_tabs { css, open_tab, wait }
 import ./helpers {
-  SilentSpeaker, enter, laid, marked_on_sheet, my_words, prompt, remove_words, teach,
+  SilentSpeaker, enter, kesh_link, laid, marked_on_sheet, my_words, prompt, remove_words, taps,
+  teach,
 }
-import ./player { taps }
 import ./speaker { Speaker }
 
 with test_tabs, Speaker = SilentSpeaker {}
 
-pub const kesh_link = "/?dance=kesh&words=BUT-ter-fly.YES-ter-day.YO-del-er.RAIN"
 const ruth_words = "words=BUT-ter-fly.YES-ter-day.YO-del-er.RUTH"
 
 test "a finished dance's link carries its words" {

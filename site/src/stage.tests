@@ -1,6 +1,5 @@
 import test_tabs { BrowserTab, css, open_blank_tab, open_tab, wait }
-import ./helpers { SilentSpeaker, chip, enter, laid }
-import ./sharing { kesh_link }
+import ./helpers { SilentSpeaker, chip, enter, kesh_link, laid }
 import ./speaker { Speaker }
 
 with test_tabs, Speaker = SilentSpeaker {}

@@ -1,9 +1,8 @@
 import test_tabs { BrowserTab, css, open_tab, wait }
 import ./helpers {
   SilentSpeaker, chip, enter, laid, listed_as_taught, mark, marked_on_sheet, my_words, prompt,
-  remove_button, remove_words, teach,
+  remove_button, remove_words, taps, teach,
 }
-import ./player { taps }
 import ./speaker { Speaker }
 
 with test_tabs, Speaker = SilentSpeaker {}

@@ -1,25 +1,18 @@
-import json
 import random
 import test_tabs { BrowserTab, css, open_blank_tab, open_tab, wait }
 import ./chain { Chain, chain_of }
 import ./dances { Dance }
 import ./helpers {
-  SilentSpeaker, choose, enter, laid, listed_as_taught, mark, my_words, prompt, remove_button,
-  remove_words, teach, waiting,
+  SilentSpeaker, choose, enter, kesh_link, laid, last_played, listed_as_taught, mark, my_words,
+  prompt, remove_button, remove_words, saved_progress, stops_before, store_taught, taps, teach,
+  teach_it, texts, waiting,
 }
 import ./lexicon { invented }
-import ./player { last_played, taps }
-import ./sharing { kesh_link }
 import ./solver { Solver }
 import ./speaker { Speaker }
 import ./word { word }
 
 with test_tabs, Speaker = SilentSpeaker {}
-
-// Saves these words as if another tab had taught them.
-pub fn store_taught(tab: BrowserTab, words: [Text], is_heard: Bool = true) {
-  tab.store(:local, "taught", json.encode(Taught { words }), is_heard: is_heard)
-}
 
 test "two tabs share what they teach, and teaching doesn't end the offer of Undo" {
   (first, second) = (open_tab("/"), open_tab("/"))
@@ -56,7 +49,7 @@ test "teaching neither loses nor repeats a word that this tab hasn't yet heard o
 test "another tab's dance isn't cut short at a word that this tab hasn't yet heard of" {
   tab = open_tab("/")
   store_taught(tab, ["BREN-dan"], is_heard: false)
-  tab.store(:local, "progress", `{"attempts":{"kesh":{"words":["BREN-dan"]}}}`)
+  tab.store(:local, "progress", saved_progress("kesh", "BREN-dan"))
   expect laid(tab) == "BREN dan"
 }
 
@@ -86,7 +79,7 @@ test "removing undoes nothing that this tab hasn't yet heard of" {
   tab = open_tab("/")
   teach(tab, "BREN-dan RUTH")
   tab.click("My words")
-  store_taught(tab, "{left} {each("", "RUTH")}".words().list().map(it => Text(it)), is_heard: false)
+  store_taught(tab, texts("{left} {each("", "RUTH")}"), is_heard: false)
   tab.click(remove_button("RUTH"))
   expect listed_as_taught(tab) == left and tab.is_visible("RUTH was removed from My words.")
   tab.reload()
@@ -106,12 +99,6 @@ test "a tab that hasn't yet heard of a removal doesn't bring the word back" {
 }
 
 const before_ruth = "BUT ter fly YES ter day YO del er"
-
-fn stops_before(marked: Str) -> Text {
-  "This dance stops before {marked}, which is no longer in My words. "
-    + "Teaching it again brings the waiting words back. "
-    + "Laying another word, taking one back or starting over gives them up."
-}
 
 test "a dance stops before a removed word, says so in every tab, and keeps its medal" {
   set_time_limit(2m)
@@ -174,14 +161,6 @@ test "when one tab gets back a word that was removed and taught again, the other
 
 const kennedy_dance = "KEN ne dy YES ter day YO del er RAIN"
 const yarborough_dance = "BUT ter fly YAR bor ough HOL i day YOKE"
-
-// Types a word, and teaches it by Teach it.
-fn teach_it(tab: BrowserTab, marked: Str) {
-  enter(tab, marked.replace("-", "").lower_ascii())
-  tab.click("Teach it")
-  mark(tab, marked)
-  tab.click("Keep it")
-}
 
 test "Teach it brings back the words that waited for a removed one, and lays nothing more" {
   set_time_limit(2m)
@@ -354,6 +333,8 @@ test "a homemade routine's words wait like any others, and Make your own counts 
 
 test "words that an earlier version left after a removed one are waiting too" {
   tab = open_blank_tab()
+
+  // This is just as that version wrote it, with a field that's gone.
   tab.store(:local, "progress", `{"attempts":{"kesh":{"words":["RUTH","his"]}},"nudges":3}`)
   tab.visit("/")
   tab.click("Hint")
