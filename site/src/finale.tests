@@ -1,6 +1,10 @@
 import test_tabs { css, open_blank_tab, open_tab }
 import ./dances { Dance }
-import ./helpers { SilentSpeaker, choose, enter, laid, marked_on_sheet, saved_progress, teach }
+import ./helpers {
+  SilentSpeaker, choose, enter, laid, marked_on_sheet, remove_words, saved_progress, store_taught,
+  teach, texts,
+}
+import ./lexicon { invented }
 import ./speaker { Speaker }
 
 with test_tabs, Speaker = SilentSpeaker {}
@@ -39,13 +43,30 @@ test "a hint still counts after its word is taken back, but not after starting o
   expect tab.texts(css(".finale h3")) == [medal]
 }
 
-test "each dance's par is what it has always been" {
-  set_time_limit(2m)
-  tab = open_tab("/")
+test "each dance's par is what it has always been, even with 500 words taught" {
+  set_time_limit(3m)
+  tab = open_blank_tab()
+  if each(false, true) {
+    // The first four alone would fill The Kesh, and Soldier’s Joy, in fewer words.
+    store_taught(tab, texts("A-a-a-A-a-a A-a-a-A B-b-B-b-B-b B-b-B-b-B") + invented(496))
+  }
+
+  tab.visit("/")
   for index, par in [4, 4, 7, 10, 8, 10, 15, 20, 15, 21] {
     choose(tab, Dance.all[index].title)
     expect tab.texts(css(".tally")) == ["0 words · par {par}"]
   }
+}
+
+test "a taught word that fills a homemade routine by itself doesn't change its par" {
+  tab = open_tab("/?dance=jig.xxxxxX&words=that.that.that.that.that.THAT")
+  tab.click("Try it with my own words")
+  before = tab.texts(css(".tally"))
+  teach(tab, "la-la-la-la-la-LA")
+  tab.reload()
+  expect tab.texts(css(".tally")) == before and before != ["0 words · par 2"]
+  remove_words(tab, "la-la-la-la-la-LA")
+  expect tab.texts(css(".tally")) == before
 }
 
 // These steps took seven words before nine-TEEN was listed, and with it they take six.

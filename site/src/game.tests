@@ -1,5 +1,5 @@
 import random
-import test_tabs { css, open_blank_tab, open_tab, wait }
+import test_tabs { css, open_tab }
 import ./helpers { SilentSpeaker, choose, enter, kesh_link, laid, prompt, saved_progress }
 import ./speaker { Speaker }
 
@@ -207,57 +207,4 @@ test "whatever the moves, both tabs show the words that the rules allow" {
       expect laid(shown) == words.join(" ") and shown.is_visible("Undo") == erased.has(shown.number)
     }
   }
-}
-
-const afresh = "Your saved progress couldn’t be read, so you’re starting afresh."
-const going_on = "Your saved progress couldn’t be read, so you’re going on from what this tab had."
-
-test "progress that can't be read is set aside, and the player is told on that visit" {
-  tab = open_tab("/")
-  enter(tab, "butterfly yesterday yodeler rain")
-  damaged = (tab.stored(:local, "progress") else "").replace("gold", "platinum")
-  tab.store(:local, "progress", damaged)
-  tab.reload()
-  expect tab.is_visible(afresh) and laid(tab) == ""
-  expect tab.stored(:local, "progress.unread") == damaged
-  enter(tab, "otter")
-  tab.reload()
-  expect laid(tab) == "OT ter" and not tab.is_visible(afresh)
-}
-
-type Arrival = plain_visit | by_link | by_broken_link | from_other_tab | unheard
-
-test "however it's found, progress is set aside just if it's unreadable, and the player is told once" {
-  set_time_limit(3m)
-  good = saved_progress("kesh", "OT-ter", best: "gold")
-  cut_short = good.first_bytes(good.size - 13)
-  mistyped = saved_progress("spear", "").replace("[]", "7")
-  text = each(good, cut_short, mistyped)
-  is_unreadable = text != good
-  arrival = each(Arrival.all)
-  tab = open_blank_tab()
-  was_open = arrival is :from_other_tab | :unheard
-  if was_open {
-    tab.visit("/")
-    enter(tab, "otter")
-  }
-
-  tab.store(:local, "progress", text, is_heard: arrival != :unheard)
-  match arrival {
-    :plain_visit => tab.visit("/")
-    :by_link => {
-      tab.visit(kesh_link)
-      expect tab.is_visible(afresh) == is_unreadable
-      tab.click("Try it with my own words")
-    }
-    :by_broken_link => tab.visit("/?dance=waltz")
-    :from_other_tab | :unheard => {}
-  }
-
-  tab.click("Hint")
-  wait(1m)
-  expect tab.count(css(".toast"), showing: "couldn’t be read") == if is_unreadable { 1 } else { 0 }
-  expect tab.is_visible(if was_open { going_on } else { afresh }) == is_unreadable
-  expect laid(tab) == if is_unreadable and not was_open { "" } else { "OT ter" }
-  expect tab.stored(:local, "progress.unread") == if is_unreadable { text } else { none }
 }

@@ -1,8 +1,9 @@
-import test_tabs { BrowserTab, css, open_tab, wait }
+import test_tabs { BrowserTab, css, open_blank_tab, open_tab, wait }
 import ./helpers {
   SilentSpeaker, chip, enter, laid, listed_as_taught, mark, marked_on_sheet, my_words, prompt,
-  remove_button, remove_words, taps, teach,
+  remove_button, remove_words, store_taught, taps, teach,
 }
+import ./lexicon { invented }
 import ./speaker { Speaker }
 
 with test_tabs, Speaker = SilentSpeaker {}
@@ -273,4 +274,25 @@ test "a double click or a held key removes just one word" {
   }
 
   expect listed_as_taught(tab) == "CAZ DAZ"
+}
+
+test "with 500 taught, one more is refused, and removing one makes room for just one" {
+  set_time_limit(3m)
+  no_room = "You’ve taught 500 pronunciations, and there’s no room for more."
+  tab = open_blank_tab()
+  store_taught(tab, invented(500))
+  tab.visit("/")
+  tab.click("My words")
+  tab.type("Word to teach", "Ruth")
+  mark(tab, "RUTH")
+  tab.click("Keep it")
+  expect said(tab) == no_room and tab.count(css(".taught li")) == 500
+
+  tab.click(remove_button("QAA-zo"))
+  expect tab.is_visible("Taught so far: 499 of 500")
+  for (typed, answer) in [("eh", "eh is now in My words."), ("ruth", no_room)] {
+    tab.type("Word to teach", typed)
+    tab.click("Keep it")
+    expect said(tab) == answer and tab.count(css(".taught li")) == 500
+  }
 }

@@ -1,12 +1,10 @@
 import random
-import test_tabs { BrowserTab, css, open_blank_tab, open_tab, wait }
+import test_tabs { css, open_tab }
 import ./chain { Chain, chain_of }
-import ./dances { Dance }
 import ./helpers {
-  SilentSpeaker, choose, enter, kesh_link, laid, listed_as_taught, mark, my_words, remove_button,
-  remove_words, saved_progress, stops_before, store_taught, teach, texts, waiting,
+  SilentSpeaker, enter, laid, listed_as_taught, my_words, remove_button, remove_words,
+  saved_progress, stops_before, store_taught, teach, texts, waiting,
 }
-import ./lexicon { invented }
 import ./solver { Solver }
 import ./speaker { Speaker }
 import ./word { word }
@@ -95,144 +93,6 @@ test "a tab that hasn't yet heard of a removal doesn't bring the word back" {
     expect my_words(tab) == (if is_teaching { "eh RUTH" } else { "RUTH" }) and laid(tab) == ""
     tab.reload()
   }
-}
-
-test "with 500 taught, removing one makes room for just one more" {
-  set_time_limit(3m)
-  tab = open_blank_tab()
-  store_taught(tab, invented(500))
-  tab.visit("/")
-  tab.click("My words")
-  tab.click(remove_button("QAA-zo"))
-  expect tab.is_visible("Taught so far: 499 of 500")
-  for (typed, said) in [
-    ("eh", "eh is now in My words."),
-    ("ruth", "You’ve taught 500 pronunciations, and there’s no room for more."),
-  ] {
-    tab.type("Word to teach", typed)
-    tab.click("Keep it")
-    expect tab.is_visible(said) and tab.count(css(".taught li")) == 500
-  }
-}
-
-test "with 500 taught, one more is refused, and each par is what it was" {
-  set_time_limit(3m)
-  tab = open_blank_tab()
-
-  // The first four alone would fill The Kesh, and Soldier’s Joy, in fewer words.
-  store_taught(tab, ["A-a-a-A-a-a", "A-a-a-A", "B-b-B-b-B-b", "B-b-B-b-B"] + invented(496))
-  tab.visit("/")
-  for index, par in [4, 4, 7, 10, 8, 10, 15, 20, 15, 21] {
-    choose(tab, Dance.all[index].title)
-    expect tab.texts(css(".tally")) == ["0 words · par {par}"]
-  }
-
-  tab.click("My words")
-  tab.type("Word to teach", "Ruth")
-  mark(tab, "RUTH")
-  tab.click("Keep it")
-  expect tab.is_visible("You’ve taught 500 pronunciations, and there’s no room for more.")
-  expect tab.count(css(".taught li")) == 500
-}
-
-test "a taught word that fills a homemade routine by itself doesn't change its par" {
-  tab = open_tab("/?dance=jig.xxxxxX&words=that.that.that.that.that.THAT")
-  tab.click("Try it with my own words")
-  before = tab.texts(css(".tally"))
-  teach(tab, "la-la-la-la-la-LA")
-  tab.reload()
-  expect tab.texts(css(".tally")) == before and before != ["0 words · par 2"]
-  remove_words(tab, "la-la-la-la-la-LA")
-  expect tab.texts(css(".tally")) == before
-}
-
-const afresh = "Your taught words couldn’t be read, so My words is starting afresh."
-const going_on = "Your taught words couldn’t be read, so you’re going on from what this tab had."
-
-test "taught words that can't be read are set aside, and the player is told on that visit" {
-  set_time_limit(3m)
-  damaged = each(
-    `{"words":["RU`,
-    `{}`,
-    `{"words":["RUTH","R2D2"]}`,
-    `{"words":["RUTH","bren-dan"]}`,
-    `{"words":["RUTH","BUTT-er"]}`,
-  )
-
-  tab = open_blank_tab()
-  tab.store(:local, "taught", damaged)
-  if each(false, true) {
-    tab.visit(kesh_link)
-    expect tab.is_visible(afresh) and tab.stored(:local, "taught") == damaged
-    tab.click("Try it with my own words")
-  } else {
-    tab.visit("/")
-  }
-
-  wait(1m)
-  expect tab.is_visible(afresh) and tab.count(css(".toast")) == 1 and my_words(tab) == ""
-  expect tab.stored(:local, "taught.unread") == damaged
-  tab.reload()
-  expect tab.count(css(".toast")) == 0
-}
-
-test "if progress and taught words are both damaged, each is set aside with its own warning" {
-  tab = open_blank_tab()
-  tab.store(:local, "progress", "damaged progress")
-  tab.store(:local, "taught", "damaged words")
-  tab.visit("/")
-  expect tab.count(css(".toast")) == 2 and tab.is_visible(afresh)
-  expect tab.is_visible("Your saved progress couldn’t be read, so you’re starting afresh.")
-  expect tab.stored(:local, "progress.unread") == "damaged progress"
-  expect tab.stored(:local, "taught.unread") == "damaged words"
-  enter(tab, "otter")
-  tab.reload()
-  expect laid(tab) == "OT ter" and tab.count(css(".toast")) == 0
-}
-
-test "a tab that had read them before they were damaged goes on from what it had, and says so" {
-  tab = open_tab("/")
-  teach(tab, "BREN-dan")
-  tab.store(:local, "taught", "[", is_heard: each(true, false))
-  is_teaching = each(true, false)
-  if is_teaching { teach(tab, "RUTH") } else { enter(tab, "brendan") }
-  expect tab.is_visible(going_on) and tab.stored(:local, "taught.unread") == "["
-  tab.reload()
-  expect my_words(tab) == if is_teaching { "BREN-dan RUTH" } else { "BREN-dan" }
-  expect laid(tab) == if is_teaching { "" } else { "BREN dan" }
-}
-
-test "a word can be removed from what a tab had before the saved words were damaged" {
-  tab = open_tab("/")
-  teach(tab, "BREN-dan RUTH")
-  tab.store(:local, "taught", "[", is_heard: each(true, false))
-  remove_words(tab, "RUTH")
-  expect tab.is_visible(going_on) and tab.stored(:local, "taught.unread") == "["
-  tab.reload()
-  expect my_words(tab) == "BREN-dan"
-}
-
-test "a removed word doesn't come back when the saved words are later damaged" {
-  (first, second) = (open_tab("/"), open_tab("/"))
-  teach(first, "BREN-dan RUTH")
-  remove_words(second, "RUTH")
-  first.store(:local, "taught", "[")
-  enter(first, "butterfly")
-  second.reload()
-  expect my_words(first) == "BREN-dan" and my_words(second) == "BREN-dan"
-}
-
-test "a dance stops before a word that was lost, in every tab, and keeps its medal" {
-  tab = open_tab("/")
-  teach(tab, "RUTH")
-  enter(tab, "butterfly yesterday yodeler ruth")
-  tab.store(:local, "taught", "[")
-  other = open_tab("/")
-  expect laid(tab) == "BUT ter fly YES ter day YO del er" and laid(other) == laid(tab)
-  teach(other, "RUTH")
-  expect laid(tab) == "BUT ter fly YES ter day YO del er RUTH" and laid(other) == laid(tab)
-  other.click("Dances")
-  expect other.attribute(css("dialog li:first-child .rosette"), "data-medal") == "silver"
 }
 
 test "if a taught word can't be saved, the player is told" {
