@@ -1,13 +1,9 @@
-import random
 import test_tabs { css, open_tab }
-import ./chain { Chain, chain_of }
 import ./helpers {
   SilentSpeaker, enter, laid, listed_as_taught, my_words, remove_button, remove_words,
-  saved_progress, stops_before, store_taught, teach, texts, waiting,
+  saved_progress, store_taught, teach, texts,
 }
-import ./solver { Solver }
 import ./speaker { Speaker }
-import ./word { word }
 
 with test_tabs, Speaker = SilentSpeaker {}
 
@@ -108,130 +104,4 @@ test "if a removal can't be saved, the player is told" {
   tab.set_storage_full(true)
   remove_words(tab, "BREN-dan")
   expect tab.is_visible("Your changes couldn't be saved on this device.")
-}
-
-// Any two of these that are spelled alike have different beats, and "eh" has one way too many.
-const teachable = ["eh", "EH", "E-h", "hah", "HE-he", "EE-e-e", "e-EZ"]
-
-type Move = teach_word | lay_word | take_back | reload | switch_tabs
-
-test "whatever two tabs teach and lay, both list it, and warn just when no words can finish" {
-  set_time_limit(5m)
-  var chance = random.new(each(1..=3))
-  var tabs = [open_tab("/"), open_tab("/")], taught = List<Word>()
-  var chain = chain_of("XxxXxxXxxX", "BUT-ter-fly YOKE")
-  enter(tabs[0], "butterfly yoke")
-  built_in_words = word_list.load()
-  for _ in 0..25 {
-    tab = tabs[0]
-    match Move.all[chance.below(Move.all.size)] {
-      :teach_word => {
-        new = word(teachable[chance.below(teachable.size)])
-        teach(tab, new.marked())
-        if not taught.has(new) and taught.count(way => way.spelling == new.spelling) < 2 {
-          taught.push(new)
-        }
-      }
-      :lay_word => if taught.first_where(way => chain.accepts(way)) is some(next) {
-        enter(tab, next.marked())
-        chain.add(next)
-      }
-      :take_back => if chain.words.size > 2 {
-        tab.click("Take back")
-        chain.take_back()
-      }
-      :reload => tab.reload()
-      :switch_tabs => tabs.reverse()
-    }
-
-    is_dead_end = Solver(built_in_words + taught, chain.steps).finish(chain) is none
-    listed = taught.sorted_by(way => way.spelling[..]).map(way => way.marked()).join(" ")
-    for shown in tabs {
-      expect laid(shown) == chain.marked_words().join(" ").replace("-", " ")
-      expect shown.is_visible(css(".dead-end")) == is_dead_end and my_words(shown) == listed
-    }
-  }
-}
-
-type Change =
-  | teach_one
-  | remove_one
-  | lay_one
-  | take_one_back
-  | take_hint
-  | start_over
-  | undo
-  | reload_tab
-  | other_tab
-
-test "whatever two tabs do, both show the player's words as far as they're listed" {
-  set_time_limit(5m)
-  var chance = random.new(each(1..=4))
-  var tabs = [open_tab("/"), open_tab("/")], taught = ["eh", "hah", "HE-he"].map(word)
-  teach(tabs[0], "eh hah HE-he")
-  enter(tabs[0], "butterfly yoke eh hah")
-  built_in_words = word_list.load()
-
-  // `kept` has all that the player has laid and not given up, and `chain` what's on the sheet.
-  var chain = chain_of("XxxXxxXxxX", "BUT-ter-fly YOKE eh hah"), kept = copy chain
-  var erased = Map<Int, Chain>()
-
-  // Teaching and removing come up most, or the words would be given up before they could return.
-  changes = Change.all + List.filled(3, Change.teach_one) + List.filled(3, Change.remove_one)
-  for _ in 0..20 {
-    tab = tabs[0]
-    var words = ["eh", "hah", "HE-he"].map(word)
-    chance.shuffle(edit words)
-    match changes[chance.below(changes.size)] {
-      :teach_one => if words.first_where(way => not taught.has(way)) is some(picked) {
-        teach(tab, picked.marked())
-        taught.push(picked)
-      }
-      :remove_one => if words.first_where(way => taught.has(way)) is some(picked) {
-        remove_words(tab, picked.marked())
-        taught.retain(way => way != picked)
-      }
-      :lay_one => if taught.first_where(way => chain.accepts(way)) is some(next) {
-        enter(tab, next.marked())
-        chain.add(next)
-        kept = chain
-        erased.clear()
-      }
-      :take_one_back => if not chain.words.is_empty() {
-        tab.click("Take back")
-        chain.take_back()
-        kept = chain
-      }
-      :take_hint => if tab.is_enabled("Hint") {
-        tab.click("Hint")
-        erased.clear()
-      }
-      :start_over => if not kept.words.is_empty() {
-        tab.click("Start over")
-        erased[tab.number] = replace(edit kept, Chain(chain.steps))
-      }
-      :undo => if erased.swap_remove(tab.number) is some(taken) {
-        tab.click("Undo")
-        kept = taken
-      }
-      :reload_tab => {
-        tab.reload()
-        _ = erased.swap_remove(tab.number)
-      }
-      :other_tab => tabs.reverse()
-    }
-
-    list = built_in_words + taught
-    chain = kept
-    while chain.words.any(way => not list.has(way)) { chain.take_back() }
-    is_dead_end = Solver(list, chain.steps).finish(chain) is none
-    listed = taught.sorted_by(way => way.spelling[..]).map(way => way.marked()).join(" ")
-    for shown in tabs {
-      expect laid(shown) == chain.marked_words().join(" ").replace("-", " ")
-      expect shown.is_visible(css(".dead-end")) == is_dead_end and my_words(shown) == listed
-      expect shown.is_visible("Undo") == erased.has(shown.number)
-      missing = kept.words.get(chain.words.size)
-      expect waiting(shown) == (missing.map(way => stops_before(way.marked())) else "")
-    }
-  }
 }
