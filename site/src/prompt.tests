@@ -5,7 +5,9 @@ import ./solver { Solver }
 import ./speaker { Speaker }
 import ./word { Word }
 import ./word_list
-import ./helpers { SilentSpeaker, choose, enter, laid, prompt, saved_progress, teach }
+import ./helpers {
+  SilentSpeaker, chip, choose, enter, laid, prompt, remove_words, saved_progress, teach,
+}
 
 with test_tabs, Speaker = SilentSpeaker {}
 
@@ -151,4 +153,65 @@ test "a hint keeps to built-in words, though a taught one would finish sooner" {
   }
 
   expect tab.count(css(".finale")) == 1
+}
+
+test "a hint is withdrawn if it counted on the word that's removed, and only then" {
+  set_time_limit(2m)
+  (removed, is_withdrawn) = each(("ex", true), ("xa-XA-xa-xa-XA", true), ("RUTH", false))
+  tab = open_tab("/")
+  enter(tab, "butterfly yoke")
+  teach(tab, "ex xa-XA-xa-xa-XA RUTH")
+  tab.click("Hint")
+  hint = ("Try ex. The dance can be finished from there.", "ex")
+  expect (prompt(tab), tab.value("Next word")) == hint
+  remove_words(if each(false, true) { tab } else { open_tab("/") }, removed)
+  expect (prompt(tab), tab.value("Next word")) == if is_withdrawn { ("", "") } else { hint }
+}
+
+test "a hint that's withdrawn leaves other typing alone, and doesn't come back with its word" {
+  set_time_limit(2m)
+  tab = open_tab("/")
+  enter(tab, "butterfly yoke")
+  teach(tab, "eh")
+  tab.click("Hint")
+  tab.type("Next word", "egg")
+  remove_words(tab, "eh")
+  expect prompt(tab) == "" and tab.value("Next word") == "egg"
+  teach(tab, "eh")
+  expect prompt(tab).starts_with("Now a word") and tab.value("Next word") == "egg"
+}
+
+test "a hint is withdrawn from the field, even after a refusal has taken its line" {
+  set_time_limit(2m)
+  tab = open_tab("/")
+  enter(tab, "butterfly yoke")
+  teach(tab, "ex xa-XA-xa-xa-XA")
+  tab.click("Hint")
+  tab.click(chip("EX-it"))
+  expect prompt(tab).starts_with("EX-it doesn’t fit") and tab.value("Next word") == "ex"
+  remove_words(tab, "ex")
+  expect prompt(tab) == "" and tab.value("Next word") == ""
+}
+
+test "teaching a word ends the message that it isn't listed" {
+  tab = open_tab("/")
+  enter(tab, "yurt")
+  expect prompt(tab) == "“yurt” isn’t in the word list."
+  teach(tab, "YURT")
+  expect prompt(tab).starts_with("Pick any word") and laid(tab) == ""
+}
+
+test "what's said of Start over, or of the other pronunciation, outlasts teaching and removing" {
+  set_time_limit(2m)
+  (target, said) = each(
+    (Text("Start over"), "You’ve started over. That can be undone."),
+    (chip("REC-ord"), "REC-ord doesn’t fit, but it can also be said re-CORD, which does."),
+  )
+
+  tab = open_tab("/")
+  enter(tab, "otter")
+  tab.click(target)
+  teach(tab, "RUTH")
+  remove_words(tab, "RUTH")
+  expect prompt(tab) == said
 }

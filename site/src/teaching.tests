@@ -90,12 +90,17 @@ test "a word is tapped out before it's kept, until it's changed or the dialog is
   expect Speaker.hush.calls.size == 1 and tab.stored(:local, "taught") is none
 }
 
-test "teaching a word ends the message that it isn't listed" {
+test "keeping a word stops its taps in either dialog, unless it's refused" {
+  set_time_limit(2m)
+  (marked, is_kept) = each(("mc-CAR-thy", true), ("mc-car-thy", false))
   tab = open_tab("/")
-  enter(tab, "yurt")
-  expect prompt(tab) == "“yurt” isn’t in the word list."
-  teach(tab, "YURT")
-  expect prompt(tab).starts_with("Pick any word") and laid(tab) == ""
+  enter(tab, "mccarthy")
+  tab.click(each("Teach it", "My words"))
+  tab.type("Word to teach", "McCarthy")
+  mark(tab, marked)
+  tab.click("Hear it")
+  tab.click("Keep it")
+  expect Speaker.hush.calls.size == if is_kept { 1 } else { 0 }
 }
 
 test "Teach it keeps a word that doesn't fit, which is then laid like any other and saved" {
@@ -220,19 +225,6 @@ test "a dead end is back as soon as the word that led out of it is removed" {
   remove_words(tab, "eh")
   expect tab.is_visible(css(".dead-end")) and tab.is_visible("Go back 1 word")
   expect tab.is_disabled("Hint") and laid(tab) == "BUT ter fly YOKE"
-}
-
-test "a hint is withdrawn if it counted on the word that's removed, and only then" {
-  set_time_limit(2m)
-  (removed, is_withdrawn) = each(("ex", true), ("xa-XA-xa-xa-XA", true), ("RUTH", false))
-  tab = open_tab("/")
-  enter(tab, "butterfly yoke")
-  teach(tab, "ex xa-XA-xa-xa-XA RUTH")
-  tab.click("Hint")
-  hint = ("Try ex. The dance can be finished from there.", "ex")
-  expect (prompt(tab), tab.value("Next word")) == hint
-  remove_words(if each(false, true) { tab } else { open_tab("/") }, removed)
-  expect (prompt(tab), tab.value("Next word")) == if is_withdrawn { ("", "") } else { hint }
 }
 
 test "the focus goes to the next word's Remove, or else the one before, or else the empty list" {
