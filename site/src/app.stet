@@ -93,8 +93,8 @@ view Heading() {
       <span><Mark stress={:light}/>"unstressed, toe"</span>
     </p>
     if game.par is some(par) {
-      <p class="tally" class.over={game.chain.words.size > par}>
-        "{game.chain.words.size.with_noun("word", "words")} · par {par}"
+      <p class="tally" class.over={game.sheet.words.size > par}>
+        "{game.sheet.words.size.with_noun("word", "words")} · par {par}"
       </p>
     }
   </div>

@@ -6,7 +6,7 @@ import ./player
 
 pub view Controls() {
   <div class="controls">
-    <button class="go" disabled={game.chain.words.is_empty()} on.click={game.dance_words()}>
+    <button class="go" disabled={game.sheet.words.is_empty()} on.click={game.dance_words()}>
       <Icon name={icons.play}/>
       if game.is_watching { "Dance the words" } else { "Dance my words" }
     </button>

@@ -61,7 +61,7 @@ pub view Invitation() {
 }
 
 view Verse() {
-  <p class="verse">{game.chain.words.map(word => word.spelling).join(", ")}"!"</p>
+  <p class="verse">{game.sheet.words.map(word => word.spelling).join(", ")}"!"</p>
 }
 
 view Criterion(is_met: Bool, children: view()) {

@@ -24,7 +24,7 @@ pub live list = vocabulary.mine.list
 pub var play = Play.resumed(vocabulary.mine, first_piece, Attempt {})
 pub live piece = @play.piece
 pub live routine = @piece.routine()
-pub live chain = @play.chain
+pub live sheet = @play.sheet
 live is_hinted = @play.is_hinted
 pub live is_watching = @play.is_watching
 pub var remark: Remark? = none
@@ -32,9 +32,9 @@ pub var remark: Remark? = none
 live saved = storage.slot("progress", Progress(), on.outside_change: catch_up())
 live solver = Solver(@list, @routine.stresses())
 
-// The fewest words that would finish the chain. It's none at a dead end.
-pub live ending = @solver.finish(@chain)
-pub live words_astray = @solver.words_astray(@chain)
+// The fewest words that would finish the sheet. It's none at a dead end.
+pub live ending = @solver.finish(@sheet)
+pub live words_astray = @solver.words_astray(@sheet)
 
 live par_list = word_list.for_par()
 
@@ -43,8 +43,8 @@ pub live par = Solver(@par_list, @routine.stresses())
   .finish(Chain(@routine.stresses()))
   .map(words => judge.par_for(words.size, @routine.bars))
 
-pub live verdict = if @chain.is_complete() {
-  @par.map(most => judge.verdict(@chain.words, most, @is_hinted, @play.lexicon))
+pub live verdict = if @sheet.is_complete() {
+  @par.map(most => judge.verdict(@sheet.words, most, @is_hinted, @play.lexicon))
 } else {
   none
 }
@@ -105,7 +105,7 @@ fn newest(piece: Piece) -> Play {
   // It may have a word that another tab has only just taught.
   vocabulary.read_again()
   stored = Play.resumed(vocabulary.mine, piece, @saved.value.attempt(piece.key()))
-  is_same = piece == @piece and stored.kept == @play.kept and stored.is_hinted == @is_hinted
+  is_same = piece == @piece and stored.whole == @play.whole and stored.is_hinted == @is_hinted
   if is_same and not @is_watching { @play } else { stored }
 }
 
@@ -126,7 +126,7 @@ pub fn remove(word: Word) {
 // Takes up a change to the player's taught words, after which a remark may be untrue.
 pub fn relist() {
   relisted = @play.relisted(vocabulary.mine)
-  if relisted.chain != @chain { return show(relisted) }
+  if relisted.sheet != @sheet { return show(relisted) }
   @play = relisted
   if @remark?.is_refusal == true { @remark = none }
   if @remark?.hinted is some(word) and not leads_on(word) { @remark = none }
@@ -135,7 +135,7 @@ pub fn relist() {
 
 // Whether this is a listed word that can come next, and the dance can be finished from there.
 pub fn leads_on(word: Word) -> Bool {
-  var longer = copy @chain
+  var longer = copy @sheet
   longer.add(word) catch _ { return false }
   @list.has(word) and @solver.finish(longer) is not none
 }
@@ -148,7 +148,7 @@ fn show(play: Play) {
 
 fn save() {
   (played, medal) = (@play, @verdict?.medal())
-  change_progress(it => it.keep(played, medal))
+  change_progress(it => it.save(played, medal))
 }
 
 pub fn best_medal(piece: Piece) -> Medal? { @saved.value.attempt(piece.key()).best }
@@ -165,7 +165,7 @@ pub fn try_on(word: Word?) { @trial = word }
 
 // Lays a word on the next steps, in its other pronunciation if only that one fits.
 pub fn lay(picked: Word) {
-  first_step = @chain.covered
+  first_step = @sheet.covered
   word = @play.lay(picked) catch refusal {
     refuse(advice.why_not(picked, refusal))
     return
@@ -178,7 +178,7 @@ pub fn lay(picked: Word) {
   }
 
   save()
-  if @chain.is_complete() { dance_words() } else { dance_from_bar(@routine.steps[first_step].bar) }
+  if @sheet.is_complete() { dance_words() } else { dance_from_bar(@routine.steps[first_step].bar) }
 }
 
 // Tries a word that has just been taught.
@@ -188,15 +188,15 @@ pub fn lay_taught(word: Word) {
 }
 
 fn dance_from_bar(bar: Size) {
-  passage = @piece.score(@chain).starting_at(bar * @routine.meter.pulses)
+  passage = @piece.score(@sheet).starting_at(bar * @routine.meter.pulses)
   @is_latest_a_show = false
   player.perform(passage, @routine, 1)
 }
 
 // A short routine that's finished is danced twice, as it would be on the right foot and the left.
 pub fn dance_words() {
-  rounds = if @chain.is_complete() and @routine.bars <= 4 { 2 } else { 1 }
-  put_on_show(@piece.score(@chain), rounds)
+  rounds = if @sheet.is_complete() and @routine.bars <= 4 { 2 } else { 1 }
+  put_on_show(@piece.score(@sheet), rounds)
 }
 
 pub fn show_steps() { put_on_show(score.of_steps(@routine), 1) }
@@ -211,7 +211,7 @@ pub fn refuse(text: Str) { @remark = Remark { text, is_refusal: true } }
 
 // Suggests the first word of a shortest ending, in built-in words if there's one of those.
 pub fn hint() -> Word? {
-  word = try (try solver.ending_to_hint(@chain, @play.lexicon)).first()
+  word = try (try solver.ending_to_hint(@sheet, @play.lexicon)).first()
   @play.count_hint()
   @remark = Remark { text: advice.hint(word), hinted: word }
   save()

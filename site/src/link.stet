@@ -21,11 +21,11 @@ spec fn begins_with(text: Str, words: [Word]) -> Bool {
 
 pub fn Link.to(play: Play) -> Link {
   claim result.dance == play.piece.key()
-  claim lists(result.words, play.chain.words) and lists(result.taught, play.taught_words())
+  claim lists(result.words, play.sheet.words) and lists(result.taught, play.taught_words())
 
   Link {
     dance: play.piece.key(),
-    words: dotted(play.chain.words),
+    words: dotted(play.sheet.words),
     taught: dotted(play.taught_words()),
   }
 }
@@ -59,19 +59,19 @@ pub fn Link.opened(self, built_in: Frozen<List<Word>>) -> Play? {
   // Even a damaged link shows no dance but the one that it names, and no words but its own.
   claim if result is some(play) {
     Piece.from_key(@dance) == play.piece
-      and begins_with(@words, play.chain.words)
+      and begins_with(@words, play.sheet.words)
       and lists(@taught, play.lexicon.taught)
   }
 
   // A dance arrives as it was sent, with the same words marked as taught.
   claim every sent: Play {
     if sent.lexicon.built_in == built_in
-        and sent.chain.is_complete()
+        and sent.sheet.is_complete()
         and Piece.from_key(@dance) == sent.piece
-        and lists(@words, sent.chain.words)
+        and lists(@words, sent.sheet.words)
         and lists(@taught, sent.taught_words()) {
       result is some(play)
-        and play.chain == sent.chain
+        and play.sheet == sent.sheet
         and play.lexicon.taught == sent.taught_words()
     }
   }

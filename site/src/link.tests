@@ -9,10 +9,10 @@ test "a link carries each of the dances" {
   list = Frozen.of(word_list.load())
   var sent = Play.resumed(Lexicon(list), :listed(each(Dance.all)), Attempt {})
   expect Link.to(sent).opened(list) is none
-  ending = Solver(list, sent.chain.steps).finish(sent.chain) else panic("it can't be filled")
+  ending = Solver(list, sent.sheet.steps).finish(sent.sheet) else panic("it can't be filled")
   for word in ending { _ = sent.lay(word) }
   seen = Link.to(sent).opened(list)
-  expect seen?.piece == sent.piece and seen?.chain == sent.chain
+  expect seen?.piece == sent.piece and seen?.sheet == sent.sheet
 }
 
 test "a link gives each taught word that's laid once, and no other" {
@@ -20,5 +20,5 @@ test "a link gives each taught word that's laid once, and no other" {
   attempt = Attempt { words: ["DOOR", "RUTH", "HAH", "HAH"] }
   sent = Play.resumed(lexicon, :homemade(jig("XXXX--")), attempt)
   expect Link.to(sent).query() == "?dance=jig.XXXX--&taught=HAH.RUTH&words=DOOR.RUTH.HAH.HAH"
-  expect Link.to(sent).opened(lexicon.built_in)?.chain == sent.chain
+  expect Link.to(sent).opened(lexicon.built_in)?.sheet == sent.sheet
 }

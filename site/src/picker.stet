@@ -14,16 +14,16 @@ var search = Search {}
 // A hint goes back to the list's first word, even if it leaves the list as it was.
 var hints_shown = 0
 
-live results = @search.results(game.play.lexicon, game.chain)
+live results = @search.results(game.play.lexicon, game.sheet)
 
-live placeholder = match game.chain.next_letter() {
+live placeholder = match game.sheet.next_letter() {
   some(letter) => "Type a word that starts with {capital(letter)}, or pick one"
   none => "Type a word, or pick one"
 }
 
 // What was typed was meant for steps that are no longer next.
 task clear_typing {
-  restart on game.chain
+  restart on game.sheet
 
   @search.typed = ""
   @search.hinted = none
@@ -70,7 +70,7 @@ pub view Picker(on.teach: Text) {
   }
 
   task start_afresh {
-    restart on @search.typed, @results, game.chain, @hints_shown
+    restart on @search.typed, @results, game.sheet, @hints_shown
 
     @has_used_arrows = false
     @pointed_at = none
@@ -116,7 +116,7 @@ pub view Picker(on.teach: Text) {
       </div>
       <Filters/>
     </div>
-    if game.chain.words.is_empty() { <Alphabet/> }
+    if game.sheet.words.is_empty() { <Alphabet/> }
     <div id="shelf" class="shelf">
       <combobox.Listbox list={@list} popup_label="Word list" no_options={nothing_found()}>
         view row(word) {

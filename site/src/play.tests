@@ -18,7 +18,7 @@ pub fn friends_play(notation: Str, words: Str) -> Play {
 test "a word is laid in the pronunciation that fits, whichever was picked" {
   var play = own_play("XxxXxx", "OT-ter")
   expect play.lay(word(each("REC-ord", "re-CORD"))) == word("re-CORD")
-  expect play.chain.marked_words() == ["OT-ter", "re-CORD"]
+  expect play.sheet.marked_words() == ["OT-ter", "re-CORD"]
 }
 
 test "where both pronunciations fit, the one that was picked is laid" {
@@ -37,7 +37,7 @@ test "taking back more words than there are leaves none, and the hint still coun
   var play = own_play("XxxXxx", "OT-ter re-CORD")
   play.count_hint()
   play.take_back(3)
-  expect play.chain.words.is_empty() and play.is_hinted
+  expect play.sheet.words.is_empty() and play.is_hinted
 }
 
 test "no move changes a friend's dance" {
@@ -72,7 +72,7 @@ test "a word that's laid ends the offer of Undo, and one that's refused doesn't"
   play.start_over()
   expect play.lay(word("YAK")) fails :unlisted
   play.undo()
-  expect play.chain.marked_words() == ["OT-ter"]
+  expect play.sheet.marked_words() == ["OT-ter"]
 }
 
 test "a word can be laid once it's taught, and teaching leaves the words and Undo alone" {
@@ -81,14 +81,14 @@ test "a word can be laid once it's taught, and teaching leaves the words and Und
   play = play.relisted(short_list(taught: "RUTH"))
   play.undo()
   play = play.relisted(short_list(taught: "RUTH eh"))
-  expect play.lay(word("RUTH")) == word("RUTH") and play.chain.marked_words() == ["OT-ter", "RUTH"]
+  expect play.lay(word("RUTH")) == word("RUTH") and play.sheet.marked_words() == ["OT-ter", "RUTH"]
 }
 
-test "if a taught word is lost, the chain stops before it, and so does Undo" {
+test "if a taught word is lost, the sheet stops before it, and so does Undo" {
   var play = own_play("XxXxxx", "OT-ter").relisted(short_list(taught: "RUTH"))
   _ = play.lay(word("RUTH"))
   cut_short = play.relisted(short_list())
-  expect cut_short.chain.marked_words() == ["OT-ter"] and cut_short.waiting() == [word("RUTH")]
+  expect cut_short.sheet.marked_words() == ["OT-ter"] and cut_short.waiting() == [word("RUTH")]
   play.start_over()
   play = play.relisted(short_list())
   play.undo()

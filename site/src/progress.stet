@@ -1,18 +1,18 @@
-// What's kept from one visit to the next.
+// What's saved from one visit to the next.
 import json { Json }
 import ./chain { Chain, is_chain, start_is_chain }
 import ./judge { Medal }
 import ./play { Play }
 import ./word { Stress, Word, are_marked }
 
-// The words are kept as they're marked, with any that are waiting. `best` outlasts starting over.
+// The words are saved as they're marked, with any that are waiting. `best` outlasts starting over.
 pub data Attempt { words: List<Text> = [], is_hinted: Bool = false, best: Medal? = none }
 
 pub spec fn Attempt.is_of(self, play: Play) -> Bool {
-  are_marked(@words, play.kept.words) and @is_hinted == play.is_hinted
+  are_marked(@words, play.whole.words) and @is_hinted == play.is_hinted
 }
 
-// Pieces are kept by their keys. Only the methods here can change what's kept.
+// Pieces are saved under their keys. Only the methods here can change what's saved.
 pub type Progress {
   pub readonly current: Text = "",
   pub readonly attempts: Map<Text, Attempt> = Map(),
@@ -21,11 +21,13 @@ pub type Progress {
   claim every method {
     every key, earlier in old @attempts { is_as_good(@attempt(key).best, earlier.best) }
   }
-  // Nor is a homemade routine, which is kept only as its key, even while it has no words.
+  // Nor is a homemade routine, which is saved only as its key, even while it has no words.
   claim every method {
     every key, _ in old @attempts { @attempts.has(key) }
   }
 
+// Older saves may have `nudges`, a counter that only made other tabs read the progress again. They
+// now hear of a taught word by themselves, so it's skipped.
 pub Progress is Json { removed = ["nudges"] }
 
 spec fn is_as_good(medal: Medal?, other: Medal?) -> Bool {
@@ -49,8 +51,8 @@ pub fn Progress.visit(edit self, key: Str) {
   if not @attempts.has(key) { @attempts[key] = Attempt {} }
 }
 
-// Keeps the words of a play, and the medal that they've won if it's the best so far.
-pub fn Progress.keep(edit self, play: Play, medal: Medal?) {
+// Saves the words of a play, and the medal that they've won if it's the best so far.
+pub fn Progress.save(edit self, play: Play, medal: Medal?) {
   // A friend's dance changes none of the player's words or medals.
   claim if play.is_watching { identical(self, old self) }
 
@@ -61,7 +63,7 @@ pub fn Progress.keep(edit self, play: Play, medal: Medal?) {
   claim @current == old @current
 
   if play.is_watching { return }
-  attempt = Attempt { words: play.kept.marked_words(), is_hinted: play.is_hinted, best: medal }
+  attempt = Attempt { words: play.whole.marked_words(), is_hinted: play.is_hinted, best: medal }
   @record(play.piece.key(), attempt)
 }
 

@@ -22,9 +22,9 @@ test "a replay keeps the pronunciation that was saved, where the other would fit
   expect replay(chain.marked_words(), chain.steps) == chain
 }
 
-test "the player's own words are kept, and a friend's never replace them or win a medal" {
+test "the player's own words are saved, and a friend's never replace them or win a medal" {
   var progress = Progress()
-  progress.keep(own_play("XxxX--", "EV-ery"), none)
-  progress.keep(friends_play("XxxX--", "OT-ter re-CORD"), Medal.gold)
+  progress.save(own_play("XxxX--", "EV-ery"), none)
+  progress.save(friends_play("XxxX--", "OT-ter re-CORD"), Medal.gold)
   expect progress.attempts.values() == [Attempt { words: ["EV-ery"] }]
 }

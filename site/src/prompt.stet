@@ -8,7 +8,7 @@ live missing = game.play.waiting().first()
 
 // At a dead end, or while words are waiting, a warning speaks in place of the next move.
 live message = game.remark?.text
-  else if game.ending is none or @missing is not none { "" } else { advice.next_move(game.chain) }
+  else if game.ending is none or @missing is not none { "" } else { advice.next_move(game.sheet) }
 
 pub view Prompt() {
   <div class="prompt">
@@ -23,7 +23,7 @@ pub view Prompt() {
     </div>
     <button
       class="ghost small"
-      disabled={game.ending is none or game.chain.is_complete()}
+      disabled={game.ending is none or game.sheet.is_complete()}
       on.click={picker.show_hint()}
     >
       <Icon name={icons.lightbulb}/>
@@ -32,7 +32,7 @@ pub view Prompt() {
     <button
       class="ghost small"
       data-repeats=""
-      disabled={game.chain.words.is_empty()}
+      disabled={game.sheet.words.is_empty()}
       on.click={game.take_back()}
     >
       <Icon name={icons.undo_2}/>
@@ -57,7 +57,7 @@ view Undo() {
     class="small"
     on.click={
       game.undo()
-      if not game.chain.is_complete() { picker.focus_field() }
+      if not game.sheet.is_complete() { picker.focus_field() }
     }
   >
     <Icon name={icons.undo}/>
@@ -68,7 +68,7 @@ view Undo() {
 view DeadEnd() {
   <div class="dead-end" role="alert">
     <Icon name={icons.triangle_alert}/>
-    <p><strong>"Dead end. "</strong>{advice.dead_end(game.chain)}</p>
+    <p><strong>"Dead end. "</strong>{advice.dead_end(game.sheet)}</p>
     if game.words_astray is some(count) {
       <button
         class="small"

@@ -6,11 +6,11 @@ import ./player
 import ./routine { Step }
 import ./slots { Syllable }
 
-live syllables = slots.syllables(game.chain, game.trial, game.play.lexicon)
+live syllables = slots.syllables(game.sheet, game.trial, game.play.lexicon)
 live sounding = player.step_in(game.routine)
 
 pub view Sheet() {
-  live step = @sounding else min(game.chain.covered, game.routine.steps.size - 1)
+  live step = @sounding else min(game.sheet.covered, game.routine.steps.size - 1)
   live bar_in_use = game.routine.steps.get(@step)?.bar
 
   // A long routine may have to scroll. It follows the dancer, and then waits at the next free step.
@@ -43,7 +43,7 @@ pub view Sheet() {
 }
 
 view Bar(bar: Size) {
-  live is_complete = game.routine.is_bar_complete(bar, game.chain.covered)
+  live is_complete = game.routine.is_bar_complete(bar, game.sheet.covered)
 
   <li id="bar-{bar}" class="bar" class.complete={@is_complete} aria-label="Bar {bar + 1}">
     for index, step in game.routine.steps key index {
@@ -53,7 +53,7 @@ view Bar(bar: Size) {
 }
 
 view Place(step: Step, index: Size) {
-  live is_next = index == game.chain.covered
+  live is_next = index == game.sheet.covered
 
   <div
     class="step"
@@ -67,7 +67,7 @@ view Place(step: Step, index: Size) {
       <Tile syllable={syllable}/>
     } else {
       <span class="syllable">
-        if @is_next and game.chain.next_letter() is some(letter) { "{capital(letter)}…" }
+        if @is_next and game.sheet.next_letter() is some(letter) { "{capital(letter)}…" }
       </span>
     }
   </div>

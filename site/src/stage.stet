@@ -59,7 +59,7 @@ view Lamps() {
     x = 300.0 * (F64(bar) + 0.5) / F64(game.routine.bars) - 150.0
     <g
       class="lamp"
-      class.lit={game.routine.is_bar_complete(bar, game.chain.covered)}
+      class.lit={game.routine.is_bar_complete(bar, game.sheet.covered)}
       transform="translate({x} {-450.0 - x * x / 1440.0})"
     >
       <circle class="glow" cy="11" r="16"/>

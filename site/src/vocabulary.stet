@@ -8,7 +8,7 @@ import ./lexicon { Lexicon }
 import ./word { Word }
 import ./word_list
 
-// The words are kept as they're marked, in the order that they were taught.
+// The words are saved as they're marked, in the order that they were taught.
 data Taught { words: List<Text>, times_set_aside: Int = 0 }
 Taught is Json
 
