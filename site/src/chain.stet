@@ -1,5 +1,5 @@
 // The rules of the game: which word may come next, and a chain of words that keeps to them.
-import ./word { Stress, Word, are_marked }
+import ./word { Stress, Word, are_marked, begins_with }
 
 // Why a word can't come next.
 pub type Refusal =
@@ -118,8 +118,50 @@ pub fn Chain.take_back(edit self) {
   @covered -= last.length()
 }
 
+// Lays marked words again by the rules, as far as they go. They may have been written by hand, and
+// needn't be listed.
+pub fn replay(marked_words: [Text], steps: [Stress]) -> Chain {
+  claim result.steps == steps
+  claim begins_with(marked_words, result.words)
+
+  // No word is dropped unless it, or one before it, is badly marked or against the rules.
+  claim every good: Chain {
+    if good.steps == steps and begins_with(marked_words, good.words) {
+      good.words.is_prefix_of(result.words)
+    }
+  }
+
+  // So a chain comes back just as it was written down, in the same pronunciations.
+  claim every good: Chain {
+    if good.steps == steps and are_marked(marked_words, good.words) { result == good }
+  }
+
+  var chain = Chain(steps)
+  for count, marked in marked_words {
+    invariant chain.words.size == count
+    invariant every good: Chain {
+      if begins_with(marked_words, good.words) {
+        every i in 0..min(count, good.words.size) { chain.words[i] == good.words[i] }
+      }
+    }
+
+    word = Word.read(marked) else break
+    prove every good: Chain {
+      if good.steps == steps and begins_with(marked_words, good.words) and count < good.words.size {
+        is_chain(chain.words + [word], steps)
+      }
+    } by {
+      start_is_chain(good, count + 1)
+    }
+
+    chain.add(word) catch _ { break }
+  }
+
+  chain
+}
+
 // A chain's first words keep the rules by themselves.
-pub proof fn start_is_chain(chain: Chain, count: Int) {
+proof fn start_is_chain(chain: Chain, count: Int) {
   require 0 <= count <= chain.words.size
   claim is_chain(chain.words[..count], chain.steps)
 }

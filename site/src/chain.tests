@@ -42,3 +42,19 @@ test "taking back a word frees its steps and its letter" {
   chain.take_back()
   expect chain == chain_of("XxXxx")
 }
+
+test "a replay stops at a word that's badly marked or breaks a rule" {
+  saved: List<Text> = ["DRUM", each("Moon", "NET", "MAG-ic"), "MOON"]
+  expect replay(saved, chain_of("XXX").steps) == chain_of("XXX", "DRUM")
+}
+
+test "a replay goes past a word that isn't listed, and its listed start stops there" {
+  whole = replay(["DRUM", "MAT", "TEA"], chain_of("XXX").steps)
+  expect whole == chain_of("XXX", "DRUM MAT TEA")
+  expect whole.listed_start(["DRUM", "TEA"].map(word)) == chain_of("XXX", "DRUM")
+}
+
+test "a replay keeps the pronunciation that was saved, where the other would fit too" {
+  chain = chain_of("Xxx", each("", "EV-er-y", "EV-ery"))
+  expect replay(chain.marked_words(), chain.steps) == chain
+}

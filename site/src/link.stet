@@ -2,8 +2,7 @@
 import ./lexicon { Lexicon }
 import ./piece { Piece }
 import ./play { Play }
-import ./progress
-import ./word { Word, are_marked, marks }
+import ./word { Word, are_marked, begins_with, marks }
 
 // `taught` gives those of the words that the sender taught, and none of their others.
 pub data Link { dance: Text, words: Text, taught: Text = "" }
@@ -11,10 +10,11 @@ pub data Link { dance: Text, words: Text, taught: Text = "" }
 // Whether this text has just these words between its dots, in these pronunciations.
 spec fn lists(text: Str, words: [Word]) -> Bool {
   if text.is_empty() { return words.is_empty() }
-  text.parts('.').size == words.size and begins_with(text, words)
+  text.parts('.').size == words.size and lists_first(text, words)
 }
 
-spec fn begins_with(text: Str, words: [Word]) -> Bool {
+// The same, but anything may come after them.
+spec fn lists_first(text: Str, words: [Word]) -> Bool {
   words.size <= text.parts('.').size
     and (every i, word in words { marks(text.parts('.')[i], word) })
 }
@@ -39,7 +39,7 @@ fn dotted(words: [Word]) -> Text {
 fn between_dots(text: Str) -> List<Text> {
   claim every words: List<Word> { lists(text, words) == are_marked(result, words) }
   claim every words: List<Word> {
-    if progress.begins_with(result, words) { begins_with(text, words) }
+    if begins_with(result, words) { lists_first(text, words) }
   }
 
   if text.is_empty() { [] } else { text.split('.').list().map(marked => Text(marked)) }
@@ -59,7 +59,7 @@ pub fn Link.opened(self, built_in: Frozen<List<Word>>) -> Play? {
   // Even a damaged link shows no dance but the one that it names, and no words but its own.
   claim if result is some(play) {
     Piece.from_key(@dance) == play.piece
-      and begins_with(@words, play.sheet.words)
+      and lists_first(@words, play.sheet.words)
       and lists(@taught, play.lexicon.taught)
   }
 

@@ -2,8 +2,8 @@
 import ./chain { Chain, Refusal, is_chain }
 import ./lexicon { Lexicon, can_be_taught }
 import ./piece { Piece }
-import ./progress { Attempt, begins_with }
-import ./word { Word, are_marked }
+import ./progress { Attempt }
+import ./word { Word, are_marked, begins_with }
 
 // What Start over took, with any words that were waiting.
 pub data Erased { whole: Chain, is_hinted: Bool }
@@ -54,7 +54,7 @@ pub fn Play.resumed(lexicon: Lexicon, piece: Piece, attempt: Attempt) -> Play {
     }
   }
 
-  whole = progress.replay(attempt.words, piece.routine().stresses())
+  whole = chain.replay(attempt.words, piece.routine().stresses())
   sheet = whole.listed_start(lexicon.list)
   Play { lexicon, piece, whole, sheet, is_hinted: attempt.is_hinted, is_watching: false }
 }
@@ -76,7 +76,7 @@ pub fn Play.watched(lexicon: Lexicon, piece: Piece, marked_words: [Text]) -> Pla
     }
   }
 
-  sheet = progress.replay(marked_words, piece.routine().stresses()).listed_start(lexicon.list)
+  sheet = chain.replay(marked_words, piece.routine().stresses()).listed_start(lexicon.list)
   if not sheet.is_complete() { return none }
   Play { lexicon, piece, whole: sheet, sheet, is_hinted: false, is_watching: true }
 }

@@ -1,9 +1,8 @@
 // What's saved from one visit to the next.
 import json { Json }
-import ./chain { Chain, is_chain, start_is_chain }
 import ./judge { Medal }
 import ./play { Play }
-import ./word { Stress, Word, are_marked }
+import ./word { are_marked }
 
 // The words are saved as they're marked, with any that are waiting. `best` outlasts starting over.
 pub data Attempt { words: List<Text> = [], is_hinted: Bool = false, best: Medal? = none }
@@ -74,49 +73,3 @@ fn Progress.record(edit self, key: Str, attempt: Attempt) {
 }
 
 fn rank(medal: Medal?) -> Int { Int(medal else return -1) }
-
-pub spec fn begins_with(marked_words: [Text], words: [Word]) -> Bool {
-  words.size <= marked_words.size and are_marked(marked_words[..words.size], words)
-}
-
-// Lays marked words again by the rules, as far as they go. They may have been written by hand, and
-// needn't be listed.
-pub fn replay(marked_words: [Text], steps: [Stress]) -> Chain {
-  claim result.steps == steps
-  claim begins_with(marked_words, result.words)
-
-  // No word is dropped unless it, or one before it, is badly marked or against the rules.
-  claim every good: Chain {
-    if good.steps == steps and begins_with(marked_words, good.words) {
-      good.words.is_prefix_of(result.words)
-    }
-  }
-
-  // So a chain comes back just as it was written down, in the same pronunciations.
-  claim every good: Chain {
-    if good.steps == steps and are_marked(marked_words, good.words) { result == good }
-  }
-
-  var chain = Chain(steps)
-  for count, marked in marked_words {
-    invariant chain.words.size == count
-    invariant every good: Chain {
-      if begins_with(marked_words, good.words) {
-        every i in 0..min(count, good.words.size) { chain.words[i] == good.words[i] }
-      }
-    }
-
-    word = Word.read(marked) else break
-    prove every good: Chain {
-      if good.steps == steps and begins_with(marked_words, good.words) and count < good.words.size {
-        is_chain(chain.words + [word], steps)
-      }
-    } by {
-      start_is_chain(good, count + 1)
-    }
-
-    chain.add(word) catch _ { break }
-  }
-
-  chain
-}

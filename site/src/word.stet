@@ -30,6 +30,11 @@ pub spec fn are_marked(texts: [Text], words: [Word]) -> Bool {
   texts.size == words.size and (every i, word in words { marks(texts[i], word) })
 }
 
+// Whether the first of these texts mark the words. Anything may come after those.
+pub spec fn begins_with(texts: [Text], words: [Word]) -> Bool {
+  words.size <= texts.size and are_marked(texts[..words.size], words)
+}
+
 spec fn marks_syllable(part: [u8], syllable: [u8], stress: Stress) -> Bool {
   part.size == syllable.size
     and (every i, letter in syllable {
