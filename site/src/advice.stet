@@ -79,7 +79,9 @@ pub fn stops_before(word: Word) -> Text {
   "This dance stops before {word.marked()}, which is no longer in My words. {how_to_get_back}"
 }
 
-pub fn taught_anyway(why_not_laid: Str) -> Text { "{why_not_laid} It’s kept in My words." }
+pub fn taught_anyway(word: Word, refusal: Refusal) -> Text {
+  "{why_not(word, refusal)} It’s kept in My words."
+}
 
 pub fn why_not_taught(word: Word, objection: Objection) -> Text {
   match objection {

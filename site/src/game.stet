@@ -9,14 +9,12 @@ import ./piece { Piece }
 import ./play { Play }
 import ./player
 import ./progress { Attempt, Progress }
+import ./remarks
 import ./score { Score }
 import ./solver { Solver }
 import ./vocabulary
 import ./word { Word }
 import ./word_list
-
-// Something that's said about the last move, until the next.
-pub data Remark { text: Text, is_refusal: Bool = false, hinted: Word? = none, taught: Word? = none }
 
 const first_piece = Piece.listed(:kesh)
 
@@ -27,7 +25,6 @@ pub live routine = @piece.routine()
 pub live sheet = @play.sheet
 live is_hinted = @play.is_hinted
 pub live is_watching = @play.is_watching
-pub var remark: Remark? = none
 
 live saved = storage.slot("progress", Progress(), on.outside_change: catch_up())
 live solver = Solver(@list, @routine.stresses())
@@ -109,13 +106,22 @@ fn newest(piece: Piece) -> Play {
   if is_same and not @is_watching { @play } else { stored }
 }
 
-// Returns whether this dance was waiting for the word.
-pub fn teach(word: Word) -> Bool {
-  was_waiting = @play.waiting().has(word)
+pub fn teach(word: Word) {
   vocabulary.add(word)
   relist()
-  if @play.waiting().has(word) { @remark = Remark { text: advice.taught(word), taught: word } }
-  was_waiting
+
+  // She may be tapping out the word as it was being marked.
+  player.stop()
+  if @play.waiting().has(word) { remarks.say(:taught(word)) }
+}
+
+// Teaches a word and tries it as the next one. A word that the dance was waiting for isn't laid,
+// even if it waits behind another, since that would give up the rest.
+pub fn teach_and_lay(word: Word) {
+  was_waiting = @play.waiting().has(word)
+  teach(word)
+  if was_waiting { return }
+  try_to_lay(word) catch refusal { remarks.say(:refusal(advice.taught_anyway(word, refusal))) }
 }
 
 pub fn remove(word: Word) {
@@ -123,14 +129,12 @@ pub fn remove(word: Word) {
   relist()
 }
 
-// Takes up a change to the player's taught words, after which a remark may be untrue.
+// Takes up a change to the player's taught words.
 pub fn relist() {
   relisted = @play.relisted(vocabulary.mine)
   if relisted.sheet != @sheet { return show(relisted) }
   @play = relisted
-  if @remark?.is_refusal == true { @remark = none }
-  if @remark?.hinted is some(word) and not leads_on(word) { @remark = none }
-  if @remark?.taught is some(word) and not @list.has(word) { @remark = none }
+  remarks.relist(@list)
 }
 
 // Whether this is a listed word that can come next, and the dance can be finished from there.
@@ -143,7 +147,7 @@ pub fn leads_on(word: Word) -> Bool {
 fn show(play: Play) {
   player.stop()
   @play = play
-  @remark = none
+  remarks.clear()
 }
 
 fn save() {
@@ -163,28 +167,18 @@ pub fn homemade_pieces() -> List<Piece> {
 
 pub fn try_on(word: Word?) { @trial = word }
 
-// Lays a word on the next steps, in its other pronunciation if only that one fits.
 pub fn lay(picked: Word) {
-  first_step = @sheet.covered
-  word = @play.lay(picked) catch refusal {
-    refuse(advice.why_not(picked, refusal))
-    return
-  }
-
-  @remark = if word == picked {
-    none
-  } else {
-    Remark { text: advice.said_the_other_way(picked, word) }
-  }
-
-  save()
-  if @sheet.is_complete() { dance_words() } else { dance_from_bar(@routine.steps[first_step].bar) }
+  try_to_lay(picked) catch refusal { remarks.say(:refusal(advice.why_not(picked, refusal))) }
 }
 
-// Tries a word that has just been taught.
-pub fn lay_taught(word: Word) {
-  lay(word)
-  if @remark is some(said) and said.is_refusal { refuse(advice.taught_anyway(said.text)) }
+// Lays a word on the next steps, in its other pronunciation if only that one fits.
+fn try_to_lay(picked: Word) {
+  first_step = @sheet.covered
+  word = @play.lay(picked)
+  remarks.clear()
+  if word != picked { remarks.say(:note(advice.said_the_other_way(picked, word))) }
+  save()
+  if @sheet.is_complete() { dance_words() } else { dance_from_bar(@routine.steps[first_step].bar) }
 }
 
 fn dance_from_bar(bar: Size) {
@@ -207,13 +201,11 @@ fn put_on_show(danced: Score, rounds: Size) {
   player.perform(danced, @routine, rounds)
 }
 
-pub fn refuse(text: Str) { @remark = Remark { text, is_refusal: true } }
-
 // Suggests the first word of a shortest ending, in built-in words if there's one of those.
 pub fn hint() -> Word? {
   word = try (try solver.ending_to_hint(@sheet, @play.lexicon)).first()
   @play.count_hint()
-  @remark = Remark { text: advice.hint(word), hinted: word }
+  remarks.say(:hint(advice.hint(word)))
   save()
   word
 }
@@ -221,14 +213,14 @@ pub fn hint() -> Word? {
 pub fn take_back(count: Size = 1) {
   player.stop()
   @play.take_back(count)
-  @remark = none
+  remarks.clear()
   save()
 }
 
 pub fn start_over() {
   player.stop()
   @play.start_over()
-  @remark = Remark { text: advice.started_over }
+  remarks.say(:note(advice.started_over))
   save()
 }
 
@@ -237,6 +229,6 @@ pub fn undo() {
   @saved.read_again()
   player.stop()
   @play.undo()
-  @remark = none
+  remarks.clear()
   save()
 }

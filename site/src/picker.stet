@@ -3,6 +3,7 @@ import widgets/combobox
 import ./advice
 import ./game
 import ./marks { Mark, capital }
+import ./remarks
 import ./search { Length, Search }
 import ./word { Word }
 
@@ -33,9 +34,10 @@ task clear_typing {
 task withdraw_hint {
   restart on game.list
 
-  if @search.hinted is some(word) and @search.typed == word.marked() and not game.leads_on(word) {
-    @search = Search { ..@search, typed: "", hinted: none }
-  }
+  word = @search.hinted else return
+  if game.leads_on(word) { return }
+  remarks.withdraw_hint()
+  if @search.typed == word.marked() { @search = Search { ..@search, typed: "", hinted: none } }
 }
 
 pub fn show_hint() {
@@ -87,7 +89,7 @@ pub view Picker(on.teach: Text) {
       key.prevent_default()
       @has_used_arrows = not @results.is_empty()
     } else if key.key == "Enter" and not @search.spelling().is_empty() {
-      game.refuse(advice.not_listed(@search.typed.trim()))
+      remarks.say(:refusal(advice.not_listed(@search.typed.trim())))
     }
   }
 

@@ -3,11 +3,12 @@ import icons { Icon }
 import ./advice
 import ./game
 import ./picker
+import ./remarks
 
 live missing = game.play.waiting().first()
 
 // At a dead end, or while words are waiting, a warning speaks in place of the next move.
-live message = game.remark?.text
+live message = remarks.latest?.text()
   else if game.ending is none or @missing is not none { "" } else { advice.next_move(game.sheet) }
 
 pub view Prompt() {
@@ -16,7 +17,7 @@ pub view Prompt() {
       <Waiting/>
       if game.ending is none { <DeadEnd/> }
       <div class="line">
-        <p role="status" class.refusal={game.remark?.is_refusal else false}>{@message}</p>
+        <p role="status" class.refusal={remarks.latest is some(:refusal(_))}>{@message}</p>
         // Among the other buttons it would shift them, and a double press could then take a hint.
         if game.play.erased is not none { <Undo/> }
       </div>

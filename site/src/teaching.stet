@@ -1,9 +1,9 @@
 // The dialogs in which a player teaches a word, and sees or removes those that they've taught.
 import icons { Icon }
 import ./advice
-import ./game { Remark }
+import ./game
 import ./lesson { Lesson, Part }
-import ./lexicon
+import ./lexicon { Objection }
 import ./marks { Mark }
 import ./modal { Modal }
 import ./picker { Chip }
@@ -20,7 +20,7 @@ pub view MyWords(on.close) {
   }
 
   <Modal title="My words" on.close={close()}>
-    <LessonForm typed="" on.taught={Window.focus("new-word")}/>
+    <LessonForm typed="" teach={game.teach} on.taught={Window.focus("new-word")}/>
     <TaughtList/>
   </Modal>
 }
@@ -73,42 +73,42 @@ view TaughtWord(word: Word, on.remove) {
   </li>
 }
 
-// Teaches a word that was typed, and tries it as the next one unless it has its place already.
+// Teaches a word that was typed in the word field.
 pub view TeachIt(typed: Str, on.close) {
   fn close() {
-    player.stop()
     on.close()
     picker.focus_field()
   }
 
-  <Modal title="Teach it" on.close={close()}>
+  <Modal
+    title="Teach it"
+    on.close={
+      player.stop()
+      close()
+    }
+  >
     <Waiting/>
-    <LessonForm
-      typed={typed}
-      on.taught={
-        close()
-        if not value.was_waiting { game.lay_taught(value.word) }
-      }
-    />
+    <LessonForm typed={typed} teach={game.teach_and_lay} on.taught={close()}/>
   </Modal>
 }
 
-data Taught { word: Word, was_waiting: Bool }
+// What came of pressing Keep it.
+type Outcome = taught(Word) | refused(why: Text)
 
-view LessonForm(typed: Str, on.taught: Taught) {
+view LessonForm(typed: Str, teach: later nonblocking fn(Word) fails Objection, on.taught) {
   // On a touch screen, the field's keyboard would cover the rest of the dialog.
   var starts_in_field = typed.is_empty() and not Window.matches_media("(pointer: coarse)")
   var lesson = Lesson(typed)
-  var remark: Remark? = none
+  var outcome: Outcome? = none
   live routine = @lesson.routine()
   live step = if @routine is some(routine) { player.step_in(routine) } else { none }
 
   // What was said may be untrue once a word is removed, here or in another tab.
-  task forget_remark {
+  task forget_outcome {
     loop {
       count = vocabulary.mine.taught.size
       await until vocabulary.mine.taught.size != count
-      if vocabulary.mine.taught.size < count { @remark = none }
+      if vocabulary.mine.taught.size < count { @outcome = none }
     }
   }
 
@@ -116,21 +116,24 @@ view LessonForm(typed: Str, on.taught: Taught) {
   fn revise(change: fn(edit Lesson)) {
     player.stop()
     change(edit @lesson)
-    @remark = none
+    @outcome = none
   }
 
-  fn refuse(text: Str) { @remark = Remark { text, is_refusal: true } }
-
   fn keep() {
-    if @lesson.letters.is_empty() { return refuse(advice.nothing_to_teach) }
-    word = @lesson.word() else return refuse(advice.only_letters)
-    was_waiting = game.teach(word) catch objection {
-      return refuse(advice.why_not_taught(word, objection))
+    word = @lesson.word() else {
+      why = if @lesson.letters.is_empty() { advice.nothing_to_teach } else { advice.only_letters }
+      @outcome = :refused(why)
+      return
     }
 
-    revise(it => it = Lesson(""))
-    @remark = Remark { text: advice.taught(word) }
-    on.taught(Taught { word, was_waiting })
+    teach(word) catch objection {
+      @outcome = :refused(advice.why_not_taught(word, objection))
+      return
+    }
+
+    @lesson = Lesson("")
+    @outcome = :taught(word)
+    on.taught()
   }
 
   fn hear() {
@@ -174,7 +177,13 @@ view LessonForm(typed: Str, on.taught: Taught) {
         </div>
       </fieldset>
     }
-    <p role="status" class.refusal={@remark?.is_refusal else false}>{@remark?.text else ""}</p>
+    <p role="status" class.refusal={@outcome is some(:refused(_))}>
+      match @outcome {
+        some(:taught(word)) => "{advice.taught(word)}"
+        some(:refused(why)) => "{why}"
+        none => {}
+      }
+    </p>
     <footer>
       <button type="button" disabled={@routine is none} on.click={hear()}>
         <Icon name={icons.footprints}/>
