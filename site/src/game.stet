@@ -1,6 +1,5 @@
 // The game that's being played.
 import storage
-import widgets/toasts
 import ./advice
 import ./chain { Chain }
 import ./judge { Medal }
@@ -12,6 +11,7 @@ import ./progress { Attempt, Progress }
 import ./remarks
 import ./score { Score }
 import ./solver { Solver }
+import ./unreadable
 import ./vocabulary
 import ./word { Word }
 import ./word_list
@@ -27,6 +27,7 @@ live is_hinted = @play.is_hinted
 pub live is_watching = @play.is_watching
 
 live saved = storage.slot("progress", Progress(), on.outside_change: catch_up())
+live warning = unreadable.warning(@saved, advice.progress_lost, advice.progress_gone_back)
 live solver = Solver(@list, @routine.stresses())
 
 // The fewest words that would finish the sheet. It's none at a dead end.
@@ -54,23 +55,14 @@ pub var shows_begun = 0
 var is_latest_a_show = false
 pub live is_show_on = @is_latest_a_show and player.performance is not none
 
-var has_reported_unreadable = false
-
-// A save sets aside progress that can't be read, so the player is told first.
 fn change_progress(change: pure fn(edit Progress)) {
+  // If the saved taught words are damaged, the dance may have some that only this tab still knows.
+  // This saves those too, or the dance would stop short after a reload.
   vocabulary.set_aside_unreadable()
-  report_unreadable()
+
+  // A save sets aside progress that can't be read, so the player is told first.
+  @warning.check()
   @saved.change(change)
-}
-
-fn report_unreadable() {
-  @saved.read_again()
-  if @has_reported_unreadable or not @saved.is_unreadable { return }
-  @has_reported_unreadable = true
-
-  // If it could be read earlier on this visit, the slot still has that.
-  text = if @saved.found is none { advice.progress_lost } else { advice.progress_gone_back }
-  toasts.show(text, kind: :warning, duration: 0s)
 }
 
 pub fn resume() { open(Piece.from_key(@saved.value.current) else first_piece) }
@@ -85,8 +77,8 @@ pub fn open(piece: Piece) {
 // Shows someone else's words. Returns false if the link doesn't hold a finished dance.
 pub fn watch(link: Link) -> Bool {
   show(link.opened(vocabulary.built_in) else return false)
-  vocabulary.report_unreadable()
-  report_unreadable()
+  vocabulary.warn_if_unreadable()
+  @warning.check()
   true
 }
 

@@ -1,10 +1,10 @@
 // The words that this player has taught, which are saved and shared by their tabs.
 import json { Json }
 import storage
-import widgets/toasts
 import ./advice
 import ./game
 import ./lexicon { Lexicon }
+import ./unreadable
 import ./word { Word }
 import ./word_list
 
@@ -17,9 +17,8 @@ pub live built_in = Frozen.of(word_list.load())
 live saved =
   storage.slot("taught", Taught { words: [] }, from_text: read, on.outside_change: game.relist())
 
+live warning = unreadable.warning(@saved, advice.taught_lost, advice.taught_gone_back)
 pub live mine = lexicon_from(@built_in, @saved.value)
-
-var has_reported_unreadable = false
 
 // Words that couldn't have been taught are as unreadable as broken JSON.
 fn read(text: Str) -> Taught? {
@@ -32,24 +31,17 @@ fn lexicon_from(built_in: Frozen<List<Word>>, taught: Taught) -> Lexicon {
   Lexicon.read(built_in, taught.words) else panic("the slot holds only words that can be taught")
 }
 
-// It's checked against the newest words, and added to them, whichever tab taught those.
-pub fn add(word: Word) {
-  set_aside_unreadable()
-  built_in_words = @built_in
-  @saved.change(it => {
-    var lexicon = lexicon_from(built_in_words, it)
-    lexicon.teach(word)
-    it.words.push(word.marked())
-  })
-}
+pub fn add(word: Word) { revise(it => it.teach(word)) }
 
-// It's taken from the newest words, so this undoes nothing that another tab has taught or removed.
-pub fn remove(word: Word) {
+pub fn remove(word: Word) { revise(it => it.remove(word)) }
+
+// The change is made to the newest words, so it undoes nothing that another tab has done.
+fn revise<E>(change: pure fn(edit Lexicon) fails E) fails E {
   set_aside_unreadable()
   built_in_words = @built_in
   @saved.change(it => {
     var lexicon = lexicon_from(built_in_words, it)
-    lexicon.remove(word)
+    change(edit lexicon)
     it.words = lexicon.marked_words()
   })
 }
@@ -57,17 +49,11 @@ pub fn remove(word: Word) {
 // Takes up any words that this tab hasn't yet heard of.
 pub fn read_again() { @saved.read_again() }
 
-pub fn report_unreadable() {
-  @saved.read_again()
-  if @has_reported_unreadable or not @saved.is_unreadable { return }
-  @has_reported_unreadable = true
-  text = if @saved.found is none { advice.taught_lost } else { advice.taught_gone_back }
-  toasts.show(text, kind: :warning, duration: 0s)
-}
+pub fn warn_if_unreadable() { @warning.check() }
 
 // A save is what sets unreadable text aside, and it puts back any words that this tab had. The slot
 // only saves a value that has changed, which is what the count is for.
 pub fn set_aside_unreadable() {
-  report_unreadable()
+  @warning.check()
   if @saved.is_unreadable { @saved.change(it => it.times_set_aside += 1) }
 }
