@@ -3,14 +3,15 @@ import icons { Icon }
 import ./cues { Pace }
 import ./game
 import ./player
+import ./shows
 
 pub view Controls() {
   <div class="controls">
-    <button class="go" disabled={game.sheet.words.is_empty()} on.click={game.dance_words()}>
+    <button class="go" disabled={game.sheet.words.is_empty()} on.click={shows.dance_words()}>
       <Icon name={icons.play}/>
       if game.is_watching { "Dance the words" } else { "Dance my words" }
     </button>
-    <button on.click={game.show_steps()}><Icon name={icons.footprints}/>"Hear the steps"</button>
+    <button on.click={shows.dance_steps()}><Icon name={icons.footprints}/>"Hear the steps"</button>
     <div class="segmented" role="group" aria-label="Pace">
       for pace in Pace.all {
         <button class="small" aria-pressed={player.pace == pace} on.click={player.set_pace(pace)}>

@@ -7,6 +7,7 @@ import ./judge { Verdict }
 import ./picker
 import ./piece { Piece }
 import ./rosette { Rosette }
+import ./shows
 
 fn move_on(piece: Piece) {
   game.open(piece)
@@ -51,7 +52,7 @@ pub view Invitation() {
         </p>
       }
       <div class="row">
-        <button class="primary" on.click={game.dance_words()}>
+        <button class="primary" on.click={shows.dance_words()}>
           <Icon name={icons.play}/>"Watch it"
         </button>
         <button on.click={move_on(game.piece)}>"Try it with my own words"</button>

@@ -3,6 +3,7 @@ import widgets/combobox
 import ./advice
 import ./game
 import ./marks { Mark, capital }
+import ./moves
 import ./remarks
 import ./search { Length, Search }
 import ./word { Word }
@@ -12,8 +13,11 @@ pub const longest_typing = 130
 
 var search = Search {}
 
+// The word that the player is considering, which the sheet holds up against the next steps.
+pub var trial: Word? = none
+
 // A hint goes back to the list's first word, even if it leaves the list as it was.
-var hints_shown = 0
+var hints_given = 0
 
 live results = @search.results(game.play.lexicon, game.sheet)
 
@@ -40,12 +44,12 @@ task withdraw_hint {
   if @search.typed == word.marked() { @search = Search { ..@search, typed: "", hinted: none } }
 }
 
-pub fn show_hint() {
-  if game.hint() is some(word) {
+pub fn give_hint() {
+  if moves.hint() is some(word) {
     @search = Search { ..@search, typed: word.marked(), hinted: word }
   }
 
-  @hints_shown += 1
+  @hints_given += 1
   focus_field()
 }
 
@@ -59,20 +63,19 @@ pub view Picker(on.teach: Text) {
   // whole of it, or used the arrows.
   var has_used_arrows = false
   var pointed_at: Word? = none
-  live list = combobox.choices(@results, mode: :always_open, on.pick: game.lay(value))
+  live list = combobox.choices(@results, mode: :always_open, on.pick: moves.lay(value))
   live is_typed_whole = @results.first()?.spelling == @search.spelling()
   live is_choosing = @has_used_arrows or @is_typed_whole
   live keyed = if @is_choosing and @list.active is some(index) { @results.get(index) } else { none }
-  live trial = if @pointed_at is not none { @pointed_at } else { @keyed }
 
-  task show_trial {
-    restart on @trial
+  task hold_up {
+    restart on @pointed_at, @keyed
 
-    game.try_on(@trial)
+    @trial = if @pointed_at is not none { @pointed_at } else { @keyed }
   }
 
   task start_afresh {
-    restart on @search.typed, @results, game.sheet, @hints_shown
+    restart on @search.typed, @results, game.sheet, @hints_given
 
     @has_used_arrows = false
     @pointed_at = none

@@ -2,6 +2,7 @@
 import icons { Icon }
 import ./advice
 import ./game
+import ./moves
 import ./picker
 import ./remarks
 
@@ -25,7 +26,7 @@ pub view Prompt() {
     <button
       class="ghost small"
       disabled={game.ending is none or game.sheet.is_complete()}
-      on.click={picker.show_hint()}
+      on.click={picker.give_hint()}
     >
       <Icon name={icons.lightbulb}/>
       "Hint"
@@ -34,12 +35,12 @@ pub view Prompt() {
       class="ghost small"
       data-repeats=""
       disabled={game.sheet.words.is_empty()}
-      on.click={game.take_back()}
+      on.click={moves.take_back()}
     >
       <Icon name={icons.undo_2}/>
       "Take back"
     </button>
-    <button class="ghost small" disabled={game.play.is_blank()} on.click={game.start_over()}>
+    <button class="ghost small" disabled={game.play.is_blank()} on.click={moves.start_over()}>
       <Icon name={icons.rotate_ccw}/>
       "Start over"
     </button>
@@ -57,7 +58,7 @@ view Undo() {
   <button
     class="small"
     on.click={
-      game.undo()
+      moves.undo()
       if not game.sheet.is_complete() { picker.focus_field() }
     }
   >
@@ -74,7 +75,7 @@ view DeadEnd() {
       <button
         class="small"
         on.click={
-          game.take_back(count: count)
+          moves.take_back(count: count)
           picker.focus_field()
         }
       >

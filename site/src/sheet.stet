@@ -2,11 +2,13 @@
 import browser
 import ./game
 import ./marks { Mark, capital }
+import ./picker
 import ./player
 import ./routine { Step }
+import ./shows
 import ./slots { Syllable }
 
-live syllables = slots.syllables(game.sheet, game.trial, game.play.lexicon)
+live syllables = slots.syllables(game.sheet, picker.trial, game.play.lexicon)
 live sounding = player.step_in(game.routine)
 
 pub view Sheet() {
@@ -25,9 +27,7 @@ pub view Sheet() {
     }
 
     // That may have scrolled the page too, and the dancer out of sight.
-    if game.is_show_on and window.scroll_y != page_top {
-      window.scroll_to(window.scroll_x, page_top)
-    }
+    if shows.is_on and window.scroll_y != page_top { window.scroll_to(window.scroll_x, page_top) }
   }
 
   <ol

@@ -3,6 +3,7 @@ import ./dancer { Dancer }
 import ./game
 import ./player
 import ./pose
+import ./shows
 
 live pose = if player.performance is some(performance) {
   pose.during(performance, player.time)
@@ -13,9 +14,9 @@ live pose = if player.performance is some(performance) {
 pub view Stage() {
   // This comes after the medal has taken the focus, which may have scrolled the stage away.
   task come_into_sight {
-    restart on game.shows_begun
+    restart on shows.begun
 
-    if game.shows_begun > 0 { Window.scroll_into_view("stage") }
+    if shows.begun > 0 { Window.scroll_into_view("stage") }
   }
 
   <div id="stage" class="stage">

@@ -6,6 +6,7 @@ import ./lesson { Lesson, Part }
 import ./lexicon { Objection }
 import ./marks { Mark }
 import ./modal { Modal }
+import ./moves
 import ./picker { Chip }
 import ./player
 import ./prompt { Waiting }
@@ -20,7 +21,7 @@ pub view MyWords(on.close) {
   }
 
   <Modal title="My words" on.close={close()}>
-    <LessonForm typed="" teach={game.teach} on.taught={Window.focus("new-word")}/>
+    <LessonForm typed="" teach={moves.teach} on.taught={Window.focus("new-word")}/>
     <TaughtList/>
   </Modal>
 }
@@ -88,7 +89,7 @@ pub view TeachIt(typed: Str, on.close) {
     }
   >
     <Waiting/>
-    <LessonForm typed={typed} teach={game.teach_and_lay} on.taught={close()}/>
+    <LessonForm typed={typed} teach={moves.teach_and_lay} on.taught={close()}/>
   </Modal>
 }
 
