@@ -12,6 +12,7 @@ import ./picker { Picker }
 import ./player
 import ./presses
 import ./prompt { Prompt }
+import ./saves
 import ./sheet { Sheet }
 import ./speaker { Speaker, WebAudio }
 import ./stage { Stage }
@@ -23,8 +24,8 @@ with Speaker = WebAudio {}
 // Words and medals are saved by just two functions, whose changes have claims in progress.stet.
 // Taught words are saved by three more.
 claim never uses Storage.set except [
-  game.open,
-  game.save,
+  saves.open,
+  saves.save,
   vocabulary.add,
   vocabulary.remove,
   vocabulary.set_aside_unreadable,

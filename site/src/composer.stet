@@ -3,13 +3,14 @@ import icons { Icon }
 import storage
 import ./chain { Chain }
 import ./draft { Bars, Draft }
-import ./game
 import ./marks { Mark }
 import ./modal { Modal }
 import ./player
 import ./routine { Beat, Meter }
+import ./saves
 import ./score
 import ./solver { Solver }
+import ./vocabulary
 
 const lengths: List<Bars> = [2, 4, 8]
 
@@ -23,7 +24,7 @@ pub view Composer(on.close) {
   live routine = @draft.routine()
   live step = player.step_in(@routine)
   live empty = Chain(@routine.stresses())
-  live shortest = Solver(game.list, @empty.steps).finish(@empty)
+  live shortest = Solver(vocabulary.mine.list, @empty.steps).finish(@empty)
 
   // What's being danced is out of date as soon as a beat is changed.
   task hush {
@@ -64,7 +65,7 @@ pub view Composer(on.close) {
       <button
         class="primary"
         on.click={
-          game.open(:homemade(@routine))
+          saves.open(:homemade(@routine))
           close()
         }
       >

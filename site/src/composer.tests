@@ -1,5 +1,5 @@
 import test_tabs { BrowserTab, css, open_tab, wait }
-import ./helpers { SilentSpeaker, choose, enter, laid, steps_in }
+import ./helpers { SilentSpeaker, choose, enter, kesh_link, laid, steps_in, teach }
 import ./speaker { Speaker }
 
 with test_tabs, Speaker = SilentSpeaker {}
@@ -35,6 +35,18 @@ test "it says how few words could fill the steps" {
 
   // "abracadabra again" fills the seven that are left.
   expect verdict(tab) == "These steps can be filled in as few as 2 words."
+}
+
+test "beside a friend's dance, it counts the player's taught words and not the friend's" {
+  long = "A-la-la-A-la-la"
+  their_link = "/?dance=jig.XxxXxx&taught={long}&words={long}"
+  (mine, link, fewest) = each((long, Text(kesh_link), 2), ("RUTH", their_link, 3))
+  tab = open_tab("/")
+  teach(tab, mine)
+  tab.visit(link)
+  expect tab.is_visible("Watch it")
+  tab.click("Make your own")
+  expect verdict(tab) == "These steps can be filled in as few as {fewest} words."
 }
 
 test "closing the dialog stops its steps, and keeps the draft" {

@@ -5,9 +5,10 @@ import ./marks { Mark }
 import ./modal { Modal }
 import ./piece { Piece }
 import ./rosette { Rosette }
+import ./saves
 
 pub view DanceList(on.close) {
-  live pieces = Dance.all.map(dance => Piece.listed(dance)) + game.homemade_pieces()
+  live pieces = Dance.all.map(dance => Piece.listed(dance)) + saves.progress.homemade_pieces()
 
   <Modal title="Dances" on.close={on.close()}>
     <ul>
@@ -15,7 +16,7 @@ pub view DanceList(on.close) {
         <Entry
           piece={piece}
           on.choose={
-            game.open(piece)
+            saves.open(piece)
             on.close()
           }
         />
@@ -39,7 +40,7 @@ view Entry(piece: Piece, on.choose) {
           }
         </span>
       </span>
-      <Rosette medal={game.best_medal(piece)}/>
+      <Rosette medal={saves.progress.best_medal(piece)}/>
     </button>
   </li>
 }

@@ -1,16 +1,17 @@
 // What takes the word list's place once every step is covered.
 import icons { Icon }
 import ./advice
-import ./sharing
 import ./game
 import ./judge { Verdict }
 import ./picker
 import ./piece { Piece }
 import ./rosette { Rosette }
+import ./saves
+import ./sharing
 import ./shows
 
 fn move_on(piece: Piece) {
-  game.open(piece)
+  saves.open(piece)
   picker.focus_field()
 }
 

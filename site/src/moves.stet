@@ -3,6 +3,7 @@ import ./advice
 import ./game
 import ./player
 import ./remarks
+import ./saves
 import ./shows
 import ./solver
 import ./vocabulary
@@ -18,7 +19,7 @@ fn try_to_lay(picked: Word) {
   word = game.change(it => it.lay(picked))
   remarks.clear()
   if word != picked { remarks.say(:note(advice.said_the_other_way(picked, word))) }
-  game.save()
+  saves.save()
   if game.sheet.is_complete() {
     shows.dance_words()
   } else {
@@ -28,7 +29,6 @@ fn try_to_lay(picked: Word) {
 
 pub fn teach(word: Word) {
   vocabulary.add(word)
-  game.relist()
 
   // She may be tapping out the word as it was being marked.
   player.stop()
@@ -49,7 +49,7 @@ pub fn hint() -> Word? {
   word = try (try solver.ending_to_hint(game.sheet, game.play.lexicon)).first()
   game.change(it => it.count_hint())
   remarks.say(:hint(advice.hint(word)))
-  game.save()
+  saves.save()
   word
 }
 
@@ -57,21 +57,21 @@ pub fn take_back(count: Size = 1) {
   player.stop()
   game.change(it => it.take_back(count))
   remarks.clear()
-  game.save()
+  saves.save()
 }
 
 pub fn start_over() {
   player.stop()
   game.change(it => it.start_over())
   remarks.say(:note(advice.started_over))
-  game.save()
+  saves.save()
 }
 
 pub fn undo() {
   // A change in another tab ends the offer, even if word of it hasn't yet arrived.
-  game.read_again()
+  saves.read_again()
   player.stop()
   game.change(it => it.undo())
   remarks.clear()
-  game.save()
+  saves.save()
 }

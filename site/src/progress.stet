@@ -1,8 +1,9 @@
 // What's saved from one visit to the next.
 import json { Json }
 import ./judge { Medal }
+import ./piece { Piece }
 import ./play { Play }
-import ./word { are_marked }
+import ./word { Word, are_marked }
 
 // The words are saved as they're marked, with any that are waiting. `best` outlasts starting over.
 pub data Attempt { words: List<Text> = [], is_hinted: Bool = false, best: Medal? = none }
@@ -41,6 +42,17 @@ spec fn is_as_good(medal: Medal?, other: Medal?) -> Bool {
 pub fn Progress.new() -> Progress { Progress {} }
 
 pub fn Progress.attempt(self, key: Str) -> Attempt { @attempts.get(key) else Attempt {} }
+
+pub fn Progress.best_medal(self, piece: Piece) -> Medal? { @attempt(piece.key()).best }
+
+pub fn Progress.homemade_pieces(self) -> List<Piece> {
+  @attempts.keys().filter_map(Piece.from_key).filter(piece => piece is :homemade(_))
+}
+
+// How many dances have this word, whether it's on their sheets or waiting.
+pub fn Progress.dances_with(self, word: Word) -> Size {
+  @attempts.count((_, attempt) => attempt.words.has(word.marked()))
+}
 
 pub fn Progress.visit(edit self, key: Str) {
   claim @current == key and @attempts.has(key)

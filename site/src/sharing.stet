@@ -4,6 +4,7 @@ import router
 import widgets/toasts
 import ./game
 import ./link { Link }
+import ./saves
 
 pub action copy_link() {
   skip if running
@@ -18,18 +19,18 @@ pub action copy_link() {
 }
 
 task start {
-  dance = router.query("dance") else return game.resume()
+  dance = router.query("dance") else return saves.resume()
   link = Link {
     dance,
     words: router.query("words") else "",
     taught: router.query("taught") else "",
   }
 
-  if game.watch(link) {
+  if saves.watch(link) {
     // Once the visitor has moved on, a reload shouldn't bring the link's dance back.
     await until not game.is_watching
   } else {
-    game.resume()
+    saves.resume()
     toasts.show(
       "That link doesn’t hold a finished dance. It may have been cut short.",
       kind: :warning,

@@ -1,7 +1,6 @@
 // The dialogs in which a player teaches a word, and sees or removes those that they've taught.
 import icons { Icon }
 import ./advice
-import ./game
 import ./lesson { Lesson, Part }
 import ./lexicon { Objection }
 import ./marks { Mark }
@@ -10,6 +9,7 @@ import ./moves
 import ./picker { Chip }
 import ./player
 import ./prompt { Waiting }
+import ./saves
 import ./score
 import ./vocabulary
 import ./word { Word }
@@ -33,7 +33,7 @@ view TaughtList() {
   // The focus goes to a neighbor, so that the player keeps their place in a long list.
   fn remove(word: Word) {
     place = @words.find(word) else return
-    game.remove(word)
+    vocabulary.remove(word)
     @removed = word
     if @words.is_empty() { return Window.focus("taught") }
     Window.focus("remove-{@words[min(place, @words.size - 1)].marked()}")
@@ -51,7 +51,7 @@ view TaughtList() {
     }
     <p class="removal" role="status">
       if @removed is some(word) and not @words.has(word) {
-        {advice.removed(word, game.dances_with(word))}
+        {advice.removed(word, saves.progress.dances_with(word))}
       }
     </p>
   </section>

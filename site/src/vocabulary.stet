@@ -6,24 +6,25 @@ import ./game
 import ./lexicon { Lexicon }
 import ./unreadable
 import ./word { Word }
-import ./word_list
 
 // The words are saved as they're marked, in the order that they were taught.
 data Taught { words: List<Text>, times_set_aside: Int = 0 }
 Taught is Json
 
-pub live built_in = Frozen.of(word_list.load())
-
-live saved =
-  storage.slot("taught", Taught { words: [] }, from_text: read, on.outside_change: game.relist())
+live saved = storage.slot(
+  "taught",
+  Taught { words: [] },
+  from_text: read,
+  on.outside_change: game.relist(@mine),
+)
 
 live warning = unreadable.warning(@saved, advice.taught_lost, advice.taught_gone_back)
-pub live mine = lexicon_from(@built_in, @saved.value)
+pub live mine: Lexicon = lexicon_from(game.built_in, @saved.value)
 
 // Words that couldn't have been taught are as unreadable as broken JSON.
 fn read(text: Str) -> Taught? {
   taught = try json.try_decode<Taught>(text)
-  _ = try Lexicon.read(@built_in, taught.words)
+  _ = try Lexicon.read(game.built_in, taught.words)
   taught
 }
 
@@ -38,12 +39,14 @@ pub fn remove(word: Word) { revise(it => it.remove(word)) }
 // The change is made to the newest words, so it undoes nothing that another tab has done.
 fn revise<E>(change: pure fn(edit Lexicon) fails E) fails E {
   set_aside_unreadable()
-  built_in_words = @built_in
+  built_in = game.built_in
   @saved.change(it => {
-    var lexicon = lexicon_from(built_in_words, it)
+    var lexicon = lexicon_from(built_in, it)
     change(edit lexicon)
     it.words = lexicon.marked_words()
   })
+
+  game.relist(@mine)
 }
 
 // Takes up any words that this tab hasn't yet heard of.
