@@ -9,6 +9,7 @@
   --hall: #0b211d;
   --paper: #fbf4e2;
   --paper-shade: #f1e7cd;
+  --paper-card: #fffdf6;
   --rule: #d9cba6;
   --ink: #26211a;
   --faint-ink: #6b614d;
@@ -27,6 +28,8 @@ h1, h2, h3 { font-family: var(--font-heading) }
 dialog { width: min(720px, 100% - 24px); max-width: none; background: var(--paper); color: var(--ink) }
 dialog > header { display: flex; align-items: center; justify-content: space-between }
 dialog h2 { margin: 0; font-size: 26px }
+
+.refusal { color: var(--heel); font-weight: 600 }
 
 /* A step or a syllable is drawn the same way everywhere: a big disc if heavy, a small ring if light. */
 .mark {

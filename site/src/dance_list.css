@@ -16,7 +16,7 @@ li button {
   width: 100%;
   padding: 10px 14px;
   border-radius: 12px;
-  background: #fffdf6;
+  background: var(--paper-card);
   box-shadow: 0 0 0 1px var(--rule);
   text-align: left;
 }

@@ -44,7 +44,7 @@
   max-width: 100%;
   padding: 0;
   border-radius: 9px;
-  background: #fffdf6;
+  background: var(--paper-card);
   color: var(--ink);
   box-shadow: 0 1px 0 var(--rule);
   cursor: pointer;

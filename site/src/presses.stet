@@ -12,7 +12,7 @@ var last: MouseEvent? = none
 var has_pressed_repeating = false
 
 pub fn drop_doubles() {
-  window.on_click(event => judge(event), capture: true)
+  window.on_click(event => drop_if_double(event), capture: true)
 
   // A press that's dropped mustn't take the focus from where the first one put it.
   window.on_mousedown(
@@ -21,7 +21,7 @@ pub fn drop_doubles() {
   )
 }
 
-fn judge(click: MouseEvent) {
+fn drop_if_double(click: MouseEvent) {
   // A key's click has no count, and a label passes its click on to its field.
   if click.detail == 0 or (is_on(click, "label") and not is_on(click, "input")) { return }
   if is_double(click) {

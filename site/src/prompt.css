@@ -16,7 +16,6 @@
 /* The longest word makes a message of many lines, which mustn't push the list off the paper. */
 .line p { flex: 1; max-height: 5lh; overflow: hidden auto; overflow-wrap: anywhere }
 .dead-end + .line p { max-height: 3lh }
-.refusal { color: var(--heel); font-weight: 600 }
 
 .waiting { margin: 0; overflow: hidden auto; overflow-wrap: anywhere; color: var(--taught); font-size: 14px; line-height: 1.25 }
 .waiting:not(:empty) { max-height: 6lh; margin-bottom: 4px }

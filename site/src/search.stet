@@ -48,15 +48,31 @@ pub fn Search.results(self, lexicon: Lexicon, chain: Chain) -> List<Word> {
   // A word that's typed whole comes first, for Enter to take, said in a way that fits if any does.
   lexicon.list
     .filter(word => word.spelling.starts_with(spelling))
-    .sorted_by(word => (word.spelling[..], not chain.accepts(word), @rank(word, lexicon)))
+    .sorted_by(
+      word => (word.spelling[..], not chain.accepts(word), Int(@preference(word, lexicon)))
+    )
 }
 
-// If both pronunciations fit, the lower rank is laid. The syllables that were typed choose between
-// them, but typing that isn't divided at all never chooses a taught one over a built-in one.
-fn Search.rank(self, word: Word, lexicon: Lexicon) -> Int {
-  if @hinted == word and @typed == word.marked() { return 0 }
-  if @divides_like(word) and word.length() > 1 { return 1 }
-  (if lexicon.is_taught(word) { 4 } else { 2 }) + (if @divides_like(word) { 0 } else { 1 })
+// If both pronunciations fit, the one that comes earlier here is laid. The syllables that were
+// typed choose between them, but typing that isn't divided never chooses a taught one over a
+// built-in one.
+type Preference =
+  | hinted
+  | divided_as_typed
+  | built_in_undivided
+  | built_in
+  | taught_undivided
+  | taught
+
+fn Search.preference(self, word: Word, lexicon: Lexicon) -> Preference {
+  if @hinted == word and @typed == word.marked() { return :hinted }
+  is_as_typed = @divides_like(word)
+  if is_as_typed and word.length() > 1 { return :divided_as_typed }
+  if lexicon.is_taught(word) {
+    if is_as_typed { :taught_undivided } else { :taught }
+  } else {
+    if is_as_typed { :built_in_undivided } else { :built_in }
+  }
 }
 
 fn Search.shows(self, word: Word, chain: Chain) -> Bool {

@@ -3,7 +3,6 @@ fieldset { display: block; min-width: 0; margin: 0; padding: 0; border: 0 }
 legend { margin-bottom: 6px; padding: 0 }
 form p { margin: 0; overflow-wrap: anywhere }
 form footer { margin: 0 }
-.refusal { color: var(--heel); font-weight: 600 }
 
 .letters, .parts, .taught { display: flex; flex-wrap: wrap; gap: 6px }
 .letters { gap: 6px 0; margin-right: -8px }
@@ -14,7 +13,7 @@ form footer { margin: 0 }
   place-items: center;
   width: 30px;
   height: 44px;
-  background: #fffdf6;
+  background: var(--paper-card);
   font-size: 22px;
 }
 
@@ -33,7 +32,7 @@ form footer { margin: 0 }
   max-width: 100%;
   padding: 8px 8px 4px;
   border-radius: 10px;
-  background: #fffdf6;
+  background: var(--paper-card);
   color: var(--ink);
   box-shadow: 0 0 0 1px var(--rule);
   font-size: 18px;
