@@ -3,7 +3,7 @@
 import assert from "node:assert/strict";
 import { after, test } from "node:test";
 import { openBrowser } from "./support/chromium.mjs";
-import { chip, progress, visit } from "./support/visit.mjs";
+import { chip, progress, twoLetters, visit } from "./support/visit.mjs";
 
 const browser = await openBrowser(process.env.SITE);
 after(() => browser.close());
@@ -11,8 +11,7 @@ after(() => browser.close());
 const butterfly = progress("kesh", { kesh: "BUT-ter-fly" });
 
 test("on a slow phone, a double tap on Remove takes one of 500 words", async () => {
-  const letter = (number) => String.fromCharCode(97 + number);
-  const words = Array.from({ length: 500 }, (_, n) => `BREN-dan-${letter(Math.floor(n / 26))}${letter(n % 26)}`);
+  const words = Array.from({ length: 500 }, (_, number) => `BREN-dan-${twoLetters(number)}`);
   const page = await visit(browser, { size: [390, 844], isTouch: true, saved: { taught: { words } } });
   await page.press("My words");
   await page.slowDown(6);

@@ -7,7 +7,8 @@ export function progress(current, dances) {
   return { current, attempts: Object.fromEntries(attempts) };
 }
 
-// `saved` has what's in storage at first, and `media` the device's media features.
+// `saved` has what's in storage at first, and `media` the device's media features. The page's
+// `press`, `pressAt` and `type` return how many ms it took to answer.
 export async function visit(browser, options) {
   const { address = "/", size: [width, height] = [1280, 800], isTouch = false, scale = 1 } = options;
   const saved = { settings: { is_muted: true }, ...options.saved };
@@ -22,16 +23,25 @@ export async function visit(browser, options) {
     }
   });
 
-  // A target is a button's label, or else a selector.
-  await page.run(async () => {
+  // Code that runs in the page can use these. A target is a button's label, or else a selector.
+  const openingTime = await page.run(async () => {
     globalThis.drawn = () => new Promise((done) => requestAnimationFrame(() => setTimeout(done)));
     globalThis.all = (selector) => [...document.querySelectorAll(selector)];
     globalThis.the = (target) => all("button").find((it) => (it.ariaLabel ?? it.textContent) === target)
       ?? document.querySelector(target);
-    while (!the(".sheet")) await drawn();
+    do await drawn(); while (!the(".sheet"));
+    return Math.round(performance.now());
   });
-  const drawn = () => page.run(async () => { for (let i = 0; i < 3; i++) await drawn(); });
+  const drawn = (frames = 3) => page.run(async (frames) => { while (frames--) await drawn(); }, frames);
   await drawn();
+
+  // Lets the page settle, and returns how many ms after `start` it had drawn its answer.
+  async function answerTime(start) {
+    await drawn(1);
+    const time = Date.now() - start;
+    await drawn(2);
+    return time;
+  }
 
   // Each press has its own time, as a device's does, however late the page gets it. That time never
   // goes back, and starts well after the last presses.
@@ -56,7 +66,7 @@ export async function visit(browser, options) {
       answers.push(...send(point, latest, index + 1));
     }
     await Promise.all(answers);
-    await drawn();
+    return answerTime(start);
   }
 
   // Scrolls the target into sight, and returns its middle.
@@ -72,6 +82,7 @@ export async function visit(browser, options) {
 
   return {
     ...page,
+    openingTime,
     drawn,
     middleOf,
     pressAt,
@@ -86,13 +97,14 @@ export async function visit(browser, options) {
     },
 
     async press(target, { times = 1, ...timing } = {}) {
-      await pressAt(Array(times).fill(await middleOf(target)), timing);
+      return pressAt(Array(times).fill(await middleOf(target)), timing);
     },
 
     async type(id, text) {
       await page.run((id) => the(`#${id}`).focus(), id);
+      const start = Date.now();
       await page.ask("Input.insertText", { text });
-      await drawn();
+      return answerTime(start);
     },
 
     slowDown: (rate) => page.ask("Emulation.setCPUThrottlingRate", { rate }),
@@ -102,3 +114,6 @@ export async function visit(browser, options) {
 }
 
 export const chip = (marked) => `[role=option] [aria-label='${marked}']`;
+
+// A different pair of letters for each number, to make up long lists of words: aa, ab, and so on.
+export const twoLetters = (number) => String.fromCharCode(97 + Math.floor(number / 26), 97 + (number % 26));
