@@ -3,32 +3,25 @@
 import assert from "node:assert/strict";
 import { after, test } from "node:test";
 import { openBrowser } from "./support/chromium.mjs";
-import { progress, visit } from "./support/visit.mjs";
+import { openScreen } from "./support/screens.mjs";
 
 const browser = await openBrowser(process.env.SITE);
 after(() => browser.close());
 
-const finished = progress("kesh", { kesh: "BUT-ter-fly YES-ter-day YO-del-er RAIN" });
-const taught = { words: ["BAZ", "CAZ", "DAZ"] };
+const desktop = { size: [1280, 800] };
+const phone = { size: [390, 844], isTouch: true };
 
-// Each screen, with the button that opens it and what's typed there.
-const screens = {
-  "an empty sheet": { within: "body", isMouse: true },
-  "a dead end": { saved: { progress: progress("kesh", { kesh: "BUT-ter-fly YES-ter-day YOKE" }) }, within: ".paper" },
-  "a medal": { saved: { progress: finished }, within: ".paper", isMouse: true },
-  "Undo": { saved: { progress: finished }, opener: "Start over", within: ".messages" },
-  "a link": { address: "/?dance=kesh&words=BUT-ter-fly.YES-ter-day.YO-del-er.RAIN", within: ".paper" },
-  "Dances": { saved: { progress: finished }, opener: "Dances", within: "dialog" },
-  "Make your own": { opener: "Make your own", within: "dialog" },
-  "My words": { saved: { taught }, opener: "My words", typed: "eh", within: "dialog" },
-};
-
-async function show({ opener, typed, isMouse, ...options }) {
-  const page = await visit(browser, { ...options, isTouch: !isMouse, size: isMouse ? [1280, 800] : [390, 844] });
-  if (opener) await page.press(opener);
-  if (typed) await page.type("new-word", typed);
-  return page;
-}
+// Each screen, with the device that it's tried on and the part of it whose controls are pressed.
+const trials = [
+  ["an empty sheet", desktop, "body"],
+  ["a dead end", phone, ".paper"],
+  ["a medal", desktop, ".paper"],
+  ["the offer of Undo", phone, ".messages"],
+  ["a link", phone, ".paper"],
+  ["Dances", phone, "dialog"],
+  ["Make your own", phone, "dialog"],
+  ["My words", phone, "dialog"],
+];
 
 // This runs in the page. It numbers the controls, but only the first two in a row of like ones.
 function numberControls(within) {
@@ -51,16 +44,16 @@ function outcome() {
   };
 }
 
-for (const [name, screen] of Object.entries(screens)) {
+for (const [name, device, within] of trials) {
   test(`on ${name}, the second half of a double press changes nothing, however late it comes`, { concurrency: 6 }, async (t) => {
-    const survey = await show(screen);
-    const labels = await survey.run(numberControls, screen.within);
+    const survey = await openScreen(browser, name, device);
+    const labels = await survey.run(numberControls, within);
     await survey.close();
     assert.ok(labels.length > 0);
 
     await Promise.all(labels.map((label, number) => t.test(label, async () => {
-      const page = await show(screen);
-      await page.run(numberControls, screen.within);
+      const page = await openScreen(browser, name, device);
+      await page.run(numberControls, within);
       const point = await page.middleOf(`[data-number='${number}']`);
       await page.pressAt([point]);
       const first = await page.run(outcome);

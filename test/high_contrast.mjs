@@ -4,20 +4,20 @@ import assert from "node:assert/strict";
 import { after, describe, test } from "node:test";
 import { openBrowser } from "./support/chromium.mjs";
 import { look, scale } from "./support/eye.mjs";
-import { chip, progress, visit } from "./support/visit.mjs";
+import { openScreen } from "./support/screens.mjs";
+import { chip } from "./support/visit.mjs";
 
 const browser = await openBrowser(process.env.SITE);
 after(() => browser.close());
 
-function show(scheme, words = "BUT-ter-fly") {
+function themed(scheme) {
   const media = { "forced-colors": "active", "prefers-color-scheme": scheme, "prefers-reduced-motion": "reduce" };
-  const saved = { taught: { words: ["BREN-da", "mc-CAR-thy"] }, progress: progress("kesh", { kesh: words }) };
-  return visit(browser, { media, saved, scale, size: [1000, 620] });
+  return { media, scale, size: [1000, 620] };
 }
 
 for (const scheme of ["dark", "light"]) {
   test(`in a ${scheme} theme, the steps, the places, the pace and a division can be seen`, async () => {
-    const page = await show(scheme);
+    const page = await openScreen(browser, "a sheet with one word", themed(scheme));
     await page.middleOf(chip("YES-ter-day"));
     let eye = await look(page);
     const seen = {
@@ -50,52 +50,45 @@ for (const scheme of ["dark", "light"]) {
   });
 }
 
-// Each screen has the steps that lead to it, and the states that have to show there. A state is
-// given as an element, and a class or an ARIA attribute to turn over on it.
-const screens = {
-  "the sheet": {
-    states: [
-      [".step", "sounding"], [".step .laid", "sounding"], [".step:nth-child(6)", "sounding"], [".next", "next"],
-      [".laid.last", "last"], [".controls .segmented button", "aria-pressed"], [".lengths button", "aria-pressed"],
-      ["[aria-label=Mute]", "aria-pressed"],
-    ],
-  },
-  "a word that's held up": { typed: ["word", "yellowhammer"], states: [[".picker", "choosing"]] },
-  "a dead end with words waiting": { words: "BUT-ter-fly YOKE eh", states: [] },
-  "a medal": { words: "BUT-ter-fly YES-ter-day YO-del-er RAIN", states: [] },
-  "a removal": { opener: "My words", pressed: ".taught button", states: [] },
-  "the alphabet": { opener: "Start over", states: [[".alphabet button:nth-child(2)", "aria-pressed"]] },
-  "Dances": { opener: "Dances", states: [["li:nth-child(2) button", "aria-current"]] },
-  "Make your own": {
-    opener: "Make your own",
-    states: [[".pad", "lit"], [".pad:nth-child(7)", "opens-bar"], ["dialog .segmented button", "aria-pressed"]],
-  },
-  "My words": {
-    opener: "My words",
-    typed: ["new-word", "bren-dan"],
-    pressed: "#part-0",
-    states: [["#part-0", "lit"], ["#part-4", "lit"], ["#part-4", "aria-pressed"], ["#gap-1", "aria-pressed"]],
-  },
-  "How to play": { opener: "How to play", states: [] },
+// The states that have to show on each screen. A state is given as an element, and a class or an ARIA
+// attribute to turn over on it.
+const statesOn = {
+  "a sheet with one word": [
+    [".step", "sounding"], [".step .laid", "sounding"], [".step:nth-child(6)", "sounding"], [".next", "next"],
+    [".laid.last", "last"], [".controls .segmented button", "aria-pressed"], [".lengths button", "aria-pressed"],
+    ["[aria-label=Mute]", "aria-pressed"],
+  ],
+  "a word that's held up": [[".picker", "choosing"]],
+  "a dead end with words waiting": [],
+  "a medal": [],
+  "a removal": [],
+  "the offer of Undo": [[".alphabet button:nth-child(2)", "aria-pressed"]],
+  "Dances": [["li:nth-child(2) button", "aria-current"]],
+  "Make your own": [[".pad", "lit"], [".pad:nth-child(7)", "opens-bar"], ["dialog .segmented button", "aria-pressed"]],
+  "a word that's being marked": [
+    ["#part-0", "lit"], ["#part-4", "lit"], ["#part-4", "aria-pressed"], ["#gap-1", "aria-pressed"],
+  ],
+  "How to play": [],
 };
 
-// This runs in the page. A step, and not its syllable, has the class "sounding".
-function turnOver(selector, state) {
-  const element = globalThis.turned ?? the(selector);
-  globalThis.turned = globalThis.turned ? undefined : element;
-  element.dataset.watched = "";
+// These two run in the page. The element is marked first, since a selector such as ".next" no longer
+// finds it once its state is turned over.
+function watch(selector) {
+  the("[data-watched]")?.removeAttribute("data-watched");
+  the(selector).dataset.watched = "";
+}
+
+// A step, and not its syllable, has the class "sounding".
+function turnOver(state) {
+  const element = the("[data-watched]");
   if (state.startsWith("aria-")) element.setAttribute(state, element.getAttribute(state) !== "true");
   else (state === "sounding" ? element.closest(".step") : element).classList.toggle(state);
-  if (!globalThis.turned) delete element.dataset.watched;
 }
 
 for (const scheme of ["dark", "light"]) describe(`a ${scheme} theme`, { concurrency: 4 }, () => {
-  for (const [name, { words, opener, typed, pressed, states }] of Object.entries(screens)) {
+  for (const [name, states] of Object.entries(statesOn)) {
     test(`every mark, text and state can be seen on ${name}`, async () => {
-      const page = await show(scheme, words);
-      if (opener) await page.press(opener);
-      if (typed) await page.type(...typed);
-      if (pressed) await page.press(pressed);
+      const page = await openScreen(browser, name, themed(scheme));
 
       async function expectClear() {
         const eye = await look(page);
@@ -108,11 +101,12 @@ for (const scheme of ["dark", "light"]) describe(`a ${scheme} theme`, { concurre
 
       await expectClear();
       for (const [selector, state] of states) {
+        await page.run(watch, selector);
         await look(page);
-        await page.run(turnOver, selector, state);
+        await page.run(turnOver, state);
         const eye = await expectClear();
         assert.ok(await eye.changes("[data-watched]") >= 40, `${state} doesn't show on ${selector}`);
-        await page.run(turnOver, selector, state);
+        await page.run(turnOver, state);
       }
       await page.close();
     });
