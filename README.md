@@ -1,254 +1,254 @@
 # Words for Hard Shoes
 
-Fill the bars of a jig or a reel with words whose stresses match the steps, and hear a dancer beat
-them out, with a cup of tea on each shoulder.
+This is a game for anyone who taps out words on a table. You fill the bars of a jig or a reel with
+words whose stresses match the steps, and a dancer beats them out with a cup of tea on each shoulder.
+There are ten dances and over 3,000 words. You can teach her more words, make up your own steps, and
+send a finished dance to a friend.
 
-Pick a word from the list, or type one and press Enter. A big disc is a heavy step and wants a
-stressed syllable, and a small ring wants an unstressed one. Each word starts with the last letter of
-the one before: *BUT-ter-fly, YES-ter-day, YO-del-er, RAIN*. The fiddler joins in for each bar that
-you complete. There are ten dances and over 3,000 words, and you can teach the dancer more. You can
-also make up your own steps, and send a finished dance to a friend as a link. Your words, medals and
-steps are kept in the browser.
+## Your first dance
 
-    stet run --watch      # serves it at http://127.0.0.1:8080
-    stet test             # runs the tests, a few of which need Chromium
-    stet test --scripts   # also checks the built page's sound, speed, double presses and contrast
-    stet prove            # proves the claims
-    stet release          # writes the site to site/dist
+The game is a web page written in Stet. Run this in the project's folder, and open
+http://127.0.0.1:8080.
 
-It's written in Stet, whose pages are experimental. It has only been tried in Chromium.
+    stet run --watch
 
-## Teaching your own words
+The page opens on The Kesh, which has ten steps. A big disc is a heavy step and wants a stressed
+syllable, and a small ring is a light step and wants an unstressed one. Type each of these four words
+in the field under the steps, and press Enter after it.
 
-Type a word that isn't listed, and press **Teach it**. Press between its letters to divide it into
-syllables, and press each syllable that's stressed. **Hear it** taps it out. **Keep it** teaches it
-and tries it as the next word, and it stays taught even if it doesn't fit. **My words** lists what
-you've taught, teaches more without laying anything, and has a **Remove** button for each.
+    butterfly    yesterday    yodeler     rain
+    BUT-ter-fly  YES-ter-day  YO-del-er   RAIN
+     ●   ○   ○    ●   ○   ○   ●   ○  ○     ●
 
-- A taught word has only letters, read as in typing, and one to six syllables of one to ten letters
-  each. With two or more, at least one is stressed.
-- A word has two pronunciations at most, counting built-in ones, and their beats must differ. You can
-  teach 500 pronunciations. A refusal says why, and leaves what you entered.
-- Taught words are listed words, and are marked as yours in the list and on the sheet. Dead ends and
-  "Go back" count them at once. A hint keeps to built-in words whenever those can finish the dance.
-- If a typed word's built-in and taught pronunciations both fit, the built-in one is laid, unless the
-  typed syllables choose yours, as in yode-ler.
-- A dance that has a taught pronunciation in it wins silver at most, and the page says why. Teaching
-  changes no par or medal, and no dance except to bring back waiting words, as below. It isn't a
-  hint, and doesn't end the offer of Undo.
-- They're saved, and open tabs share them. If they can't be read, they're set aside and you're told,
-  as with progress.
-- A link gives the taught words that its dance uses, and shows them as the sender's. Watching it
-  teaches nothing. It's refused if it gives a word that couldn't be taught, or uses one that's
-  neither built in nor given, even if you've taught that word yourself.
-- Teach it shows whenever what's typed isn't a whole listed word. Hyphens or spaces in the word to
-  teach divide it, and retyping it clears its marks. Enter there goes on to the marking.
-- Typing that isn't divided at all lays the built-in pronunciation. So if yours has one syllable and
-  both fit, pick it from the list.
+Each word starts with the last letter of the one before. When you enter "rain", she dances the whole
+jig to the fiddle, and you win a gold medal. Press **Next: Soldier’s Joy** to go on.
 
-### Removing one
+## The rules
 
-- Remove takes one pronunciation, without asking, and the page says which. My words stays open, and
-  what you were entering there is left alone. Built-in words can't be removed.
-- A removed pronunciation is no longer listed. It's gone from My words, the list and typing, and
-  hints and dead ends stop counting it at once. It no longer counts toward the 500, or toward its
-  word's two.
-- It stays removed, in every tab and after a reload, until you teach it again. Every other
-  pronunciation stays listed, and no par changes.
-- Only listed words can be on a sheet. So if taught words are removed or lost, a dance of yours stops
-  before the first of them, and keeps its best medal. That word and those after it wait, and are saved.
-- When it's taught again, by either dialog and in any tab, they come back at once, as far as they're
-  listed. Keep it doesn't also lay a word that the open dance was waiting for, even one that waits
-  behind another, since that would give up the rest.
-- A hint or a refused word leaves them waiting. Laying a word, taking one back or starting over gives
-  them up.
-- Removing doesn't end the offer of Undo. Undo gives back the waiting words too, and stops before a
-  word that has been removed since.
-- Remove says how many dances it has cut short. The sheet says which word a dance stops before, and
-  what brings the words back or gives them up, for as long as they wait. So does Teach it.
-- A hint that counted on the removed word is withdrawn, but still counts as a hint.
-- A link that you've sent still has the word, since it gives its own taught words.
-- The focus goes on to the next word's Remove, or else the one before's, or else the empty list. A
-  screen reader hears each button's word and its beats, since RUTH and ruth sound alike.
+### Laying words
 
-## The rules, and how they're checked
+The steps are written out on the *sheet*, and you *lay* words on them. Only *listed* words can be
+laid, which are the built-in ones and those that you've taught.
 
-These are proved, for any words and any routine.
-
-- **Each syllable takes one step, every stress matches, and each word starts with the last letter of
-  the one before.** No chain that breaks these rules can exist (chain.stet). A word's syllables and
-  stresses are the ones that its hyphens and capitals mark (word.stet).
-- **Only listed words are laid, in either pronunciation.** A word is accepted exactly when one of its
-  listed pronunciations keeps the rules, and the one that you picked is used if it does. A word
-  that's refused changes nothing (play.stet).
-- **A dead end is found exactly when no chain of listed words can fill the remaining steps.**
-  Otherwise the solver gives an ending that keeps the rules, and no ending has fewer words. Its count
-  for "Go back" is the fewest words that leave the dead end (solver.stet).
-- **A pronunciation is taught exactly when it keeps the limits on syllables, letters, stress, beats
-  and numbers that are given above.** It's added to those that were taught before, and a refusal
-  changes nothing. Words from storage or a link are accepted on just the same terms (lexicon.stet).
-  The listed words are the built-in ones and the taught ones, and no others.
-- **Removing takes just that taught pronunciation.** Every other one stays listed, no built-in one is
-  ever taken, and the removed one can be taught again (lexicon.stet).
-- **Only listed words are ever on the sheet, also after Undo.** It has all of the dance's words up to
-  the first that isn't listed, and the rest wait (play.stet).
-- **Removing and teaching never cost the open dance a word.** They leave the hint and the offer of
-  Undo alone, and once the same words are listed again, the dance is just as it was. Teaching adds to
-  the sheet only words that were waiting. No move but laying, taking back and starting over gives up
-  a word (play.stet). That Keep it lays nothing more is only tested.
-- **The judge gives gold only if every word is a built-in pronunciation** (judge.stet). The rest of
-  the judging, and par, are only tested.
-- **There's an ending to hint whenever listed words can finish the dance, and it's all built-in words
-  whenever those can** (solver.stet).
-- **A routine's steps are in order, fill whole bars, and lie in the bars that they name.** They're
-  just the beats that it was made from. Any one to eight whole bars make a routine, if each begins
-  with a step (routine.stet).
-- **In the score of a chain, each syllable is one tap: a heel if it's stressed, and otherwise a toe**
-  (score.stet).
-- **That score has the tune for just the completed bars.** They have all of their notes, the fiddle
-  sounds on every pulse of them, and no note runs past them (score.stet). Every note lies in the bar
-  that it names (tune.stet).
-- **A dance comes back as it was saved, with its waiting words, in the same pronunciations.** So does
-  one that was sent, if all its words are listed. Whatever is loaded keeps the rules, and has no word
-  that wasn't saved or sent (progress.stet, play.stet, link.stet). If a saved word has been damaged,
-  keeping the words before it is only tested.
-- **A friend's link is only watched.** No move changes its words, and it's never saved over your own
-  words or medals. A link that you make gives just the taught words that are in its dance, and your
-  friend sees just those as taught (link.stet, play.stet, progress.stet). That watching teaches
-  nothing is only tested.
-- **Undo gives back just the words that Start over took, waiting or not, in the same pronunciations,
-  and the hint if there was one.** It's never offered once a word is laid or a hint is taken, nor
-  on words that were just loaded or sent, so it can't replace newer work in its own tab (play.stet).
-- **Saving a dance leaves the other dances alone, and never loses or lowers a medal.** Opening one
-  changes no saved words or medals. Neither loses a homemade routine (progress.stet).
-
-The proofs about saving and links stop at words as they're marked, such as BUT-ter-fly. Their trip
-through the browser's storage or the address bar, and finding a dance by its name, are only tested.
-
-A proof says nothing about a call that panics, or about what the page draws or which rule a button
-calls. The compiler checks that the page's code writes to storage only where it opens a dance, saves
-one, teaches or removes a word, sets aside unreadable taught words, changes the routine that's being
-made up, or sets the pace or the muting (app.stet).
-
-The proofs rest on two things that are checked on every call, at run time. One is that a tune is
-written in full bars of its routine's meter, which is also tested for all ten tunes. The other is
-that the solver and the score are given a chain on their own steps.
-
-These are only tested.
-
-- The buttons make the moves that they name, and each move is saved. The page shows the chain and
-  the warning, and takes its hints and par from the solver. Two tabs keep up with each other.
-- The medal after Undo is the one from before. The offer ends when another dance is opened or
-  another tab changes this one, and outlasts any other move, teaching or removing in another tab.
-- Enter lays no word but one that was hinted, typed whole or chosen, and lays it as it was marked.
-  Every listed word is found with accents too.
-- The words, the pace and the routine that's being made up are all there after a reload. If the
-  progress or that routine can't be read, it's set aside and the player is told.
-- A word is taught as it was divided and stressed, by mouse, touch or keyboard, and a refusal gives
-  the right reason. Taught words are saved, shared by tabs, marked, and set aside if they're damaged.
-  The warning is worked out from them too, and par isn't.
-- Remove takes the word that it names, by mouse, touch or keyboard, and a held key takes only one.
-  The word stays removed in every tab and after a reload, and par and medals stay as they were. The
-  messages, the focus and the withdrawing of a hint are as they're described here.
-- A double press makes one move. test/every_control.mjs tries each kind of control, with a second
-  press that reaches the page late, and test/double_press.mjs slows the processor six times. Both use
-  Chromium's emulated mouse and touch screen, and not a real phone.
-- With 500 of the longest words taught, test/full_list.mjs times the built page. Its slowest steps,
-  which draw all 500, take up to about 0.7 s on a desktop computer, and a removal about 0.3 s.
-- The sheet, the messages and the word list stay on the paper, on screens from 320 px wide. The
-  teaching dialogs and their Remove buttons fit that width, even with the longest word.
-- In a high-contrast theme, dark or light, the discs, the empty places, each word's ends, the syllable
-  that's being danced, the divisions and whatever is chosen can all be seen. test/high_contrast.mjs
-  reads the pixels in Chromium's emulation of forced colors. It hasn't been tried on Windows.
-- The whole stage is in sight through a dance, in windows down to 330 px high.
-- The notation of routines and tunes is read rightly, and each note has its written pitch.
-- The score reaches the speaker at the right times. test/sound.mjs records the built page playing
-  The Kesh, and finds each tap within a millisecond of its pulse, and the melody's pitch on every
-  pulse. It also hears stopping, muting and interrupting, and sees that a syllable isn't lit until a
-  lagging speaker would sound it. It uses Chromium's offline audio and a clock of its own, so it says
-  nothing about a real device's delays or dropouts.
-- The instruments are in tune, and a heel sounds louder and deeper than a toe. The sound has been
-  measured, but nobody has listened to it yet.
-- The right end of a shoe meets the floor as each tap sounds, and the shoulders never move. The
-  fiddler holds his bow.
-- Every built-in dance can be finished, and can win gold.
-- Medals are awarded, and homemade routines work, as they're described here.
-
-The words' stresses were marked by hand, and mostly follow American speech. Tests check how the list
-is written, but nothing checks it against a dictionary. The tunes are traditional, and were written
-down from memory, some with a new ending.
-
-## Other rules
-
-- The first word may start with any letter, a word may cross a bar line, and a word may be repeated.
-- A step may be held for longer than the others, and still takes one syllable.
+- Each syllable takes one step, even a step that's held, and every stress has to match. The first word
+  may start with any letter. A word may cross a bar line, and may be repeated.
 - A long word's second stress is heavy, as in AL-li-GA-tor. The top of words.txt has the details.
-  Small words, such as "and" and "than", are listed both stressed and unstressed, and a word such as
-  "fifteen" is both FIF-TEEN and fif-TEEN.
-- If you pick a pronunciation that doesn't fit and the word's other one does, that one is used.
-- Enter tries only a whole listed word that was typed, or a word that was chosen with the arrows.
-  Otherwise it leaves the typing, and says that the word isn't in the list. The list shows the words
-  that begin that way, and the first Down chooses the first of them. More typing forgets that choice.
-  While you type, the sheet holds up only a word that Enter would try.
-- A typed vowel with an accent or a diaeresis, small or capital, counts as its plain letter. So do ç
-  and ñ. Apostrophes, straight or curly, are ignored.
-- If both of a typed word's pronunciations fit, type the syllables to choose, as in fam-i-ly.
-- A click or tap is the second half of a double press if it's made within half a second of the one
-  before, and within 24 px of it. It does nothing, whatever has come under it and however slow the
-  device. Only quick presses on Take back, or on the beats in Make your own, each count. So does
-  every key.
-- The last word, Watch it, Dance my words and Hear the steps all scroll the whole stage into sight,
-  even if that leaves the medal below the window. The page then stays where the player puts it, and
-  only the sheet scrolls to follow her. The medal still takes the focus, for a screen reader.
-- A dead end is a warning, so words that fit can still be laid.
+- Some words have two pronunciations, such as "and", "than" and "fifteen". If you pick one that
+  doesn't fit and the other does, the other is laid.
+- If no listed words can fill the remaining steps, the page warns of a dead end, and offers to go back
+  the fewest words that leave it. You can still lay words that fit.
+
+### Typing
+
+- Enter tries only a listed word that you've typed whole, or one that you've chosen with the arrows.
+  While you type, the sheet holds that word up against the steps. Otherwise Enter leaves your typing,
+  and says that it isn't in the list.
+- The list shows the words that begin with your typing. The first press of Down chooses the first of
+  them, and more typing forgets that choice.
+- An accented vowel, ç or ñ counts as its plain letter, whether it's small or a capital. Straight and
+  curly apostrophes are ignored.
+- If both pronunciations fit, type the syllables to choose one, as in fam-i-ly. Otherwise a built-in
+  one is laid before a taught one. So if yours has one syllable, pick it from the list.
+
+### Hints and medals
+
+- **Hint** suggests a word from which the dance can be finished. It keeps to built-in words whenever
+  those can finish it, and it may repeat a word. Enter lays it just as it's marked. A hint counts until
+  you start over.
 - Gold takes no more words than par, no word twice and no hints. Any two of those win silver, and
-  finishing wins bronze. Par is the fewest words that can fill the routine, plus one for every two
-  bars, rounded up. It counts only the game's first words (words.txt), and neither the ones that
-  were built in later (later_words.txt) nor taught ones. Those would lower some routines' par, and
-  with it the medal of words that were saved before.
-- A hint counts until you start over, which forgets it. A hint may repeat a word, so hints alone may
-  win just bronze.
-- Start over can be undone. Undo brings back the same words, in the same pronunciations, and a hint
-  that counted before counts again. It's saved like any move. It's offered until a word is laid, a
-  hint is taken, another dance or a link is opened, the page is reloaded, or another tab changes this
-  dance.
-- A friend's link is only watched. It changes none of your words or medals. Its words after the last
-  step are ignored, so it still works with a sentence's full stop after it.
-- Saved progress that can't be read is set aside, under "progress.unread", and the player is told on
-  that visit that they're starting afresh. A tab that had read it before it was damaged goes on from
-  what it had, and says so. A routine that was being made up is set aside too, and if that means
-  starting afresh, its dialog says so.
-- Tabs that are open on the same dance show the same words, and a hint in one counts in them all.
-  All tabs share the pace and the muting, and changing either stops the dancer in each.
+  finishing wins bronze. A dance with a taught pronunciation in it wins silver at most, and the page
+  says why. Each dance keeps its best medal, whatever happens to its words.
+- Par is the fewest words that can fill the routine, plus one for every two bars, rounded up. It
+  counts only the game's first words, in words.txt. Later or taught words would lower some pars, and
+  with them the medals of dances that were saved before.
+
+### Taking back, starting over and Undo
+
+- **Take back** takes the last word, and **Start over** takes them all.
+- **Undo** brings back all that Start over took: the same words in the same pronunciations, any that
+  were waiting, and the hint if there was one.
+- Undo is offered until you lay a word, take a hint, open another dance or a link, or reload, or until
+  another tab changes this dance. Teaching and removing words don't end the offer.
+
+### Teaching words
+
+When your typing isn't a whole listed word, the page offers **Teach it**. Press between the letters to
+divide the word, and press each syllable that's stressed. **Hear it** taps it out. **Keep it** teaches
+it and tries it as the next word, and it stays taught even if it doesn't fit. **My words** lists what
+you've taught, and teaches more without laying them.
+
+- The word to teach is read as other typing is. Hyphens and spaces divide it, retyping it clears its
+  marks, and Enter goes on to the marking.
+- A word has only letters, in one to six syllables of one to ten letters each. If it has two or more
+  syllables, at least one is stressed.
+- A word has at most two pronunciations, counting built-in ones, and their beats must differ. You can
+  teach 500 pronunciations. A refusal says why, and leaves what you entered.
+- A taught word counts at once for dead ends, and is marked as yours in the list and on the sheet.
+  Teaching isn't a hint.
+
+### Removing words
+
+- **Remove**, in My words, takes one taught pronunciation without asking. The page says which it was,
+  and how many dances had it. The dialog stays open, with whatever you were entering.
+- That pronunciation is no longer listed until you teach it again, and it no longer counts toward the
+  500 or its word's two. Every other one stays listed, and built-in words can't be removed.
+- A hint that counted on the word is withdrawn, but still counts against gold.
+- The focus goes to the next word's Remove, or else the one before's, or else the empty list. A screen
+  reader hears each button's word and its beats, since RUTH and ruth sound alike.
+
+### Waiting words
+
+- If a dance has a word that has been removed or lost, its sheet stops before that word, even after
+  Undo. That word and those after it *wait*. The sheet and Teach it say so for as long as they do.
+- When the word is taught again, by either dialog and in any tab, they come back at once, as far as
+  they're listed. Teaching changes a dance in no other way, unless Keep it lays the word.
+- Laying a word, taking one back or starting over gives the waiting words up. A hint or a refused word
+  doesn't.
+- Keep it lays no word that's waiting, even behind another, since that would give up the rest.
+
+### Your own steps, and links
+
+- In **Make your own**, you set out a jig or a reel of two, four or eight bars. It's then played like
+  any other dance, and stays in **Dances**.
+- **Copy a link** sends a finished dance. Your friend can only watch it, and that changes none of their
+  own words, medals or taught words.
+- A link gives the taught words that its dance uses, and marks them as the sender's. So it still works
+  after you remove one. It's refused if it gives a word that couldn't be taught, or uses one that's
+  neither built in nor given, even if the visitor has taught that word.
+- Whatever follows a link's last step is ignored, so a sentence's full stop does no harm.
+
+### The dancer
+
+- A stressed syllable is a heel strike, and any other is a toe tap. The fiddler joins in for each bar
+  that you've completed.
+- The last word, **Watch it**, **Dance my words** and **Hear the steps** all scroll the whole stage
+  into sight, even if that leaves the medal below the window. The medal still takes the focus. The page
+  then stays where you put it, and only the sheet scrolls to follow her.
+- Changing the pace or the muting stops her.
+
+### Double presses
+
+A click or tap does nothing if it's made within half a second and 24 px of the one before, whatever has
+come under it and however slow the device. So a toggle such as Mute counts a double press once. Quick
+presses on Take back, or on the beats in Make your own, do each count. Keys aren't under this rule.
+
+### Saving and tabs
+
+- Every move is saved in the browser, along with waiting words, medals, taught words, the steps that
+  you're making up, the pace and the muting.
+- Open tabs share all of that. Tabs on the same dance show the same words, and a hint in one counts in
+  them all.
+- If the saved progress or taught words can't be read, their text is set aside, under
+  "progress.unread" or "taught.unread". You're told on that visit that you're starting afresh. A tab
+  that had read them before the damage goes on from what it had, and says so.
+- Steps that you were making up are set aside too, and their dialog says if you're starting afresh. If
+  the pace and the muting can't be read, the page opens at Steady and unmuted, with no warning.
 
 ## Limits
 
-- A homemade routine needn't be able to win gold. A long run of light steps, with no heavy one, can't
-  be filled without a repeat.
-- A homemade routine has no name, and no way to be removed, for now.
+- Stet's pages are experimental, and this one has been tried only in Chromium. Touch screens, slow
+  phones and high-contrast themes were emulated there. It hasn't been tried on a real phone, on Windows
+  or with a screen reader.
+- The sound has been measured, but nobody has listened to it yet. The tunes are traditional, and were
+  written down from memory, some with a new ending.
+- The stresses were marked by hand, mostly as in American speech. Nothing checks them against a
+  dictionary.
+- A homemade routine may not be able to win gold, since a long run of light steps can't be filled
+  without a repeat. It has no name, and it can't be removed.
 - A long syllable shrinks to fit its step, and on a narrow screen it can be very small.
 - If Take back moves from under a quick second tap, as it can on a narrow phone, that tap may do nothing.
 - The word list doesn't speak its beats. A screen reader gets only a word's capitals and hyphens.
 - One damaged taught word sets them all aside. The dances that used them wait until they're taught again.
-- Saves needn't outlast a killed browser, which can lose the last minute of them. Two tabs that save
-  within a few milliseconds can lose one move, one taught word or one removal.
+- A browser that's killed can lose the last minute of saves. Two tabs that save within a few
+  milliseconds can lose one move, one taught word or one removal.
+
+## What's proved
+
+The compiler proves these of the functions that hold the rules, for any words and any routine.
+
+- **Laying.** No sheet breaks the rules of stress and letters, or has a word that isn't listed. A word
+  is accepted exactly when one of its listed pronunciations fits, and the one that you picked is used
+  if it does. A refused word changes nothing. A word's syllables and stresses are those that its hyphens
+  and capitals mark (chain.stet, play.stet, word.stet).
+- **Dead ends and hints.** The solver finds a shortest ending whenever there is one, and otherwise a
+  dead end. Its count for going back is the fewest that will do. The ending to hint is all built-in
+  words whenever those can finish (solver.stet).
+- **Medals.** The judge never gives gold to a taught pronunciation (judge.stet).
+- **Undo.** It gives back just what Start over took. It isn't offered after a word is laid or a hint is
+  taken, nor on words that were just loaded or sent (play.stet).
+- **Teaching and removing.** A pronunciation is taught exactly when it keeps the limits above, even if
+  it comes from storage or a link, and a refusal changes nothing. Removing takes just that one, never a
+  built-in one, and it can be taught again (lexicon.stet).
+- **Waiting words.** The sheet has all of a dance's words up to the first that isn't listed. Only
+  laying, taking back and starting over give a word up. Once the same words are listed again, the
+  dance, its hint and its Undo are just as they were (play.stet).
+- **Saving.** A dance comes back as it was saved, with its waiting words, and nothing that's loaded has
+  a word that wasn't saved. Saving one dance leaves the others alone, and opening one changes no words.
+  Neither loses or lowers a medal, or loses a homemade routine (play.stet, progress.stet).
+- **Links.** A link gives just the taught words that its dance uses, and the dance arrives as it was
+  sent. No move changes it, and it's never saved over your own (link.stet, play.stet, progress.stet).
+- **Routines.** Any one to eight whole bars make a routine if each begins with a step. Its steps are
+  just those beats, in order and in their own bars (routine.stet).
+- **The score.** Each syllable is one tap of the right kind. The completed bars have all of their
+  notes, with the fiddle on every pulse, and no note runs past them (score.stet, tune.stet).
+
+These proofs say nothing of a call that panics, of what the page draws, or of which rule a button calls.
+Those about saves and links stop at marked words, such as BUT-ter-fly. Two things that they rest on are
+checked on every call: that a tune is written in full bars of its routine's meter, and that the solver
+and the score are given words on their own steps. The compiler also checks that only the functions
+named in app.stet write to storage.
+
+## What's only tested
+
+Every other rule above is only tested, mostly by playing the page in a simulated browser. That includes
+what each button does and says, typing, par and the rest of the judging, and what Keep it lays. It also
+includes tabs, damaged saves, the trip through storage or the address bar, finding a dance by its name,
+and that watching a link teaches nothing. Tests check these too.
+
+- Every built-in dance can be finished, and can win gold.
+- The routines and tunes are read as they're written, the instruments are in tune, and a heel is louder
+  and deeper than a toe.
+- The right end of a shoe meets the floor as each tap sounds, her shoulders never move, and the fiddler
+  holds his bow.
+- The page and the teaching dialogs fit screens from 320 px wide, even with the longest word. The whole
+  stage stays in sight through a dance, in windows down to 330 px high.
+- Words can be taught and removed by mouse, touch or keyboard, and a held key removes only one.
+
+The scripts in test/ try the built page in Chromium.
+
+| Script | What it checks |
+|-|-|
+| sound.mjs | Each tap of The Kesh is within a millisecond of its pulse, and each note has its pitch. It also hears stopping, muting and a speaker that lags. It records offline, so it says nothing of a real device's delays. |
+| double_press.mjs, every_control.mjs | A double press makes one move, on each kind of control, and when the device is slow. |
+| high_contrast.mjs | Every mark, text and choice can be seen in a dark or a light high-contrast theme. |
+| full_list.mjs | The page stays quick with 500 of the longest words taught. On a desktop computer, drawing them all takes about 0.6 s, and a removal about 0.3 s. |
 
 ## The code
 
-The page is all in site/src.
+    stet test             # runs the tests, some of which need Chromium
+    stet test --scripts   # also runs the scripts in test/
+    stet prove            # proves the claims
+    stet release          # writes the site to site/dist
+
+The page is all in site/src, where x.tests tests x.stet and x.css styles it.
 
 | Part | Files |
 |-|-|
-| The rules | word, lexicon, chain, play, solver, routine, score, judge |
+| The rules | word, lexicon, chain, play, solver, judge, routine, score, progress, link, and a lemma in joining |
 | The words, dances and tunes | words.txt, later_words.txt, word_list, dances, tunebook, tune, piece |
-| Other plain logic | typing, search, lesson, slots, advice, draft, progress, link, cues, synth, pose |
-| A lemma | joining |
-| State | game, vocabulary, player, speaker, sharing, presses |
-| Views | app, sheet, prompt, picker, finale, stage, dancer, controls, and the dialogs |
+| Other plain logic | typing, search, lesson, slots, advice, draft, cues, synth, pose |
+| The open dance | game holds it, moves changes it, and remarks has what's said of the last move |
+| What's saved | saves has the dances, vocabulary has the taught words, and unreadable warns of damage |
+| Dancing | shows says what to dance, player keeps the time, and speaker plays the sound |
+| Other state | sharing opens and copies links, and presses drops double presses |
+| Views | app, sheet, prompt, picker, finale, stage, dancer, controls, marks, rosette |
+| Dialogs | teaching, composer, dance_list, help, modal |
+| Tests that span files | waiting.tests, and two_tabs.tests, which plays at random against a model |
+| Helpers | helpers.tests for the page's tests, and test/support for the scripts |
 
-The page uses Stet's look, icons, dialog and toasts, and the word list is its combobox's list. Three
-parts were left. Tabs show panels, and the length filter and the alphabet only narrow one list.
-Shortcuts would have no work, since the keys belong to the word field. And extra/undo keeps a
-history of every change, where only the last Start over is undone, under claims in play.stet. Its
-button isn't in a toast, since the offer ends with a move and not with time. Nor is the message that
-a word was removed, since on a phone toasts covered the last words' Remove buttons.
+The page uses Stet's look, icons, dialog and toasts, and the word list is its combobox's list. Three of
+Stet's parts were left out. Tabs show panels, whereas the filters here only narrow one list. Shortcuts
+would have no work, since the keys belong to the word field. And extra/undo keeps a history of every
+change, whereas only the last Start over is undone here. Undo isn't in a toast, since its offer ends
+with a move and not with time. Nor is the message that a word was removed, since on a phone toasts
+covered the last Remove buttons.
